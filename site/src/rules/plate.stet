@@ -1,0 +1,80 @@
+// The moving plate. It's kept as the snips that were made in a blank, and its outline is worked out
+// from those, so there's no way to write down a plate that couldn't be cut.
+import ./model { Model }
+import ./outline { Outline }
+import ./point { Point }
+import ./snip { Snip }
+
+pub const max_snips = 12
+
+pub type Refusal = unworkable | too_near_spindle | too_many_snips | hole_is_gone
+
+pub type Plate { pub readonly model: Model, pub readonly hole: Int, pub readonly snips: List<Snip> }
+  claim 0 <= @hole < @model.holes().size
+  claim @snips.size <= max_snips
+  // The plate never falls off its spindle.
+  claim every snip in @snips { snip.is_workable() and snip.spares(@model.holes()[@hole]) }
+
+// The uncut blank, as the player inherits it: on the hole that puts its fat side in first.
+pub fn Plate.new(model: Model) -> Plate {
+  claim result.model == model and result.snips.is_empty()
+
+  Plate { model, hole: model.holes().size - 1, snips: [] }
+}
+
+pub fn Plate.spindle(self) -> Point { @model.holes()[@hole] }
+
+pub fn Plate.outline(self) -> Outline {
+  var outline = @model.blank()
+  for snip in @snips { outline.clip(snip.from, snip.to) }
+  outline
+}
+
+pub fn Plate.cut(edit self, snip: Snip) {
+  spec is_safe = snip.is_workable() and snip.spares(old @spindle())
+  claim succeeds == (is_safe and old @snips.size < max_snips)
+  claim if fails { identical(self, old self) }
+  claim if succeeds {
+    identical(self, Plate { ..old self, snips: old @snips + [snip] })
+  }
+
+  if @snips.size == max_snips { fail Refusal.too_many_snips }
+  @check(snip)
+  @snips.push(snip)
+}
+
+// Makes one of the snips somewhere else, as if it had been there all along.
+pub fn Plate.recut(edit self, index: Int, snip: Snip) {
+  require 0 <= index < @snips.size
+
+  claim succeeds == (snip.is_workable() and snip.spares(old @spindle()))
+  claim if fails { identical(self, old self) }
+
+  @check(snip)
+  @snips[index] = snip
+}
+
+pub fn Plate.uncut(edit self, index: Int) {
+  require 0 <= index < @snips.size
+
+  @snips.remove(index)
+}
+
+fn Plate.check(self, snip: Snip) {
+  if not snip.is_workable() { fail Refusal.unworkable }
+  if not snip.spares(@spindle()) { fail Refusal.too_near_spindle }
+}
+
+pub fn Plate.has_hole(self, hole: Int) -> Bool {
+  place = @model.holes().get(hole) else return false
+  @snips.all(snip => snip.spares(place))
+}
+
+pub fn Plate.remount(edit self, hole: Int) {
+  claim succeeds == old @has_hole(hole)
+  claim if fails { identical(self, old self) }
+  claim if succeeds { identical(self, Plate { ..old self, hole }) }
+
+  if not @has_hole(hole) { fail Refusal.hole_is_gone }
+  @hole = hole
+}

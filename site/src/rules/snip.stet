@@ -1,0 +1,38 @@
+// A straight cut, right across the plate.
+import ./point { Point, point }
+
+// The part of the bench on which a snip's ends may lie.
+pub const bench_top_left = point(-116.0, -116.0)
+pub const bench_bottom_right = point(116.0, 20.0)
+
+// A snip has to leave this much metal round the spindle.
+pub const clearance = 8.0
+
+// Ends that are closer than this wouldn't give a clear direction.
+pub const shortest = 12.0
+
+// The cut runs on past both ends, and keeps the metal on its right.
+pub data Snip { from: Point, to: Point }
+
+// The snip along a line that someone drew, in either direction, which keeps the spindle's side.
+pub fn Snip.along(first: Point, second: Point, spindle: Point) -> Snip {
+  forward = Snip { from: first, to: second }
+  if forward.margin(spindle) >= 0.0 { forward } else { Snip { from: second, to: first } }
+}
+
+pub fn Snip.length(self) -> F64 { (@to - @from).length() }
+
+// How far a point is from the cut. It's negative on the side that falls away.
+pub fn Snip.margin(self, place: Point) -> F64 { (@to - @from).cross(place - @from) / @length() }
+
+pub fn Snip.spares(self, hole: Point) -> Bool { @margin(hole) >= clearance }
+
+// Whether both ends can be reached, and told apart.
+pub fn Snip.is_workable(self) -> Bool {
+  is_on_bench(@from) and is_on_bench(@to) and @length() >= shortest
+}
+
+fn is_on_bench(place: Point) -> Bool {
+  bench_top_left.x <= place.x <= bench_bottom_right.x
+    and bench_top_left.y <= place.y <= bench_bottom_right.y
+}
