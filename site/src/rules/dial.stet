@@ -1,0 +1,123 @@
+// A dial to mend. Its maker cuts a plate from the blank, by the same rules as the player, and
+// prints the stations where that plate tunes them.
+import random { Rng }
+import ./broadcast { Broadcast }
+import ./model { Model }
+import ./overlap { Curve, Degree, curve_of, full_turn }
+import ./plate { Plate }
+import ./point { polar }
+import ./snip { Snip }
+import ./station { Station, is_mended }
+import ./tuning { Stray, landing }
+
+// Each model has this many dials, which is few enough for a test to make them all.
+pub const dials_a_model = 50
+pub type Serial = Int where 1 <= it <= dials_a_model
+
+// The uncut blank brings every station in by this degree.
+const bunched_within = 60
+
+// This leaves room to print each name.
+const least_gap = 20
+
+const max_attempts = 500
+
+pub type Dial {
+  pub readonly maker: Plate,
+  pub readonly stations: List<Station>,
+  pub readonly stray: Stray,
+}
+  claim @stations.size == @maker.model.station_count
+  // The dial can be mended, since its maker's plate does it.
+  claim is_mended(@stations, curve_of(@maker))
+  claim are_spaced(@stations)
+  claim are_bunched(@stations, curve_of(Plate(@maker.model)))
+
+fn are_spaced(stations: [Station]) -> Bool {
+  claim result
+    == every i in 1..stations.size { stations[i - 1].mark + least_gap <= stations[i].mark }
+
+  for i in 1..stations.size {
+    if stations[i - 1].mark + least_gap > stations[i].mark { return false }
+  }
+
+  true
+}
+
+fn are_bunched(stations: [Station], curve: Curve) -> Bool {
+  stations.all(station => {
+    landing(curve, station.overlap) is some(at) and at <= bunched_within and at < station.mark
+  })
+}
+
+// The same model and serial number always give the same dial.
+pub fn Dial.new(model: Model, serial: Serial) -> Dial {
+  claim result.maker.model == model
+
+  var rng = random.stream(Int(model), serial)
+  inherited = curve_of(Plate(model))
+  for _ in 0..max_attempts {
+    maker = propose_plate(model, edit rng) else continue
+    curve = curve_of(maker)
+    stations = propose_stations(model.station_count, curve, edit rng)
+    is_sound = stations.size == model.station_count
+      and is_mended(stations, curve)
+      and are_spaced(stations)
+      and are_bunched(stations, inherited)
+    if is_sound and is_fair(stations, curve) {
+      // This puts the far end of the dial at 533 kHz, as on a real medium-wave set.
+      return Dial { maker, stations, stray: max(curve[full_turn] / 8, 1) }
+    }
+  }
+
+  panic("no dial was found, though the tests make every one")
+}
+
+// Cuts along the chords of a widening spiral, which is roughly the shape that real makers used.
+fn propose_plate(model: Model, edit rng: Rng) -> Plate? {
+  claim if result is some(plate) { plate.model == model }
+
+  var plate = Plate(model)
+  _ = plate.remount(rng.below(min(model.holes().size, 2))) catch _ { return none }
+  (narrow, wide) = (F64(rng.between(24, 44)), F64(rng.between(70, 125)))
+  step = F64(rng.between(140, 175)) / F64(model.maker_snips)
+  var from = plate.spindle() + polar(narrow, 0.0)
+  for i in 1..=model.maker_snips {
+    invariant plate.model == model
+
+    degrees = F64(i) * step + F64(rng.between(-10, 5))
+    radius = narrow + (wide - narrow) * degrees / 180.0 + F64(rng.between(-5, 5))
+    to = plate.spindle() + polar(radius, degrees)
+    if not cut_off_some(edit plate, Snip { from, to }) { return none }
+    from = to
+  }
+
+  plate
+}
+
+// Returns false unless the snip is allowed, and takes off a piece that's worth cutting.
+fn cut_off_some(edit plate: Plate, snip: Snip) -> Bool {
+  claim plate.model == old plate.model
+
+  area = plate.outline().area()
+  _ = plate.cut(snip) catch _ { return false }
+  plate.outline().area() < area - 200.0
+}
+
+fn propose_stations(count: Int, curve: Curve, edit rng: Rng) -> List<Station> {
+  var stations = List<Station>()
+  for i, broadcast in rng.sample(Broadcast.all, count) {
+    spread = if count > 4 { 26 + 140 * i / (count - 1) } else { 40 + 120 * i / (count - 1) }
+    mark = spread + rng.between(-4, 4)
+    reach = (curve[mark + 6] - curve[mark - 6]).abs()
+    stations.push(Station { broadcast, mark, overlap: curve[mark], reach })
+  }
+
+  stations
+}
+
+// Where the curve is nearly level, a hair's breadth of metal moves a station by many degrees. So it
+// has to climb by 4 mm² a degree through every mark.
+fn is_fair(stations: [Station], curve: Curve) -> Bool {
+  stations.all(station => curve[station.mark + 1] - curve[station.mark - 1] >= 800)
+}

@@ -1,0 +1,42 @@
+// A station's printed mark, and whether a plate brings it in there.
+import ./broadcast { Broadcast }
+import ./overlap { Area, Curve, Degree }
+import ./tuning { landing }
+
+// `overlap` is what tunes it in, and it's heard faintly up to `reach` either side of that.
+pub data Station { key broadcast: Broadcast, mark: Degree, overlap: Area, reach: Area }
+
+// How a station sits against its mark, in degrees.
+pub type Fit = on_mark | early(Int) | late(Int) | off_dial
+
+pub fn Station.fit(self, curve: Curve) -> Fit {
+  claim match result {
+    :on_mark => landing(curve, @overlap) == some(@mark)
+    :early(by) => by > 0 and landing(curve, @overlap) is some(at) and at + by == @mark
+    :late(by) => by > 0 and landing(curve, @overlap) is some(at) and at - by == @mark
+    :off_dial => landing(curve, @overlap) is none
+  }
+
+  at = landing(curve, @overlap) else return :off_dial
+  if at < @mark { :early(@mark - at) } else if at > @mark { :late(at - @mark) } else { :on_mark }
+}
+
+pub fn is_mended(stations: [Station], curve: Curve) -> Bool {
+  claim result
+    == every station in stations { landing(curve, station.overlap) == some(station.mark) }
+
+  stations.all(station => station.fit(curve) == :on_mark)
+}
+
+// Nobody is told that a station is on its mark unless the plates really pass through its overlap
+// within a degree of there.
+pub proof fn a_mended_dial_tells_the_truth(stations: [Station], curve: Curve) {
+  require is_mended(stations, curve)
+
+  claim every station in stations {
+    if 0 < station.mark < 180 {
+      curve[station.mark - 1] < station.overlap
+        and station.overlap <= max(curve[station.mark], curve[station.mark + 1])
+    }
+  }
+}
