@@ -65,3 +65,20 @@ pub fn Outline.shared_with(take self, other: Outline) -> Outline {
 
   shared
 }
+
+// How far it is from a place inside the outline to its edge, along a direction of length 1.
+pub fn Outline.distance_to_edge(self, place: Point, direction: Point) -> F64 {
+  var previous = @corners.last() else return 0.0
+  var nearest = F64.infinity()
+  for corner in @corners {
+    edge = corner - previous
+    closing_speed = -edge.cross(direction)
+    if closing_speed > 0.0 {
+      nearest = min(nearest, edge.cross(place - previous) / closing_speed)
+    }
+
+    previous = corner
+  }
+
+  nearest
+}

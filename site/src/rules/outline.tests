@@ -2,6 +2,7 @@ const square = rectangle(-10.0, -10.0, 10.0, 10.0)
 
 expect square.area() == 400.0
 expect Outline { corners: [] }.area() == 0.0
+expect square.distance_to_edge(point(4.0, 0.0), point(-1.0, 0.0)) == 14.0
 
 test "an outline turns clockwise" {
   turned = rectangle(0.0, 0.0, 4.0, 1.0).turned(90.0)

@@ -1,0 +1,30 @@
+.mat {
+  border-radius: 14px;
+  background: radial-gradient(120% 110% at 45% 25%, #1f4a40, #122e29);
+  box-shadow: inset 0 0 0 1px #ffffff1a, 0 10px 30px #0007;
+  overflow: hidden;
+}
+
+.ruling { fill: none; stroke: #bfe8d6; stroke-opacity: 0.13; stroke-width: 0.3; }
+.blank { fill: #0000001c; stroke: #bfe8d655; stroke-width: 0.35; stroke-dasharray: 1.5 1.5; }
+
+.plate {
+  fill: url(#brass);
+  stroke: #fbe9b4;
+  stroke-width: 0.4;
+  stroke-linejoin: round;
+}
+
+.guide line { stroke: var(--station); stroke-width: 0.6; }
+.guide line.shade { stroke: #10201c; stroke-opacity: 0.6; stroke-width: 1.3; }
+.tag rect { fill: #0d1f1b; stroke: var(--station); stroke-width: 0.5; }
+.tag text { fill: var(--station); font-size: 5px; font-weight: 700; text-anchor: middle; }
+.on-mark .tag rect { fill: var(--station); }
+.on-mark .tag text { fill: #0d1f1b; }
+
+.spindle circle { fill: #d5dbe0; stroke: #39424a; stroke-width: 0.7; }
+.spindle path { stroke: #39424a; stroke-width: 1.2; stroke-linecap: round; }
+
+@media (max-width: 560px) {
+  .tag { scale: 1.35; }
+}

@@ -1,0 +1,76 @@
+// The cutting mat, with the moving plate lying flat on it. Its units are millimeters.
+import ../rules/model { hem }
+import ../rules/point { Point, point, polar }
+import ../rules/station { Fit, Station }
+import ../workshop
+import ./drawing { Shape, translate }
+
+const left = -122.0
+const top = -122.0
+const width = 244.0
+const height = 148.0
+
+pub view Bench() {
+  <div class="mat">
+    <svg id="bench" viewBox="{left} {top} {width} {height}" role="group" aria-label="Cutting mat">
+      <Mat/>
+      <Shape class="blank" outline={workshop.model.blank()}/>
+      <Shape class="plate" outline={workshop.plate.outline()}/>
+      for station in workshop.dial.stations { <Guide station={station}/> }
+      <g class="spindle" transform={translate(workshop.plate.spindle())}>
+        <circle r="5"/>
+        <path d="M -3 1.5 L 3 -1.5"/>
+      </g>
+    </svg>
+  </div>
+}
+
+view Mat() {
+  <defs>
+    <pattern id="squares" width="10" height="10" patternUnits="userSpaceOnUse">
+      <path class="ruling" d="M 0 0 H 10 V 10 H 0 Z"/>
+    </pattern>
+    <linearGradient id="brass" gradientUnits="userSpaceOnUse" x1="-90" y1="-100" x2="90" y2="30">
+      <stop offset="0" stop-color="#b9883a"/>
+      <stop offset="0.4" stop-color="#f0d48a"/>
+      <stop offset="0.6" stop-color="#d9ae58"/>
+      <stop offset="1" stop-color="#a9762c"/>
+    </linearGradient>
+  </defs>
+  <rect x={left} y={top} width={width} height={height} fill="url(#squares)"/>
+}
+
+// Where the fixed plate's edge lies when the knob is at a station's mark. Only the metal before
+// this line has reached the fixed plate by then.
+view Guide(station: Station) {
+  live direction = polar(1.0, F64(station.mark))
+  live start = workshop.plate.spindle() + point(0.0, hem).turned(F64(station.mark))
+  live rim = workshop.model.blank().distance_to_edge(@start, @direction)
+  live end = within_mat(@start + @direction * (@rim + 9.0))
+  live fit = station.fit(workshop.curve)
+
+  <g class="guide station-{station.broadcast.name}" class.on-mark={@fit == :on_mark}>
+    <line class="shade" x1={@start.x} y1={@start.y} x2={@end.x} y2={@end.y}/>
+    <line x1={@start.x} y1={@start.y} x2={@end.x} y2={@end.y}/>
+    <g transform={translate(@end)}>
+      <g class="tag">
+        <rect x="-13" y="-4.5" width="26" height="9" rx="4.5"/>
+        <text y="1.8">"{station.broadcast.initial()} {in_brief(@fit)}"</text>
+      </g>
+    </g>
+  </g>
+}
+
+// A tag needs room on each side of its middle.
+fn within_mat(place: Point) -> Point {
+  point(place.x.clamp(left + 18.0, left + width - 18.0), max(place.y, top + 8.0))
+}
+
+fn in_brief(fit: Fit) -> Text {
+  match fit {
+    :on_mark => "✓"
+    :early(degrees) => "−{degrees}°"
+    :late(degrees) => "+{degrees}°"
+    :off_dial => "lost"
+  }
+}
