@@ -29,7 +29,7 @@ main svg[role] { display: block; width: 100%; height: auto; user-select: none; }
 .station-fathom { --station: #5fe0dc; }
 .station-derby { --station: #a6e570; }
 
-.workshop { max-width: 1480px; margin-inline: auto; padding: 12px 24px 20px; }
+.workshop { max-width: 1480px; margin-inline: auto; padding: 12px 24px 20px; background: none; color: inherit; }
 
 .workshop > header {
   display: flex;

@@ -1,0 +1,28 @@
+// Ways for the page tests to work the page and read it back.
+import test_tabs { BrowserTab, css }
+
+pub fn number(tab: BrowserTab, selector: Str, attribute: Str) -> F64 {
+  text = tab.attribute(css(selector), attribute) else panic("{selector} has no {attribute}")
+  text.to_float() else panic("{text} isn't a number")
+}
+
+pub fn corners(tab: BrowserTab, selector: Str) -> List<(F64, F64)> {
+  text = tab.attribute(css(selector), "points") else panic("{selector} has no points")
+  text.words().list().map(pair => {
+    (x, y) = pair.cut(',')
+    (x.to_float() else panic("no x"), y?.to_float() else panic("no y"))
+  })
+}
+
+// Reads a height in the graph against the numbers on its axis, in mm².
+pub fn area_at_height(tab: BrowserTab, y: F64) -> F64 {
+  highest = tab.texts(css(".area")).last()?.to_float() else panic("the graph has no axis")
+  (224.0 - y) / 196.0 * highest * 100.0
+}
+
+pub fn graphed_area(tab: BrowserTab, degree: Int) -> F64 {
+  area_at_height(tab, corners(tab, ".curve")[degree].1)
+}
+
+// Reads a place across the dial or the graph, in degrees.
+pub fn degree_at(x: F64) -> F64 { ((x - 38.0) / 2.6).round_to(1) }

@@ -1,0 +1,10 @@
+// The dial and the graph share one scale of degrees, so that each can be read against the other.
+import ../rules/overlap { full_turn }
+
+pub const width = 540.0
+pub const start = 38.0
+pub const end = 506.0
+
+pub fn x_of(degree: Int) -> F64 {
+  (start + (end - start) * F64(degree) / F64(full_turn)).round_to(2)
+}
