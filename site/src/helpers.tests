@@ -1,5 +1,7 @@
 // Ways for the page tests to work the page and read it back.
 import test_tabs { BrowserTab, css }
+import ./rules/outline { Outline }
+import ./rules/point { point }
 
 pub fn number(tab: BrowserTab, selector: Str, attribute: Str) -> F64 {
   text = tab.attribute(css(selector), attribute) else panic("{selector} has no {attribute}")
@@ -26,3 +28,26 @@ pub fn graphed_area(tab: BrowserTab, degree: Int) -> F64 {
 
 // Reads a place across the dial or the graph, in degrees.
 pub fn degree_at(x: F64) -> F64 { ((x - 38.0) / 2.6).round_to(1) }
+
+// Presses on the mat at one place and moves to another, in millimeters, without letting go.
+pub fn hold(tab: BrowserTab, from: (F64, F64), to: (F64, F64)) {
+  tab.point_at(css("#bench"), from.0, from.1)
+  tab.pointer_down()
+  tab.point_at(css("#bench"), to.0, to.1)
+}
+
+pub fn drag(tab: BrowserTab, from: (F64, F64), to: (F64, F64)) {
+  hold(tab, from, to)
+  tab.pointer_up()
+}
+
+pub fn area_of(tab: BrowserTab, selector: Str) -> F64 {
+  Outline { corners: corners(tab, selector).map(((x, y)) => point(x, y)) }.area()
+}
+
+// How high the metal on the mat reaches above its holes, to the nearest millimeter.
+pub fn plate_height(tab: BrowserTab) -> F64 {
+  (corners(tab, ".plate").map(corner => -corner.1).max() else 0.0).round()
+}
+
+pub fn note(tab: BrowserTab) -> Text { tab.texts(css(".note p")).join(" ") }

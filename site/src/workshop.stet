@@ -1,11 +1,62 @@
 // The radio that's being mended, and the plate on the bench.
 import ./rules/dial { Dial }
+import ./rules/gesture { Gesture }
 import ./rules/model { Model }
+import ./rules/outline { Outline }
 import ./rules/overlap { curve_of }
-import ./rules/plate { Plate }
+import ./rules/plate { Plate, Refusal }
+import ./rules/point { Point }
 
 pub var model = Model.wren
 pub var plate = Plate(:wren)
+pub var gesture: Gesture? = none
+
+// The pointer that began the gesture. A second finger is ignored.
+var pointer = 0
+
+// Why the last thing that the player tried wasn't done.
+pub var refusal: Refusal? = none
+
+// The piece that was just cut off, which is shown falling.
+pub var offcut: Outline? = none
 
 pub live dial = Dial(@model, 1)
-pub live curve = curve_of(@plate)
+
+// The plate as it would be if the player let go now. Every picture and figure follows this one.
+pub live draft = @gesture?.draft else @plate
+pub live settled_curve = curve_of(@plate)
+pub live curve = if @draft == @plate { @settled_curve } else { curve_of(@draft) }
+
+pub fn press(id: Int, place: Point) {
+  if @gesture is not none and id != @pointer { return }
+  @pointer = id
+  @refusal = none
+  @gesture = Gesture(@plate, place)
+}
+
+pub fn drag(id: Int, place: Point) {
+  if id == @pointer and edit @gesture is some(gesture) {
+    gesture.move_to(place)
+    @refusal = gesture.refusal
+  }
+}
+
+pub fn release(id: Int) {
+  if id != @pointer { return }
+  finished = @gesture.take() else return
+  @offcut = finished.offcut()
+  @plate = finished.draft
+}
+
+pub fn drop_gesture() {
+  @gesture = none
+  @refusal = none
+}
+
+// A button that's let go in another window is never reported.
+task drop_gesture_on_leaving {
+  loop {
+    await Window.wait_for(["blur"])
+    drop_gesture()
+  }
+}

@@ -7,7 +7,7 @@ import ./snip { Snip }
 
 pub const max_snips = 12
 
-pub type Refusal = unworkable | too_near_spindle | too_many_snips | hole_is_gone
+pub type Refusal = unworkable | misses_plate | too_near_spindle | too_many_snips | hole_is_gone
 
 pub type Plate { pub readonly model: Model, pub readonly hole: Int, pub readonly snips: List<Snip> }
   claim 0 <= @hole < @model.holes().size
@@ -28,6 +28,10 @@ pub fn Plate.outline(self) -> Outline {
   var outline = @model.blank()
   for snip in @snips { outline.clip(snip.from, snip.to) }
   outline
+}
+
+pub fn Plate.is_crossed_by(self, snip: Snip) -> Bool {
+  @outline().corners.any(corner => snip.margin(corner) < -0.01)
 }
 
 pub fn Plate.cut(edit self, snip: Snip) {

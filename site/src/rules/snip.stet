@@ -36,3 +36,10 @@ fn is_on_bench(place: Point) -> Bool {
   bench_top_left.x <= place.x <= bench_bottom_right.x
     and bench_top_left.y <= place.y <= bench_bottom_right.y
 }
+
+pub fn onto_bench(place: Point) -> Point {
+  point(
+    place.x.clamp(bench_top_left.x, bench_bottom_right.x),
+    place.y.clamp(bench_top_left.y, bench_bottom_right.y),
+  )
+}

@@ -5,6 +5,8 @@
   overflow: hidden;
 }
 
+svg { touch-action: none; cursor: crosshair; }
+
 .ruling { fill: none; stroke: #bfe8d6; stroke-opacity: 0.13; stroke-width: 0.3; }
 .blank { fill: #0000001c; stroke: #bfe8d655; stroke-width: 0.35; stroke-dasharray: 1.5 1.5; }
 
@@ -15,6 +17,18 @@
   stroke-linejoin: round;
 }
 
+.doomed { fill: url(#brass); opacity: 0.25; }
+
+.offcut {
+  fill: url(#brass);
+  opacity: 0;
+  transform-box: fill-box;
+  transform-origin: center;
+}
+
+.stroke { stroke: #fff; stroke-width: 0.8; stroke-linecap: round; }
+.stroke.refused { stroke: var(--needle); stroke-dasharray: 2 2; }
+
 .guide line { stroke: var(--station); stroke-width: 0.6; }
 .guide line.shade { stroke: #10201c; stroke-opacity: 0.6; stroke-width: 1.3; }
 .tag rect { fill: #0d1f1b; stroke: var(--station); stroke-width: 0.5; }
@@ -24,6 +38,15 @@
 
 .spindle circle { fill: #d5dbe0; stroke: #39424a; stroke-width: 0.7; }
 .spindle path { stroke: #39424a; stroke-width: 1.2; stroke-linecap: round; }
+
+@media (prefers-reduced-motion: no-preference) {
+  .offcut { animation: fall 0.7s cubic-bezier(0.5, 0, 0.9, 0.6); }
+}
+
+@keyframes fall {
+  from { opacity: 0.7; }
+  to { opacity: 0; transform: translateY(70px) rotate(-14deg); }
+}
 
 @media (max-width: 560px) {
   .tag { scale: 1.35; }

@@ -10,13 +10,40 @@ const top = -122.0
 const width = 244.0
 const height = 148.0
 
+fn place_of(event: PointerEvent) -> Point {
+  point(left, top) + point(event.x, event.y) * (width / event.width)
+}
+
 pub view Bench() {
   <div class="mat">
-    <svg id="bench" viewBox="{left} {top} {width} {height}" role="group" aria-label="Cutting mat">
+    <svg
+      id="bench"
+      viewBox="{left} {top} {width} {height}"
+      role="group"
+      aria-label="Cutting mat"
+      on.pointerdown={if event.button == 0 { workshop.press(event.id, place_of(event)) }}
+      on.pointermove={workshop.drag(event.id, place_of(event))}
+      on.pointerup={workshop.release(event.id)}
+      on.pointercancel={workshop.drop_gesture()}
+    >
       <Mat/>
       <Shape class="blank" outline={workshop.model.blank()}/>
-      <Shape class="plate" outline={workshop.plate.outline()}/>
+      if workshop.gesture is not none { <Shape class="doomed" outline={workshop.plate.outline()}/> }
+      if workshop.offcut is some(offcut) {
+        <Shape key={workshop.plate.snips.size} class="offcut" outline={offcut}/>
+      }
+      <Shape class="plate" outline={workshop.draft.outline()}/>
       for station in workshop.dial.stations { <Guide station={station}/> }
+      if workshop.gesture is some(gesture) {
+        <line
+          class="stroke"
+          class.refused={gesture.refusal is not none}
+          x1={gesture.start.x}
+          y1={gesture.start.y}
+          x2={gesture.pointer.x}
+          y2={gesture.pointer.y}
+        />
+      }
       <g class="spindle" transform={translate(workshop.plate.spindle())}>
         <circle r="5"/>
         <path d="M -3 1.5 L 3 -1.5"/>

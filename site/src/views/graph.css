@@ -12,6 +12,7 @@ text { fill: #a5b2bf; font-size: 11.5px; }
 .rule { stroke: #ffffff17; }
 
 .under-curve { fill: var(--brass); opacity: 0.11; }
+.curve-before { fill: none; stroke: #ffffff55; stroke-width: 1.2; stroke-dasharray: 4 4; }
 .curve { fill: none; stroke: var(--brass); stroke-width: 2.5; stroke-linejoin: round; }
 
 .target line { stroke: var(--station); stroke-width: 1.3; stroke-dasharray: 2 4; }

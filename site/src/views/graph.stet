@@ -12,8 +12,8 @@ const top = 28.0
 const bottom = 224.0
 const square_centimeter = 10_000
 
-// The graph has four rows, and this is the area that each stands for.
-live row = row_to_fit(max(workshop.curve.max() else 0, highest_station()))
+// The graph has four rows, and this is the area that each stands for. It holds still during a drag.
+live row = row_to_fit(max(workshop.settled_curve.max() else 0, highest_station()))
 
 fn highest_station() -> Area {
   workshop.dial.stations.map(station => station.overlap).max() else 0
@@ -45,6 +45,9 @@ pub view Graph() {
     >
       <Axes/>
       <polygon class="under-curve" points="{scale.start},{bottom} {@line} {scale.end},{bottom}"/>
+      if workshop.gesture is not none {
+        <polyline class="curve-before" points={plotted(workshop.settled_curve)}/>
+      }
       <polyline class="curve" points={@line}/>
       for station in workshop.dial.stations { <Target station={station}/> }
     </svg>

@@ -1,0 +1,50 @@
+import test_tabs { css, open_tab }
+import ../helpers { area_of, drag, graphed_area, hold, note, plate_height }
+
+with test_tabs
+
+test "a drag snips the plate, and the graph bends before the pointer is let go" {
+  tab = open_tab("/")
+  hold(tab, (-60.0, -30.0), (60.0, -30.0))
+
+  // At 180°, a strip that's 24 deep and about 196 wide lies over the fixed plate.
+  expect graphed_area(tab, 180).is_near(4700.0, 60.0)
+  expect tab.count(css(".curve-before")) == 1
+  tab.pointer_up()
+  expect plate_height(tab) == 30.0 and tab.count(css(".curve-before")) == 0
+  expect graphed_area(tab, 180).is_near(4700.0, 60.0)
+
+  // The whole blank is 16,888 mm².
+  expect (area_of(tab, ".plate") + area_of(tab, ".offcut")).is_near(16_888.0, 3.0)
+}
+
+test "a click, or a drag through the spindle, leaves the plate whole" {
+  tab = open_tab("/")
+  drag(tab, (-40.0, -40.0), (-38.0, -40.0))
+  expect plate_height(tab) == 100.0
+  drag(tab, (-60.0, -3.0), (60.0, -3.0))
+  expect plate_height(tab) == 100.0 and note(tab).starts_with("That’s too near the spindle.")
+  drag(tab, (-60.0, -30.0), (60.0, -30.0))
+  expect not note(tab).contains("spindle")
+}
+
+test "Escape drops a snip that's half made" {
+  tab = open_tab("/")
+  hold(tab, (-60.0, -30.0), (60.0, -30.0))
+  tab.press("escape")
+  tab.point_at(css("#bench"), 60.0, -40.0)
+  tab.pointer_up()
+  expect plate_height(tab) == 100.0
+}
+
+test "an interrupted touch cuts nothing, and a second finger doesn't take over" {
+  tab = open_tab("/")
+  tab.finger_down(css("#bench"), -60.0, -30.0)
+  tab.finger_move(css("#bench"), 60.0, -30.0)
+  tab.finger_down(css("#bench"), 20.0, -80.0, finger: 2)
+  tab.finger_move(css("#bench"), 60.0, -80.0, finger: 2)
+  tab.finger_up(finger: 2)
+  expect plate_height(tab) == 30.0
+  tab.cancel_touch()
+  expect plate_height(tab) == 100.0
+}

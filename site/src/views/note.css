@@ -1,0 +1,15 @@
+/* Its height is fixed, so that the mat never moves under the pointer when the words change. */
+.note {
+  display: flex;
+  align-items: center;
+  gap: 14px;
+  height: 4.25rem;
+  padding-inline: 16px;
+  border-radius: 10px;
+  background: #f1e3c0;
+  color: #33261a;
+  font: 1.05rem / 1.3 var(--font-heading);
+}
+
+.note.refused { background: #ffd2c2; }
+p { flex: 1; margin: 0; }
