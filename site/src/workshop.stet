@@ -1,6 +1,7 @@
 // The radio that's being mended, and the plate on the bench.
 import ./rules/dial { Dial }
 import ./rules/gesture { Gesture }
+import ./rules/handle { Handle, handle_near }
 import ./rules/model { Model }
 import ./rules/outline { Outline }
 import ./rules/overlap { curve_of }
@@ -9,6 +10,7 @@ import ./rules/point { Point }
 
 pub var model = Model.wren
 pub var plate = Plate(:wren)
+pub var selected: Handle? = none
 pub var gesture: Gesture? = none
 
 // The pointer that began the gesture. A second finger is ignored.
@@ -27,16 +29,18 @@ pub live draft = @gesture?.draft else @plate
 pub live settled_curve = curve_of(@plate)
 pub live curve = if @draft == @plate { @settled_curve } else { curve_of(@draft) }
 
-pub fn press(id: Int, place: Point) {
+// Picks up a handle that's within `radius` of the place, or else begins a new snip there.
+pub fn press(id: Int, place: Point, radius: F64) {
   if @gesture is not none and id != @pointer { return }
   @pointer = id
   @refusal = none
-  @gesture = Gesture(@plate, place)
+  @selected = handle_near(@plate, @selected, place, radius)
+  @gesture = Gesture(@plate, @selected, place)
 }
 
-pub fn drag(id: Int, place: Point) {
+pub fn drag(id: Int, place: Point, is_fine: Bool) {
   if id == @pointer and edit @gesture is some(gesture) {
-    gesture.move_to(place)
+    gesture.move_to(place, is_fine: is_fine)
     @refusal = gesture.refusal
   }
 }
@@ -45,6 +49,10 @@ pub fn release(id: Int) {
   if id != @pointer { return }
   finished = @gesture.take() else return
   @offcut = finished.offcut()
+  if @offcut is not none {
+    @selected = Handle { snip: @plate.snips.size, grip: :middle }
+  }
+
   @plate = finished.draft
 }
 

@@ -1,36 +1,53 @@
-// One drag on the mat. It works on a draft of the plate, so it can be dropped at any moment.
+// One drag on the mat, which makes a snip or moves one. It works on a draft of the plate, so it can
+// be dropped at any moment.
+import ./handle { Handle }
 import ./outline { Outline }
 import ./plate { Plate, Refusal }
 import ./point { Point }
 import ./snip { Snip, onto_bench, shortest }
 
+// A fine drag goes this much of the way that the pointer does.
+const fine_gearing = 0.125
+
 pub type Gesture {
   before: Plate,
+  pub readonly handle: Handle?,
   pub readonly start: Point,
-  pub readonly pointer: Point,
+  pub readonly end: Point,
+  pointer: Point,
   pub readonly draft: Plate,
   pub readonly refusal: Refusal? = none,
 }
-  claim @draft.model == @before.model and @draft.hole == @before.hole
 
-pub fn Gesture.new(plate: Plate, place: Point) -> Gesture {
-  Gesture { before: plate, start: onto_bench(place), pointer: onto_bench(place), draft: plate }
+// Without a handle, it draws a new snip.
+pub fn Gesture.new(plate: Plate, handle: Handle?, place: Point) -> Gesture {
+  Gesture { before: plate, handle, start: place, end: place, pointer: place, draft: plate }
 }
 
-pub fn Gesture.move_to(edit self, place: Point) {
-  @pointer = onto_bench(place)
-  @draft = @before
+pub fn Gesture.move_to(edit self, place: Point, is_fine: Bool = false) {
+  @end += (place - @pointer) * (if is_fine { fine_gearing } else { 1.0 })
+  @pointer = place
   @refusal = none
+  _ = {
+    if @handle is some(handle) { @move_snip(copy handle) } else { @draw_snip() }
+  } catch refusal {
+    @refusal = refusal
+  }
+}
+
+// If the snip can't go there, it stays at the last place where it could.
+fn Gesture.move_snip(edit self, handle: Handle) {
+  @draft.recut(handle.snip, handle.grip.move(@before.snips[handle.snip], @end - @start))
+}
+
+fn Gesture.draw_snip(edit self) {
+  @draft = @before
+  snip = Snip.along(onto_bench(@start), onto_bench(@end), @before.spindle())
 
   // Until the line has some length, this is only a tap.
-  if (@pointer - @start).length() < shortest { return }
-  snip = Snip.along(@start, @pointer, @before.spindle())
-  if not @before.is_crossed_by(snip) {
-    @refusal = :misses_plate
-    return
-  }
-
-  _ = @draft.cut(snip) catch refusal { @refusal = refusal }
+  if snip.length() < shortest { return }
+  if not @before.is_crossed_by(snip) { fail Refusal.misses_plate }
+  @draft.cut(snip)
 }
 
 // The piece that falls away, if this makes a new snip.

@@ -1,7 +1,7 @@
 import ./point { point }
 
 fn dragged(from: Point, to: Point) -> Gesture {
-  var gesture = Gesture(Plate(:starling), from)
+  var gesture = Gesture(Plate(:starling), none, from)
   gesture.move_to(to)
   gesture
 }
@@ -30,4 +30,28 @@ test "a line that misses the plate, or grazes the spindle, cuts nothing" {
 test "a pointer that leaves the mat stays at its edge" {
   gesture = dragged(point(0.0, -48.0), point(900.0, -48.0))
   expect gesture.draft.snips.map(snip => snip.to) == [point(116.0, -48.0)]
+}
+
+// It's held a little off its middle, as it would be by hand.
+fn holding_a_level_snip() -> Gesture {
+  plate = dragged(point(0.0, -48.0), point(30.0, -48.0)).draft
+  Gesture(plate, Handle { snip: 0, grip: :middle }, point(15.0, -50.0))
+}
+
+test "a snip that's pushed into the spindle waits at its last safe place" {
+  var gesture = holding_a_level_snip()
+  gesture.move_to(point(15.0, -20.0))
+  gesture.move_to(point(15.0, 10.0))
+  expect gesture.refusal == :too_near_spindle and gesture.draft.snips[0].from.y == -18.0
+  gesture.move_to(point(15.0, -30.0))
+  expect gesture.refusal is none and gesture.draft.snips[0].from.y == -28.0
+  expect gesture.offcut() is none
+}
+
+test "a fine drag goes an eighth as far, and doesn't jump when it turns coarse" {
+  var gesture = holding_a_level_snip()
+  gesture.move_to(point(15.0, -42.0), is_fine: true)
+  expect gesture.draft.snips[0].from.y == -47.0
+  gesture.move_to(point(15.0, -40.0))
+  expect gesture.draft.snips[0].from.y == -45.0
 }

@@ -26,11 +26,8 @@ svg { touch-action: none; cursor: crosshair; }
   transform-origin: center;
 }
 
-.stroke { stroke: #fff; stroke-width: 0.8; stroke-linecap: round; }
-.stroke.refused { stroke: var(--needle); stroke-dasharray: 2 2; }
-
-.guide line { stroke: var(--station); stroke-width: 0.6; }
-.guide line.shade { stroke: #10201c; stroke-opacity: 0.6; stroke-width: 1.3; }
+.ray { stroke: var(--station); stroke-width: 0.6; }
+.shade { stroke: #10201c; stroke-opacity: 0.6; stroke-width: 1.3; }
 .tag rect { fill: #0d1f1b; stroke: var(--station); stroke-width: 0.5; }
 .tag text { fill: var(--station); font-size: 5px; font-weight: 700; text-anchor: middle; }
 .on-mark .tag rect { fill: var(--station); }

@@ -3,7 +3,8 @@ import ../rules/model { hem }
 import ../rules/point { Point, point, polar }
 import ../rules/station { Fit, Station }
 import ../workshop
-import ./drawing { Shape, translate }
+import ./drawing { Line, Shape, translate }
+import ./snips { Snips }
 
 const left = -122.0
 const top = -122.0
@@ -14,6 +15,12 @@ fn place_of(event: PointerEvent) -> Point {
   point(left, top) + point(event.x, event.y) * (width / event.width)
 }
 
+fn press(event: PointerEvent) {
+  if event.button != 0 { return }
+  pixels = if event.touch { 22.0 } else { 14.0 }
+  workshop.press(event.id, place_of(event), pixels * width / event.width)
+}
+
 pub view Bench() {
   <div class="mat">
     <svg
@@ -21,8 +28,8 @@ pub view Bench() {
       viewBox="{left} {top} {width} {height}"
       role="group"
       aria-label="Cutting mat"
-      on.pointerdown={if event.button == 0 { workshop.press(event.id, place_of(event)) }}
-      on.pointermove={workshop.drag(event.id, place_of(event))}
+      on.pointerdown={press(event)}
+      on.pointermove={workshop.drag(event.id, place_of(event), event.shift)}
       on.pointerup={workshop.release(event.id)}
       on.pointercancel={workshop.drop_gesture()}
     >
@@ -34,16 +41,7 @@ pub view Bench() {
       }
       <Shape class="plate" outline={workshop.draft.outline()}/>
       for station in workshop.dial.stations { <Guide station={station}/> }
-      if workshop.gesture is some(gesture) {
-        <line
-          class="stroke"
-          class.refused={gesture.refusal is not none}
-          x1={gesture.start.x}
-          y1={gesture.start.y}
-          x2={gesture.pointer.x}
-          y2={gesture.pointer.y}
-        />
-      }
+      <Snips/>
       <g class="spindle" transform={translate(workshop.plate.spindle())}>
         <circle r="5"/>
         <path d="M -3 1.5 L 3 -1.5"/>
@@ -77,8 +75,8 @@ view Guide(station: Station) {
   live fit = station.fit(workshop.curve)
 
   <g class="guide station-{station.broadcast.name}" class.on-mark={@fit == :on_mark}>
-    <line class="shade" x1={@start.x} y1={@start.y} x2={@end.x} y2={@end.y}/>
-    <line x1={@start.x} y1={@start.y} x2={@end.x} y2={@end.y}/>
+    <Line class="shade" from={@start} to={@end}/>
+    <Line class="ray" from={@start} to={@end}/>
     <g transform={translate(@end)}>
       <g class="tag">
         <rect x="-13" y="-4.5" width="26" height="9" rx="4.5"/>

@@ -1,0 +1,53 @@
+// The places by which a snip is picked up again. Either end swings it, and the middle slides it.
+import ./plate { Plate }
+import ./point { Point }
+import ./snip { Snip, onto_bench }
+
+pub table Grip | label: Str {
+  middle       | "middle"
+  from         | "first end"
+  to           | "second end"
+}
+
+pub data Handle { snip: Int, grip: Grip }
+
+pub fn Grip.place_on(self, snip: Snip) -> Point {
+  match self {
+    :from => snip.from
+    :to => snip.to
+    :middle => (snip.from + snip.to) / 2.0
+  }
+}
+
+// Goes as much of the step as keeps both ends on the bench.
+pub fn Grip.move(self, snip: Snip, step: Point) -> Snip {
+  match self {
+    :from => Snip { ..snip, from: onto_bench(snip.from + step) }
+    :to => Snip { ..snip, to: onto_bench(snip.to + step) }
+    :middle => {
+      first_limit = onto_bench(snip.from + step) - snip.from
+      both_limits = onto_bench(snip.to + first_limit) - snip.to
+      Snip { from: onto_bench(snip.from + both_limits), to: onto_bench(snip.to + both_limits) }
+    }
+  }
+}
+
+// Every snip shows its middle, and the selected one shows its ends too.
+pub fn grips_shown(snip: Int, selected: Handle?) -> List<Grip> {
+  if selected?.snip == snip { [:middle, :from, :to] } else { [:middle] }
+}
+
+// The nearest handle that's showing, if it's within `radius`.
+pub fn handle_near(plate: Plate, selected: Handle?, place: Point, radius: F64) -> Handle? {
+  var nearest: Handle? = none, least = radius
+  for i, snip in plate.snips {
+    for grip in grips_shown(i, selected) {
+      distance = (grip.place_on(snip) - place).length()
+      if distance > least { continue }
+      nearest = Handle { snip: i, grip }
+      least = distance
+    }
+  }
+
+  nearest
+}

@@ -1,0 +1,39 @@
+// The snips on the mat, with their handles.
+import ../rules/gesture { Gesture }
+import ../rules/handle { Handle, grips_shown }
+import ../rules/snip { Snip, onto_bench }
+import ../workshop
+import ./drawing { Line, translate }
+
+pub view Snips() {
+  for i, snip in workshop.draft.snips key i { <Cut index={i} snip={snip}/> }
+  if workshop.gesture is some(gesture) and gesture.handle is none { <Stroke gesture={gesture}/> }
+}
+
+view Cut(index: Int, snip: Snip) {
+  live beyond = (snip.to - snip.from) * (300.0 / snip.length())
+
+  <g class="snip" class.selected={workshop.selected?.snip == index}>
+    <Line class="run-on" from={snip.from - @beyond} to={snip.to + @beyond}/>
+    <Line class="span" from={snip.from} to={snip.to}/>
+    for grip in grips_shown(index, workshop.selected) {
+      <g
+        class="handle {grip.name}"
+        class.held={workshop.selected == Handle { snip: index, grip }}
+        transform={translate(grip.place_on(snip))}
+      >
+        <circle r={if grip == :middle { 3.8 } else { 2.8 }}/>
+        if grip == :middle { <text y="1.6">"{index + 1}"</text> }
+      </g>
+    }
+  </g>
+}
+
+view Stroke(gesture: Gesture) {
+  <Line
+    class="stroke"
+    class.refused={gesture.refusal is not none}
+    from={onto_bench(gesture.start)}
+    to={onto_bench(gesture.end)}
+  />
+}
