@@ -1,11 +1,13 @@
 // A game in which the player trims a radio's moving plate until every station is on its mark.
+import widgets/tooltips { Tooltips }
+import ./keys
 import ./views/bench { Bench }
 import ./views/graph { Graph }
 import ./views/note { Note }
-import ./workshop
+import ./views/tools { Tools }
 
 view Page() {
-  <div class="workshop dark" on.keydown.escape={workshop.drop_gesture()}>
+  <div class="workshop dark" on.keydown={keys.hear(event)}>
     <header>
       <h1>"Cut the Tuning Plate"</h1>
     </header>
@@ -13,10 +15,12 @@ view Page() {
       <section class="work" aria-label="Workbench">
         <Note/>
         <Bench/>
+        <Tools/>
       </section>
       <section class="results" aria-label="Radio">
         <Graph/>
       </section>
     </main>
+    <Tooltips/>
   </div>
 }

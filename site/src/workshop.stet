@@ -1,4 +1,5 @@
 // The radio that's being mended, and the plate on the bench.
+import extra/undo { History }
 import ./rules/dial { Dial }
 import ./rules/gesture { Gesture }
 import ./rules/handle { Handle, handle_near }
@@ -7,6 +8,9 @@ import ./rules/outline { Outline }
 import ./rules/overlap { curve_of }
 import ./rules/plate { Plate, Refusal }
 import ./rules/point { Point }
+
+// The smallest nudge, in millimeters.
+pub const hair = 0.1
 
 pub var model = Model.wren
 pub var plate = Plate(:wren)
@@ -21,6 +25,14 @@ pub var refusal: Refusal? = none
 
 // The piece that was just cut off, which is shown falling.
 pub var offcut: Outline? = none
+
+var history = History<Plate>.new()
+
+// The handle that the latest change nudged. A run of nudges is undone as one step.
+var nudged: Handle? = none
+
+pub live can_undo = @history.can_undo()
+pub live can_redo = @history.can_redo()
 
 pub live dial = Dial(@model, 1)
 
@@ -48,12 +60,10 @@ pub fn drag(id: Int, place: Point, is_fine: Bool) {
 pub fn release(id: Int) {
   if id != @pointer { return }
   finished = @gesture.take() else return
+  if finished.draft == @plate { return }
+  change_to(finished.draft)
   @offcut = finished.offcut()
-  if @offcut is not none {
-    @selected = Handle { snip: @plate.snips.size, grip: :middle }
-  }
-
-  @plate = finished.draft
+  if @offcut is not none { select_last_snip() }
 }
 
 pub fn drop_gesture() {
@@ -67,4 +77,81 @@ task drop_gesture_on_leaving {
     await Window.wait_for(["blur"])
     drop_gesture()
   }
+}
+
+pub fn select(handle: Handle?) { @selected = handle }
+
+fn select_last_snip() {
+  @selected = Handle { snip: @plate.snips.size - 1, grip: :middle }
+}
+
+pub fn add_snip() {
+  snip = @plate.starter_snip()
+  if try_change(edited => edited.cut(snip)) { select_last_snip() }
+}
+
+pub fn remove_snip() {
+  handle = @selected.take() else return
+  try_change(edited => edited.uncut(handle.snip))
+}
+
+// Moves the selected handle by a step, in millimeters.
+pub fn nudge(step: Point) {
+  handle = @selected else return
+  snip = handle.grip.move(@plate.snips[handle.snip], step)
+  if try_change(edited => edited.recut(handle.snip, snip), is_new_step: @nudged != handle) {
+    @nudged = handle
+  }
+}
+
+pub fn deepen(millimeters: F64) {
+  handle = @selected else return
+  nudge(@plate.snips[handle.snip].inward() * millimeters)
+}
+
+pub fn start_over() {
+  @selected = none
+  change_to(Plate(@model))
+}
+
+pub fn undo() {
+  var earlier = copy @plate
+  if @history.undo(edit earlier) { go_back_to(earlier) }
+}
+
+pub fn redo() {
+  var later = copy @plate
+  if @history.redo(edit later) { go_back_to(later) }
+}
+
+fn go_back_to(other: Plate) {
+  if other.snips.size != @plate.snips.size { @selected = none }
+  put_on_bench(other)
+}
+
+// Returns whether the plate changed. If the change was refused, the note says why.
+fn try_change(change: fn(edit Plate) fails Refusal, is_new_step: Bool = true) -> ignorable Bool {
+  drop_gesture()
+  var edited = copy @plate
+  change(edit edited) catch reason {
+    @refusal = reason
+    return false
+  }
+
+  if edited == @plate { return false }
+  if is_new_step { change_to(edited) } else { put_on_bench(edited) }
+  true
+}
+
+fn change_to(next: Plate) {
+  if next != @plate { @history.record(@plate) }
+  put_on_bench(next)
+}
+
+// Every change comes through here, so nothing that referred to the last plate outlives it.
+fn put_on_bench(next: Plate) {
+  drop_gesture()
+  @offcut = none
+  @nudged = none
+  @plate = next
 }

@@ -3,7 +3,7 @@
 import ./model { Model }
 import ./outline { Outline }
 import ./point { Point }
-import ./snip { Snip }
+import ./snip { Snip, onto_bench }
 
 pub const max_snips = 12
 
@@ -32,6 +32,17 @@ pub fn Plate.outline(self) -> Outline {
 
 pub fn Plate.is_crossed_by(self, snip: Snip) -> Bool {
   @outline().corners.any(corner => snip.margin(corner) < -0.01)
+}
+
+// A snip across the farthest corner, for someone who can't drag one.
+pub fn Plate.starter_snip(self) -> Snip {
+  arms = @outline().corners.map(corner => corner - @spindle())
+
+  // Among corners that are about as far, this prefers one at the upper left.
+  arm = arms.max_by(arm => arm.length() - (arm.x + arm.y) / 20.0) else panic("a plate has corners")
+  middle = @spindle() + arm * 0.75
+  half = arm.turned(90.0) * (20.0 / arm.length())
+  Snip.along(onto_bench(middle - half), onto_bench(middle + half), @spindle())
 }
 
 pub fn Plate.cut(edit self, snip: Snip) {

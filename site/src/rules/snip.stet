@@ -25,6 +25,9 @@ pub fn Snip.length(self) -> F64 { (@to - @from).length() }
 // How far a point is from the cut. It's negative on the side that falls away.
 pub fn Snip.margin(self, place: Point) -> F64 { (@to - @from).cross(place - @from) / @length() }
 
+// A step of one millimeter, square to the cut and into the metal that it keeps.
+pub fn Snip.inward(self) -> Point { (@to - @from).turned(90.0) / @length() }
+
 pub fn Snip.spares(self, hole: Point) -> Bool { @margin(hole) >= clearance }
 
 // Whether both ends can be reached, and told apart.

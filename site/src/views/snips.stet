@@ -21,6 +21,10 @@ view Cut(index: Int, snip: Snip) {
         class="handle {grip.name}"
         class.held={workshop.selected == Handle { snip: index, grip }}
         transform={translate(grip.place_on(snip))}
+        role="button"
+        tabindex="0"
+        aria-label="Snip {index + 1}, {grip.label}"
+        on.focus={if workshop.gesture is none { workshop.select(Handle { snip: index, grip }) }}
       >
         <circle r={if grip == :middle { 3.8 } else { 2.8 }}/>
         if grip == :middle { <text y="1.6">"{index + 1}"</text> }

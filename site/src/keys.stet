@@ -1,0 +1,54 @@
+// The keys that work anywhere on the page.
+import widgets/shortcuts { Command }
+import ./rules/point { Point, point }
+import ./workshop
+
+pub type Action = add_snip | remove_snip | undo | redo | put_down
+
+pub const commands: List<Command<Action>> = [
+  Command { id: :add_snip, label: "Add a snip", keys: "a" },
+  Command { id: :remove_snip, label: "Remove the selected snip", keys: "delete" },
+  Command { id: :undo, label: "Undo", keys: "mod+z" },
+  Command { id: :redo, label: "Redo", keys: "mod+shift+z" },
+  Command { id: :put_down, label: "Cancel a drag, or put a snip down", keys: "escape" },
+]
+
+var listener = shortcuts.Listener()
+
+pub fn hear(event: KeyEvent) {
+  if workshop.selected is not none and direction_of(event) is some(direction) {
+    event.prevent_default()
+    workshop.nudge(direction * (if event.shift { 1.0 } else { workshop.hair }))
+    return
+  }
+
+  // A Mac's Delete key sends Backspace.
+  if event.key == "Backspace" { workshop.remove_snip() }
+  if @listener.press(event, commands) is some(command) { run(command) }
+}
+
+fn run(command: Action) {
+  match command {
+    :add_snip => workshop.add_snip()
+    :remove_snip => workshop.remove_snip()
+    :undo => workshop.undo()
+    :redo => workshop.redo()
+    :put_down => if workshop.gesture is none {
+      workshop.select(none)
+    } else {
+      workshop.drop_gesture()
+    }
+  }
+}
+
+// With another modifier, an arrow key is the browser's.
+fn direction_of(event: KeyEvent) -> Point? {
+  if event.alt or event.ctrl or event.meta { return none }
+  match event.key {
+    "ArrowLeft" => point(-1.0, 0.0)
+    "ArrowRight" => point(1.0, 0.0)
+    "ArrowUp" => point(0.0, -1.0)
+    "ArrowDown" => point(0.0, 1.0)
+    else => none
+  }
+}

@@ -1,0 +1,90 @@
+import test_tabs { BrowserTab, css, open_tab }
+import ../helpers { area_of, drag, hold, note, number, plate_height }
+
+with test_tabs
+
+fn with_a_level_snip() -> BrowserTab {
+  tab = open_tab("/")
+  drag(tab, (-60.0, -30.0), (60.0, -30.0))
+  tab
+}
+
+// How far the selected snip's ends are above the holes. A pointer is only good to about a pixel, so
+// tests compare this with what it was before.
+fn end_heights(tab: BrowserTab) -> (F64, F64) {
+  (-number(tab, ".selected .span", "y1"), -number(tab, ".selected .span", "y2"))
+}
+
+fn rise_since(tab: BrowserTab, before: (F64, F64)) -> (F64, F64) {
+  now = end_heights(tab)
+  ((now.0 - before.0).round_to(3), (now.1 - before.1).round_to(3))
+}
+
+test "Deeper and Shallower move the selected handle by a tenth of a millimeter" {
+  tab = with_a_level_snip()
+  before = end_heights(tab)
+  for _ in 0..3 { tab.click("Deeper") }
+  expect rise_since(tab, before) == (-0.3, -0.3)
+  tab.click("Snip 1, second end")
+  tab.click("Shallower")
+  expect rise_since(tab, before) == (-0.3, -0.2)
+}
+
+test "the arrow keys nudge a snip, and a run of nudges is undone at once" {
+  tab = with_a_level_snip()
+  before = end_heights(tab)
+  tab.press("up")
+  tab.press("shift+up")
+  expect rise_since(tab, before) == (1.1, 1.1)
+  tab.press("ctrl+z")
+  expect rise_since(tab, before) == (0.0, 0.0)
+  tab.press("ctrl+shift+z")
+  expect rise_since(tab, before) == (1.1, 1.1)
+}
+
+test "nudges stop short of the spindle" {
+  tab = open_tab("/")
+  drag(tab, (-60.0, -10.5), (60.0, -10.5))
+  for _ in 0..5 { tab.press("shift+down") }
+  expect 8.0 <= end_heights(tab).0 < 9.0 and note(tab).contains("too near the spindle")
+}
+
+test "a snip can be made, swung and removed by the keyboard alone" {
+  tab = open_tab("/")
+  expect tab.is_disabled("Deeper") and tab.is_disabled("Remove") and tab.is_disabled("Undo")
+  whole = area_of(tab, ".plate")
+  tab.press("a")
+
+  // A chord that's 75 mm from the middle of a disk cuts off 2267 mm².
+  expect (whole - area_of(tab, ".plate")).is_near(2267.0, 15.0)
+  before = end_heights(tab)
+  tab.press_in("Snip 1, first end", "shift+down")
+  expect rise_since(tab, before) == (-1.0, 0.0)
+  tab.press("delete")
+  expect area_of(tab, ".plate") == whole and tab.is_disabled("Remove")
+}
+
+test "the thirteenth snip is refused" {
+  tab = open_tab("/")
+  for _ in 0..13 { tab.click("Add a snip") }
+  expect tab.count(css(".snip")) == 12 and note(tab).contains("12 snips at most")
+}
+
+test "a fresh blank can be undone, and a new snip ends what could be redone" {
+  tab = with_a_level_snip()
+  tab.click("Fresh blank")
+  expect plate_height(tab) == 100.0 and tab.is_disabled("Fresh blank")
+  tab.click("Undo")
+  expect plate_height(tab) == 30.0 and tab.is_enabled("Redo")
+  tab.click("Add a snip")
+  expect tab.is_disabled("Redo")
+}
+
+test "undoing or removing the snip that's being dragged ends the drag" {
+  tab = with_a_level_snip()
+  hold(tab, (0.0, -30.0), (0.0, -50.0))
+  tab.press(each("ctrl+z", "backspace"))
+  tab.point_at(css("#bench"), 0.0, -60.0)
+  tab.pointer_up()
+  expect plate_height(tab) == 100.0 and tab.count(css(".snip")) == 0
+}
