@@ -8,6 +8,7 @@
   --faded: #bfae8e;
   --brass: #e2b356;
   --glass: #14110d;
+  --shared: #e0752d;
   --needle: #ff6a4d;
 }
 

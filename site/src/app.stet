@@ -2,6 +2,7 @@
 import widgets/tooltips { Tooltips }
 import ./keys
 import ./views/bench { Bench }
+import ./views/cabinet { Cabinet }
 import ./views/graph { Graph }
 import ./views/note { Note }
 import ./views/tools { Tools }
@@ -18,6 +19,7 @@ view Page() {
         <Tools/>
       </section>
       <section class="results" aria-label="Radio">
+        <Cabinet/>
         <Graph/>
       </section>
     </main>

@@ -51,3 +51,9 @@ pub fn plate_height(tab: BrowserTab) -> F64 {
 }
 
 pub fn note(tab: BrowserTab) -> Text { tab.texts(css(".note p")).join(" ") }
+
+pub fn tune_to(tab: BrowserTab, degree: Int) {
+  tab.press_in("Tuning knob", "home")
+  for _ in 0..degree / 10 { tab.press("shift+right") }
+  for _ in 0..degree % 10 { tab.press("right") }
+}

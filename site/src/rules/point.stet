@@ -9,6 +9,11 @@ pub fn Point.length(self) -> F64 { (@x * @x + @y * @y).sqrt() }
 // This is positive if `other` points to the right of this step, as seen on the screen.
 pub fn Point.cross(self, other: Point) -> F64 { @x * other.y - @y * other.x }
 
+// The shorter turn from this direction to the other, which is positive if it's clockwise.
+pub fn Point.degrees_to(self, other: Point) -> F64 {
+  @cross(other).atan2(@x * other.x + @y * other.y).to_degrees()
+}
+
 // Turns clockwise about the origin, as SVG's `rotate` does.
 pub fn Point.turned(self, degrees: F64) -> Point {
   (sine, cosine) = (degrees.to_radians().sin(), degrees.to_radians().cos())

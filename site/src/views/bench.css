@@ -17,6 +17,11 @@ svg { touch-action: none; cursor: crosshair; }
   stroke-linejoin: round;
 }
 
+.hatch { fill: var(--shared); opacity: 0.55; }
+.shared { fill: url(#hatching); }
+.swatch { fill: #dcb25d; }
+.legend text { fill: #b4d3c6; font-size: 4.4px; }
+
 .doomed { fill: url(#brass); opacity: 0.25; }
 
 .offcut {
@@ -47,4 +52,5 @@ svg { touch-action: none; cursor: crosshair; }
 
 @media (max-width: 560px) {
   .tag { scale: 1.35; }
+  .legend text { font-size: 7px; }
 }

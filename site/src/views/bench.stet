@@ -1,5 +1,7 @@
 // The cutting mat, with the moving plate lying flat on it. Its units are millimeters.
+import ../receiver
 import ../rules/model { hem }
+import ../rules/overlap { shared_metal }
 import ../rules/point { Point, point, polar }
 import ../rules/station { Fit, Station }
 import ../workshop
@@ -40,6 +42,7 @@ pub view Bench() {
         <Shape key={workshop.plate.snips.size} class="offcut" outline={offcut}/>
       }
       <Shape class="plate" outline={workshop.draft.outline()}/>
+      <SharedMetal/>
       for station in workshop.dial.stations { <Guide station={station}/> }
       <Snips/>
       <g class="spindle" transform={translate(workshop.plate.spindle())}>
@@ -63,6 +66,30 @@ view Mat() {
     </linearGradient>
   </defs>
   <rect x={left} y={top} width={width} height={height} fill="url(#squares)"/>
+}
+
+// The part that's over the fixed plate now, turned back to where it lies on the mat.
+view SharedMetal() {
+  <pattern
+    id="hatching"
+    width="2.4"
+    height="2.4"
+    patternUnits="userSpaceOnUse"
+    patternTransform="rotate(45)"
+  >
+    <rect class="hatch" width="1.2" height="2.4"/>
+  </pattern>
+  for i, piece in shared_metal(workshop.draft, receiver.angle) key i {
+    <Shape
+      class="shared"
+      outline={piece.turned(F64(receiver.angle)).moved(workshop.draft.spindle())}
+    />
+  }
+  <g class="legend" transform="translate(-116 19.5)">
+    <rect class="swatch" y="-2.5" width="7" height="5"/>
+    <rect class="shared" y="-2.5" width="7" height="5"/>
+    <text x="9.5" y="1.5">"Over the fixed plate at {receiver.angle}°"</text>
+  </g>
 }
 
 // Where the fixed plate's edge lies when the knob is at a station's mark. Only the metal before

@@ -15,6 +15,8 @@ text { fill: #a5b2bf; font-size: 11.5px; }
 .curve-before { fill: none; stroke: #ffffff55; stroke-width: 1.2; stroke-dasharray: 4 4; }
 .curve { fill: none; stroke: var(--brass); stroke-width: 2.5; stroke-linejoin: round; }
 
+.needle { stroke: var(--needle); opacity: 0.6; }
+
 .target line { stroke: var(--station); stroke-width: 1.3; stroke-dasharray: 2 4; }
 .landing { fill: var(--station); }
 .ring { fill: #171d24b0; stroke: var(--station); stroke-width: 1.6; }

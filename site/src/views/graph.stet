@@ -1,4 +1,5 @@
 // The graph of overlap against angle. Each station has a ring that the curve has to pass through.
+import ../receiver
 import ../rules/overlap { Area, Curve }
 import ../rules/point { point }
 import ../rules/station { Station }
@@ -49,6 +50,13 @@ pub view Graph() {
         <polyline class="curve-before" points={plotted(workshop.settled_curve)}/>
       }
       <polyline class="curve" points={@line}/>
+      <line
+        class="needle"
+        x1={x_of(receiver.angle)}
+        x2={x_of(receiver.angle)}
+        y1={top}
+        y2={bottom}
+      />
       for station in workshop.dial.stations { <Target station={station}/> }
     </svg>
   </div>

@@ -1,0 +1,20 @@
+// The radio itself.
+import ../receiver
+import ../workshop
+import ./face { Face }
+import ./knob { Knob }
+import ./porthole { Porthole }
+
+pub view Cabinet() {
+  <div class="cabinet {workshop.model.name}">
+    <div class="inside">
+      <Porthole/>
+      <p id="overlap">"{(F64(receiver.overlap) / 10_000.0).to_fixed(1)} cm² shared"</p>
+    </div>
+    <div class="controls">
+      <div class="knob"><Knob/></div>
+      <p id="reading"><strong>"{receiver.kilohertz}"</strong>" kHz at {receiver.angle}°"</p>
+    </div>
+    <div class="face"><Face/></div>
+  </div>
+}

@@ -1,0 +1,61 @@
+import test_tabs { BrowserTab, css, open_tab }
+import ../helpers { area_of, corners, degree_at, drag, number, plate_height, tune_to }
+
+with test_tabs
+
+fn angle(tab: BrowserTab) -> F64 { number(tab, "#knob", "aria-valuenow") }
+
+test "the dial prints each station at its mark, and the lamps are bunched at one end" {
+  tab = open_tab("/")
+  expect tab.texts(css("#dial .name")) == ["Kettle", "Beacon", "Waltz"]
+  classes = [".station-kettle", ".station-beacon", ".station-waltz"]
+  expect classes.map(it => degree_at(number(tab, "{it} .name", "x"))) == [40.0, 104.0, 161.0]
+  expect classes.map(it => degree_at(number(tab, "{it} .lamp", "cx"))) == [6.0, 23.0, 43.0]
+}
+
+test "the readings, the needle and both pictures follow the knob" {
+  tab = open_tab("/")
+  tune_to(tab, 0)
+  expect tab.texts(css("#reading, #overlap")) == ["0.0 cm² shared", "1600 kHz at 0°"]
+  tune_to(tab, 90)
+  expect tab.texts(css("#overlap")) == ["78.1 cm² shared"]
+  expect area_of(tab, "#porthole .shared").is_near(7808.0, 2.0)
+  expect area_of(tab, "#bench polygon.shared").is_near(7808.0, 2.0)
+  expect degree_at(number(tab, "#dial .needle", "x1")) == 90.0
+
+  // It's the left half that has gone in, and it now hangs to the left of the spindle.
+  expect corners(tab, "#bench polygon.shared").all(((x, y)) => x <= -6.0 and y <= 6.0)
+  expect corners(tab, "#porthole .shared").all(((x, y)) => x <= 6.0 and y >= 6.0)
+}
+
+test "the knob turns as far as it's twisted, and stops at the end" {
+  tab = open_tab("/")
+  tune_to(tab, 20)
+  tab.point_at(css("#knob"), 0.0, -30.0)
+  tab.pointer_down()
+  tab.point_at(css("#knob"), 90.0, 0.0)
+  expect angle(tab).is_near(110.0, 1.5)
+  tab.point_at(css("#knob"), 0.0, 200.0)
+  expect angle(tab) == 180.0
+  tab.pointer_up()
+  tab.point_at(css("#knob"), 30.0, 0.0)
+  expect angle(tab) == 180.0
+}
+
+test "the needle can be dragged along the dial" {
+  tab = open_tab("/")
+  tab.point_at(css("#dial"), 38.0 + 2.6 * 50.0, 60.0)
+  tab.pointer_down()
+  expect angle(tab) == 50.0
+  tab.point_at(css("#dial"), -30.0, 60.0)
+  tab.pointer_up()
+  tab.point_at(css("#dial"), 300.0, 60.0)
+  expect angle(tab) == 0.0
+}
+
+test "the knob's keys leave the selected snip alone" {
+  tab = open_tab("/")
+  drag(tab, (-60.0, -30.0), (60.0, -30.0))
+  tab.press_in("Tuning knob", "shift+up")
+  expect angle(tab) == 33.0 and plate_height(tab) == 30.0
+}
