@@ -1,7 +1,7 @@
 // A station's printed mark, and whether a plate brings it in there.
 import ./broadcast { Broadcast }
 import ./overlap { Area, Curve, Degree }
-import ./tuning { landing }
+import ./tuning { Percent, clarity, landing }
 
 // `overlap` is what tunes it in, and it's heard faintly up to `reach` either side of that.
 pub data Station { key broadcast: Broadcast, mark: Degree, overlap: Area, reach: Area }
@@ -39,4 +39,13 @@ pub proof fn a_mended_dial_tells_the_truth(stations: [Station], curve: Curve) {
         and station.overlap <= max(curve[station.mark], curve[station.mark + 1])
     }
   }
+}
+
+pub data Signal { broadcast: Broadcast, clarity: Percent }
+
+// The clearest station at this overlap. It's none if there's only static.
+pub fn signal_at(stations: [Station], overlap: Area) -> Signal? {
+  clearest = try stations.max_by(station => clarity(overlap, station.overlap, station.reach))
+  strength = clarity(overlap, clearest.overlap, clearest.reach)
+  if strength == 0 { none } else { Signal { broadcast: clearest.broadcast, clarity: strength } }
 }

@@ -13,3 +13,10 @@ test "one station that's a degree out keeps a dial from being mended" {
   expect is_mended([marked_at_90(9000), marked_at_90(9049)], steady)
   expect not is_mended([marked_at_90(9000), marked_at_90(9050)], steady)
 }
+
+test "the clearer of two neighbors is heard, and neither from far off" {
+  stations = [marked_at_90(9000), Station { ..marked_at_90(9700), broadcast: :luna }]
+  expect signal_at(stations, 9300) == Signal { broadcast: :moth, clarity: 50 }
+  expect signal_at(stations, 9500) == Signal { broadcast: :luna, clarity: 75 }
+  expect signal_at(stations, 8500) is none
+}

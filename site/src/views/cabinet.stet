@@ -4,9 +4,11 @@ import ../workshop
 import ./face { Face }
 import ./knob { Knob }
 import ./porthole { Porthole }
+import ./screen { Screen }
 
 pub view Cabinet() {
   <div class="cabinet {workshop.model.name}">
+    <Screen/>
     <div class="inside">
       <Porthole/>
       <p id="overlap">"{(F64(receiver.overlap) / 10_000.0).to_fixed(1)} cm² shared"</p>
