@@ -5,6 +5,7 @@ import ./views/bench { Bench }
 import ./views/cabinet { Cabinet }
 import ./views/graph { Graph }
 import ./views/note { Note }
+import ./views/stations { Stations }
 import ./views/tools { Tools }
 
 view Page() {
@@ -17,6 +18,7 @@ view Page() {
         <Note/>
         <Bench/>
         <Tools/>
+        <Stations/>
       </section>
       <section class="results" aria-label="Radio">
         <Cabinet/>

@@ -1,9 +1,10 @@
 // The keys that work anywhere on the page.
 import widgets/shortcuts { Command }
+import ./receiver
 import ./rules/point { Point, point }
 import ./workshop
 
-pub type Action = add_snip | remove_snip | undo | redo | put_down
+pub type Action = add_snip | remove_snip | undo | redo | put_down | sweep
 
 pub const commands: List<Command<Action>> = [
   Command { id: :add_snip, label: "Add a snip", keys: "a" },
@@ -11,6 +12,7 @@ pub const commands: List<Command<Action>> = [
   Command { id: :undo, label: "Undo", keys: "mod+z" },
   Command { id: :redo, label: "Redo", keys: "mod+shift+z" },
   Command { id: :put_down, label: "Cancel a drag, or put a snip down", keys: "escape" },
+  Command { id: :sweep, label: "Sweep the dial", keys: "s" },
 ]
 
 var listener = shortcuts.Listener()
@@ -32,6 +34,7 @@ fn run(command: Action) {
     :add_snip => workshop.add_snip()
     :remove_snip => workshop.remove_snip()
     :undo => workshop.undo()
+    :sweep => receiver.toggle_sweep()
     :redo => workshop.redo()
     :put_down => if workshop.gesture is none {
       workshop.select(none)

@@ -15,5 +15,31 @@ fn opening_angle() -> Degree {
   landing(workshop.curve, workshop.dial.stations[1].overlap) else 0
 }
 
-// The knob has a stop at each end.
-pub fn turn_to(degrees: Int) { @angle = degrees.clamp(0, full_turn) }
+// The knob has a stop at each end. A hand on it ends a sweep.
+pub fn turn_to(degrees: Int) {
+  sweep.stop()
+  @angle = degrees.clamp(0, full_turn)
+}
+
+// Turns the knob from 0° to the last station, and lingers at each one on the way.
+pub action sweep() {
+  restart if running
+
+  for degree in 0..=full_turn {
+    @angle = degree
+    stops = workshop.dial.stations.map(station => landing(workshop.curve, station.overlap))
+    if stops.last() == some(some(degree)) { return }
+    await sleep(if stops.has(some(degree)) { 2500ms } else { 45ms })
+  }
+}
+
+pub fn toggle_sweep() {
+  if sweep.running { sweep.stop() } else { sweep() }
+}
+
+// A radio that has been mended shows off.
+task celebrate {
+  restart on workshop.is_mended
+
+  if workshop.is_mended { sweep() } else { sweep.stop() }
+}

@@ -8,6 +8,7 @@ import ./rules/outline { Outline }
 import ./rules/overlap { curve_of }
 import ./rules/plate { Plate, Refusal }
 import ./rules/point { Point }
+import ./rules/station
 
 // The smallest nudge, in millimeters.
 pub const hair = 0.1
@@ -40,6 +41,7 @@ pub live dial = Dial(@model, 1)
 pub live draft = @gesture?.draft else @plate
 pub live settled_curve = curve_of(@plate)
 pub live curve = if @draft == @plate { @settled_curve } else { curve_of(@draft) }
+pub live is_mended = station.is_mended(@dial.stations, @settled_curve)
 
 // Picks up a handle that's within `radius` of the place, or else begins a new snip there.
 pub fn press(id: Int, place: Point, radius: F64) {

@@ -23,8 +23,32 @@
 
 .inside { grid-area: inside; }
 .inside :global(svg) { max-width: 84%; margin: 0 auto 5px; }
-.controls { grid-area: controls; align-self: end; }
-.knob { width: 48%; margin: 0 auto 5px; }
 .face { grid-area: face; margin-top: 6px; }
+
+.controls {
+  grid-area: controls;
+  align-self: end;
+  display: flex;
+  flex-wrap: wrap;
+  align-items: center;
+  justify-content: center;
+  gap: 6px 10px;
+}
+
+.controls p { flex-basis: 100%; }
+.knob { width: max(50%, 64px); }
+
+button {
+  width: auto;
+  padding: 7px 9px;
+  border-radius: 5px;
+  background: linear-gradient(#fff6dd, #d3bb8a);
+  box-shadow: 0 3px 0 #2a1a0e;
+  color: #33261a;
+  font-size: 0.8rem;
+  font-weight: 700;
+}
+
+button[aria-pressed="true"] { translate: 0 2px; background: #ffc65c; box-shadow: 0 0 12px #ffc65c; }
 
 p { margin: 0; font-size: 0.8rem; font-variant-numeric: tabular-nums; text-align: center; white-space: nowrap; }

@@ -15,6 +15,13 @@ pub view Cabinet() {
     </div>
     <div class="controls">
       <div class="knob"><Knob/></div>
+      <button
+        class="plain"
+        aria-pressed={receiver.sweep.running}
+        on.click={receiver.toggle_sweep()}
+      >
+        "Sweep"
+      </button>
       <p id="reading"><strong>"{receiver.kilohertz}"</strong>" kHz at {receiver.angle}°"</p>
     </div>
     <div class="face"><Face/></div>

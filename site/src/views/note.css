@@ -11,5 +11,6 @@
   font: 1.05rem / 1.3 var(--font-heading);
 }
 
+.note.mended { background: #c9eeb0; box-shadow: 0 0 28px #a6e57055; }
 .note.refused { background: #ffd2c2; }
 p { flex: 1; margin: 0; }

@@ -1,4 +1,5 @@
 // The line above the mat, which says what to do next.
+import ../rules/advice { next_task }
 import ../rules/plate { Refusal, max_snips }
 import ../workshop
 
@@ -12,14 +13,21 @@ fn explain(refusal: Refusal) -> Text {
   }
 }
 
+// This follows the plate that's been let go of, so that it isn't read aloud all through a drag.
+fn next_step() -> Text {
+  snips = workshop.plate.snips.size
+  task = next_task(workshop.dial.stations, workshop.settled_curve)
+    else return "Mended! Every station is on its mark, with {snips.with_noun("snip", "snips")}."
+
+  if snips > 0 { return task.in_words() }
+  "The stations are all bunched at one end of the dial. Drag a line across the plate to snip it, and"
+    + " spread them out."
+}
+
 pub view Note() {
-  <div class="note" class.refused={workshop.refusal is not none}>
+  <div class="note" class.refused={workshop.refusal is not none} class.mended={workshop.is_mended}>
     <p role="status">
-      if workshop.refusal is some(refusal) {
-        {explain(refusal)}
-      } else {
-        "Drag a line across the plate to snip it."
-      }
+      if workshop.refusal is some(refusal) { {explain(refusal)} } else { {next_step()} }
     </p>
   </div>
 }

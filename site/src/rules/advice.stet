@@ -1,0 +1,32 @@
+// What to work on next. Metal further round the plate reaches the fixed plate later, so the
+// stations are best set in order, from the left.
+import ./broadcast { Broadcast }
+import ./overlap { Curve }
+import ./station { Fit, Station, is_mended }
+
+// `after` is the station before this one, which is already on its mark.
+pub data Task { broadcast: Broadcast, fit: Fit, after: Broadcast? }
+
+pub fn next_task(stations: [Station], curve: Curve) -> Task? {
+  claim (result is none) == is_mended(stations, curve)
+
+  i = try stations.find_where(station => station.fit(curve) != :on_mark)
+  after = if i == 0 { none } else { some(stations[i - 1].broadcast) }
+  Task { broadcast: stations[i].broadcast, fit: stations[i].fit(curve), after }
+}
+
+pub fn Task.in_words(self) -> Text {
+  (title, line) = (@broadcast.title, @broadcast.initial())
+  place = match @after {
+    some(after) => "between lines {after.initial()} and {line}"
+    none => "below line {line}, on the left"
+  }
+
+  match @fit {
+    :early(degrees) => "{title} comes in {degrees}° early. Trim some metal {place}."
+    :late(degrees) =>
+      "{title} comes in {degrees}° late. Move a snip out, to leave more metal {place}."
+    :off_dial => "{title} is off the end of the dial. Move a snip out, to leave more metal {place}."
+    :on_mark => "{title} is on its mark."
+  }
+}

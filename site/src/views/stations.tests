@@ -1,0 +1,49 @@
+import test_tabs { BrowserTab, css, open_tab, wait }
+import ../helpers { drag, note, number }
+
+with test_tabs
+
+fn angle(tab: BrowserTab) -> F64 { number(tab, "#knob", "aria-valuenow") }
+
+test "each card says how its station sits, and tunes to it" {
+  tab = open_tab("/")
+  expect tab.texts(css(".stations li")) == [
+    "Kettle marked at 40° 34° early",
+    "Beacon marked at 104° 81° early",
+    "Waltz marked at 161° 118° early",
+  ]
+
+  tab.click(css(".station-waltz button"))
+  expect angle(tab) == 43.0 and tab.has_text(css(".program"), "Waltz: Live from the Empty Ballroom")
+}
+
+// What's left is about 200 by 20, and shares under 2800 mm², where Waltz needs 3764.
+test "a station that the plate is too small for is off the dial" {
+  tab = open_tab("/")
+  drag(tab, (-60.0, -14.0), (60.0, -14.0))
+  expect tab.texts(css(".station-waltz .fit")) == ["Off the dial"]
+  expect tab.is_disabled(css(".station-waltz button"))
+  expect tab.count(css(".station-waltz .lamp, .station-waltz .landing")) == 0
+  expect note(tab).starts_with("Kettle comes in 34° early.")
+}
+
+test "a sweep lingers at each station, and ends at the last" {
+  tab = open_tab("/")
+  tab.click("Sweep")
+  wait(2s)
+  expect angle(tab) == 6.0
+  wait(3s)
+  expect angle(tab) == 23.0
+  wait(10s)
+  expect angle(tab) == 43.0 and tab.attribute("Sweep", "aria-pressed") == "false"
+}
+
+test "a sweep stops at a second press, or a hand on the knob" {
+  tab = open_tab("/")
+  tab.press("s")
+  wait(1s)
+  if each(true, false) { tab.click("Sweep") } else { tab.press_in("Tuning knob", "right") }
+  stopped_at = angle(tab)
+  wait(10s)
+  expect angle(tab) == stopped_at
+}
