@@ -42,11 +42,12 @@ main svg[role] { display: block; width: 100%; height: auto; user-select: none; }
 
 h1 { margin: 0; font-size: 1.7rem; font-style: italic; font-weight: 600; color: var(--brass); }
 
-main {
+.job {
+  padding: 0;
   display: grid;
   grid-template-columns: minmax(0, 11fr) minmax(0, 9fr);
   align-items: start;
   gap: 22px;
 }
 
-main > section { display: grid; grid-template-columns: minmax(0, 1fr); gap: 12px; }
+.job > section { display: grid; grid-template-columns: minmax(0, 1fr); gap: 12px; }

@@ -1,10 +1,13 @@
 // A game in which the player trims a radio's moving plate until every station is on its mark.
+import widgets/dialog
+import widgets/tabs
 import widgets/tooltips { Tooltips }
 import ./keys
 import ./views/bench { Bench }
 import ./views/cabinet { Cabinet }
 import ./views/graph { Graph }
 import ./views/note { Note }
+import ./views/picker { Nameplate, Picker }
 import ./views/stations { Stations }
 import ./views/tools { Tools }
 
@@ -12,19 +15,24 @@ view Page() {
   <div class="workshop dark" on.keydown={keys.hear(event)}>
     <header>
       <h1>"Cut the Tuning Plate"</h1>
+      <Picker/>
     </header>
     <main>
-      <section class="work" aria-label="Workbench">
-        <Note/>
-        <Bench/>
-        <Tools/>
-        <Stations/>
-      </section>
-      <section class="results" aria-label="Radio">
-        <Cabinet/>
-        <Graph/>
-      </section>
+      <tabs.Panel id="radios" class="job">
+        <section class="work" aria-label="Workbench">
+          <Note/>
+          <Bench/>
+          <Tools/>
+          <Stations/>
+          <Nameplate/>
+        </section>
+        <section class="results" aria-label="Radio">
+          <Cabinet/>
+          <Graph/>
+        </section>
+      </tabs.Panel>
     </main>
+    <dialog.ConfirmDialog/>
     <Tooltips/>
   </div>
 }

@@ -2,17 +2,18 @@
 import ./rules/overlap { Degree, full_turn }
 import ./rules/station { signal_at }
 import ./rules/tuning { frequency, landing }
+import ./shelf
 import ./workshop
 
 pub var angle: Degree = opening_angle()
 
 pub live overlap = workshop.curve[@angle]
-pub live signal = signal_at(workshop.dial.stations, @overlap)
-pub live kilohertz = frequency(@overlap, workshop.dial.stray)
+pub live signal = signal_at(shelf.dial.stations, @overlap)
+pub live kilohertz = frequency(@overlap, shelf.dial.stray)
 
 // A radio is switched on at its second station, so that there's something to hear.
 fn opening_angle() -> Degree {
-  landing(workshop.curve, workshop.dial.stations[1].overlap) else 0
+  landing(workshop.curve, shelf.dial.stations[1].overlap) else 0
 }
 
 // The knob has a stop at each end. A hand on it ends a sweep.
@@ -27,7 +28,7 @@ pub action sweep() {
 
   for degree in 0..=full_turn {
     @angle = degree
-    stops = workshop.dial.stations.map(station => landing(workshop.curve, station.overlap))
+    stops = shelf.dial.stations.map(station => landing(workshop.curve, station.overlap))
     if stops.last() == some(some(degree)) { return }
     await sleep(if stops.has(some(degree)) { 2500ms } else { 45ms })
   }
@@ -37,9 +38,15 @@ pub fn toggle_sweep() {
   if sweep.running { sweep.stop() } else { sweep() }
 }
 
+task switch_on {
+  restart on shelf.model, shelf.serial
+
+  turn_to(opening_angle())
+}
+
 // A radio that has been mended shows off.
 task celebrate {
-  restart on workshop.is_mended
+  restart on shelf.model, shelf.is_mended
 
-  if workshop.is_mended { sweep() } else { sweep.stop() }
+  if shelf.is_mended { sweep() } else { sweep.stop() }
 }

@@ -1,20 +1,16 @@
-// The radio that's being mended, and the plate on the bench.
+// The hand at the bench: what it's holding, and the changes that it makes to the plate.
 import extra/undo { History }
-import ./rules/dial { Dial }
 import ./rules/gesture { Gesture }
 import ./rules/handle { Handle, handle_near }
-import ./rules/model { Model }
 import ./rules/outline { Outline }
 import ./rules/overlap { curve_of }
 import ./rules/plate { Plate, Refusal }
 import ./rules/point { Point }
-import ./rules/station
+import ./shelf
 
 // The smallest nudge, in millimeters.
 pub const hair = 0.1
 
-pub var model = Model.wren
-pub var plate = Plate(:wren)
 pub var selected: Handle? = none
 pub var gesture: Gesture? = none
 
@@ -35,21 +31,17 @@ var nudged: Handle? = none
 pub live can_undo = @history.can_undo()
 pub live can_redo = @history.can_redo()
 
-pub live dial = Dial(@model, 1)
-
 // The plate as it would be if the player let go now. Every picture and figure follows this one.
-pub live draft = @gesture?.draft else @plate
-pub live settled_curve = curve_of(@plate)
-pub live curve = if @draft == @plate { @settled_curve } else { curve_of(@draft) }
-pub live is_mended = station.is_mended(@dial.stations, @settled_curve)
+pub live draft = @gesture?.draft else shelf.plate
+pub live curve = if @draft == shelf.plate { shelf.curve } else { curve_of(@draft) }
 
 // Picks up a handle that's within `radius` of the place, or else begins a new snip there.
 pub fn press(id: Int, place: Point, radius: F64) {
   if @gesture is not none and id != @pointer { return }
   @pointer = id
   @refusal = none
-  @selected = handle_near(@plate, @selected, place, radius)
-  @gesture = Gesture(@plate, @selected, place)
+  @selected = handle_near(shelf.plate, @selected, place, radius)
+  @gesture = Gesture(shelf.plate, @selected, place)
 }
 
 pub fn drag(id: Int, place: Point, is_fine: Bool) {
@@ -62,7 +54,7 @@ pub fn drag(id: Int, place: Point, is_fine: Bool) {
 pub fn release(id: Int) {
   if id != @pointer { return }
   finished = @gesture.take() else return
-  if finished.draft == @plate { return }
+  if finished.draft == shelf.plate { return }
   change_to(finished.draft)
   @offcut = finished.offcut()
   if @offcut is not none { select_last_snip() }
@@ -84,11 +76,11 @@ task drop_gesture_on_leaving {
 pub fn select(handle: Handle?) { @selected = handle }
 
 fn select_last_snip() {
-  @selected = Handle { snip: @plate.snips.size - 1, grip: :middle }
+  @selected = Handle { snip: shelf.plate.snips.size - 1, grip: :middle }
 }
 
 pub fn add_snip() {
-  snip = @plate.starter_snip()
+  snip = shelf.plate.starter_snip()
   if try_change(edited => edited.cut(snip)) { select_last_snip() }
 }
 
@@ -100,7 +92,7 @@ pub fn remove_snip() {
 // Moves the selected handle by a step, in millimeters.
 pub fn nudge(step: Point) {
   handle = @selected else return
-  snip = handle.grip.move(@plate.snips[handle.snip], step)
+  snip = handle.grip.move(shelf.plate.snips[handle.snip], step)
   if try_change(edited => edited.recut(handle.snip, snip), is_new_step: @nudged != handle) {
     @nudged = handle
   }
@@ -108,45 +100,45 @@ pub fn nudge(step: Point) {
 
 pub fn deepen(millimeters: F64) {
   handle = @selected else return
-  nudge(@plate.snips[handle.snip].inward() * millimeters)
+  nudge(shelf.plate.snips[handle.snip].inward() * millimeters)
 }
 
 pub fn start_over() {
   @selected = none
-  change_to(Plate(@model))
+  change_to(Plate(shelf.model))
 }
 
 pub fn undo() {
-  var earlier = copy @plate
+  var earlier = copy shelf.plate
   if @history.undo(edit earlier) { go_back_to(earlier) }
 }
 
 pub fn redo() {
-  var later = copy @plate
+  var later = copy shelf.plate
   if @history.redo(edit later) { go_back_to(later) }
 }
 
 fn go_back_to(other: Plate) {
-  if other.snips.size != @plate.snips.size { @selected = none }
+  if other.snips.size != shelf.plate.snips.size { @selected = none }
   put_on_bench(other)
 }
 
 // Returns whether the plate changed. If the change was refused, the note says why.
 fn try_change(change: fn(edit Plate) fails Refusal, is_new_step: Bool = true) -> ignorable Bool {
   drop_gesture()
-  var edited = copy @plate
+  var edited = copy shelf.plate
   change(edit edited) catch reason {
     @refusal = reason
     return false
   }
 
-  if edited == @plate { return false }
+  if edited == shelf.plate { return false }
   if is_new_step { change_to(edited) } else { put_on_bench(edited) }
   true
 }
 
 fn change_to(next: Plate) {
-  if next != @plate { @history.record(@plate) }
+  if next != shelf.plate { @history.record(shelf.plate) }
   put_on_bench(next)
 }
 
@@ -155,5 +147,14 @@ fn put_on_bench(next: Plate) {
   drop_gesture()
   @offcut = none
   @nudged = none
-  @plate = next
+  shelf.mount(next)
+}
+
+// Lets go of everything, when a different plate is put in this one's place.
+pub fn clear_bench() {
+  drop_gesture()
+  @selected = none
+  @offcut = none
+  @nudged = none
+  @history.clear()
 }

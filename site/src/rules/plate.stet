@@ -22,6 +22,14 @@ pub fn Plate.new(model: Model) -> Plate {
   Plate { model, hole: model.holes().size - 1, snips: [] }
 }
 
+// It's none unless the player could have cut this plate.
+pub fn Plate.restore(model: Model, hole: Int, snips: [Snip]) -> Plate? {
+  spindle = try model.holes().get(hole)
+  if snips.size > max_snips { return none }
+  if not snips.all(snip => snip.is_workable() and snip.spares(spindle)) { return none }
+  Plate { model, hole, snips: snips.list() }
+}
+
 pub fn Plate.spindle(self) -> Point { @model.holes()[@hole] }
 
 pub fn Plate.outline(self) -> Outline {

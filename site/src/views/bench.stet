@@ -4,6 +4,7 @@ import ../rules/model { hem }
 import ../rules/overlap { shared_metal }
 import ../rules/point { Point, point, polar }
 import ../rules/station { Fit, Station }
+import ../shelf
 import ../workshop
 import ./drawing { Line, Shape, translate }
 import ./snips { Snips }
@@ -36,16 +37,16 @@ pub view Bench() {
       on.pointercancel={workshop.drop_gesture()}
     >
       <Mat/>
-      <Shape class="blank" outline={workshop.model.blank()}/>
-      if workshop.gesture is not none { <Shape class="doomed" outline={workshop.plate.outline()}/> }
+      <Shape class="blank" outline={shelf.model.blank()}/>
+      if workshop.gesture is not none { <Shape class="doomed" outline={shelf.plate.outline()}/> }
       if workshop.offcut is some(offcut) {
-        <Shape key={workshop.plate.snips.size} class="offcut" outline={offcut}/>
+        <Shape key={shelf.plate.snips.size} class="offcut" outline={offcut}/>
       }
       <Shape class="plate" outline={workshop.draft.outline()}/>
       <SharedMetal/>
-      for station in workshop.dial.stations { <Guide station={station}/> }
+      for station in shelf.dial.stations { <Guide station={station}/> }
       <Snips/>
-      <g class="spindle" transform={translate(workshop.plate.spindle())}>
+      <g class="spindle" transform={translate(shelf.plate.spindle())}>
         <circle r="5"/>
         <path d="M -3 1.5 L 3 -1.5"/>
       </g>
@@ -96,8 +97,8 @@ view SharedMetal() {
 // this line has reached the fixed plate by then.
 view Guide(station: Station) {
   live direction = polar(1.0, F64(station.mark))
-  live start = workshop.plate.spindle() + point(0.0, hem).turned(F64(station.mark))
-  live rim = workshop.model.blank().distance_to_edge(@start, @direction)
+  live start = shelf.plate.spindle() + point(0.0, hem).turned(F64(station.mark))
+  live rim = shelf.model.blank().distance_to_edge(@start, @direction)
   live end = within_mat(@start + @direction * (@rim + 9.0))
   live fit = station.fit(workshop.curve)
 

@@ -1,13 +1,13 @@
 // The radio itself.
 import ../receiver
-import ../workshop
+import ../shelf
 import ./face { Face }
 import ./knob { Knob }
 import ./porthole { Porthole }
 import ./screen { Screen }
 
 pub view Cabinet() {
-  <div class="cabinet {workshop.model.name}">
+  <div class="cabinet {shelf.model.name}">
     <Screen/>
     <div class="inside">
       <Porthole/>

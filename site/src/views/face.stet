@@ -4,6 +4,7 @@ import ../receiver
 import ../rules/overlap { full_turn }
 import ../rules/station { Station }
 import ../rules/tuning { frequency, landing }
+import ../shelf
 import ../workshop
 import ./scale { degree_at, x_of }
 
@@ -34,7 +35,7 @@ pub view Face() {
     on.pointercancel={@is_held = false}
   >
     <path class="ticks" d="M {scale.start} 54 H {scale.end} {ticks}"/>
-    for station in workshop.dial.stations { <Label station={station}/> }
+    for station in shelf.dial.stations { <Label station={station}/> }
     <line class="needle" x1={x_of(receiver.angle)} x2={x_of(receiver.angle)} y1="38" y2="100"/>
   </svg>
 }
@@ -45,9 +46,7 @@ view Label(station: Station) {
 
   <g class="label station-{station.broadcast.name}" class.on-mark={@at == station.mark}>
     <text class="name" x={@mark} y="20">{station.broadcast.title}</text>
-    <text class="kilohertz" x={@mark} y="34">
-      "{frequency(station.overlap, workshop.dial.stray)}"
-    </text>
+    <text class="kilohertz" x={@mark} y="34">"{frequency(station.overlap, shelf.dial.stray)}"</text>
     <path class="mark" d="M {@mark} 54 l -4.5 -14 h 9 Z"/>
     if @at is some(at) {
       <path class="thread" d="M {@mark} 55 C {@mark} 74 {x_of(at)} 58 {x_of(at)} 78"/>

@@ -4,6 +4,7 @@ import ../rules/overlap { Area, Curve }
 import ../rules/point { point }
 import ../rules/station { Station }
 import ../rules/tuning { landing }
+import ../shelf
 import ../workshop
 import ./drawing { points }
 import ./scale { x_of }
@@ -14,10 +15,10 @@ const bottom = 224.0
 const square_centimeter = 10_000
 
 // The graph has four rows, and this is the area that each stands for. It holds still during a drag.
-live row = row_to_fit(max(workshop.settled_curve.max() else 0, highest_station()))
+live row = row_to_fit(max(shelf.curve.max() else 0, highest_station()))
 
 fn highest_station() -> Area {
-  workshop.dial.stations.map(station => station.overlap).max() else 0
+  shelf.dial.stations.map(station => station.overlap).max() else 0
 }
 
 // It goes up in round steps, so that a small change to the plate seldom changes the scale.
@@ -47,7 +48,7 @@ pub view Graph() {
       <Axes/>
       <polygon class="under-curve" points="{scale.start},{bottom} {@line} {scale.end},{bottom}"/>
       if workshop.gesture is not none {
-        <polyline class="curve-before" points={plotted(workshop.settled_curve)}/>
+        <polyline class="curve-before" points={plotted(shelf.curve)}/>
       }
       <polyline class="curve" points={@line}/>
       <line
@@ -57,7 +58,7 @@ pub view Graph() {
         y1={top}
         y2={bottom}
       />
-      for station in workshop.dial.stations { <Target station={station}/> }
+      for station in shelf.dial.stations { <Target station={station}/> }
     </svg>
   </div>
 }

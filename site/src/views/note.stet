@@ -1,6 +1,7 @@
 // The line above the mat, which says what to do next.
 import ../rules/advice { next_task }
 import ../rules/plate { Refusal, max_snips }
+import ../shelf
 import ../workshop
 
 fn explain(refusal: Refusal) -> Text {
@@ -15,8 +16,8 @@ fn explain(refusal: Refusal) -> Text {
 
 // This follows the plate that's been let go of, so that it isn't read aloud all through a drag.
 fn next_step() -> Text {
-  snips = workshop.plate.snips.size
-  task = next_task(workshop.dial.stations, workshop.settled_curve)
+  snips = shelf.plate.snips.size
+  task = next_task(shelf.dial.stations, shelf.curve)
     else return "Mended! Every station is on its mark, with {snips.with_noun("snip", "snips")}."
 
   if snips > 0 { return task.in_words() }
@@ -25,7 +26,7 @@ fn next_step() -> Text {
 }
 
 pub view Note() {
-  <div class="note" class.refused={workshop.refusal is not none} class.mended={workshop.is_mended}>
+  <div class="note" class.refused={workshop.refusal is not none} class.mended={shelf.is_mended}>
     <p role="status">
       if workshop.refusal is some(refusal) { {explain(refusal)} } else { {next_step()} }
     </p>

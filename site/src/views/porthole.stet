@@ -3,6 +3,7 @@ import ../receiver
 import ../rules/model { Model }
 import ../rules/overlap { shared_metal, turned_plate }
 import ../rules/plate { Plate }
+import ../shelf
 import ../workshop
 import ./drawing { Shape }
 
@@ -14,7 +15,7 @@ fn radius_to_fit(model: Model) -> F64 {
 }
 
 pub view Porthole() {
-  live radius = radius_to_fit(workshop.model)
+  live radius = radius_to_fit(shelf.model)
 
   <svg
     id="porthole"
@@ -22,7 +23,7 @@ pub view Porthole() {
     role="img"
     aria-label="The moving plate, turned {receiver.angle}° across the fixed one"
   >
-    for i, piece in workshop.model.fixed_plate() key i { <Shape class="fixed" outline={piece}/> }
+    for i, piece in shelf.model.fixed_plate() key i { <Shape class="fixed" outline={piece}/> }
     <Shape class="moving" outline={turned_plate(workshop.draft, receiver.angle)}/>
     for i, piece in shared_metal(workshop.draft, receiver.angle) key i {
       <Shape class="shared" outline={piece}/>

@@ -2,11 +2,12 @@
 import ../receiver
 import ../rules/station { Fit, Station }
 import ../rules/tuning { landing }
+import ../shelf
 import ../workshop
 
 pub view Stations() {
   <ul class="stations" aria-label="Stations">
-    for station in workshop.dial.stations { <Card station={station}/> }
+    for station in shelf.dial.stations { <Card station={station}/> }
   </ul>
 }
 

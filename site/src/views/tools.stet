@@ -1,6 +1,7 @@
 // The buttons under the mat.
 import icons { Icon }
 import ../rules/plate { Plate }
+import ../shelf
 import ../workshop { hair }
 
 pub view Tools() {
@@ -36,7 +37,7 @@ pub view Tools() {
       >
         <Icon name={icons.redo_2}/>
       </button>
-      <button disabled={workshop.plate == Plate(workshop.model)} on.click={workshop.start_over()}>
+      <button disabled={shelf.plate == Plate(shelf.model)} on.click={workshop.start_over()}>
         "Fresh blank"
       </button>
     </div>

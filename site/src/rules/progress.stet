@@ -1,0 +1,34 @@
+// What's kept between visits. A dial isn't, since its serial number makes it again.
+import json { Json }
+import ./dial { Serial, dials_a_model }
+import ./model { Model }
+import ./plate { Plate }
+import ./snip { Snip }
+
+// The work on one model. `was_mended` stays true once any of its dials has been.
+pub data Job { serial: Serial = 1, hole: Int, snips: List<Snip> = [], was_mended: Bool = false }
+
+pub data Progress { latest: Model = :wren, jobs: Map<Model, Job> = Map() }
+Progress is Json
+
+pub fn Progress.job(self, model: Model) -> Job {
+  @jobs.get(model) else Job { hole: Plate(model).hole }
+}
+
+// Saved text can be changed by hand, so a plate that breaks the rules gives way to a blank.
+pub fn Job.plate(self, model: Model) -> Plate {
+  claim result.model == model
+
+  Plate.restore(model, @hole, @snips) else Plate(model)
+}
+
+pub fn Job.with_plate(self, plate: Plate) -> Job {
+  claim identical(result.plate(plate.model), plate)
+
+  Job { ..self, hole: plate.hole, snips: plate.snips }
+}
+
+// The model's next dial, with a fresh blank. The first comes round again after the last.
+pub fn Job.next(self, model: Model) -> Job {
+  Job { serial: @serial % dials_a_model + 1, hole: Plate(model).hole, was_mended: @was_mended }
+}

@@ -1,0 +1,57 @@
+// Which radio is being mended, and the saved work on each.
+import storage
+import widgets/dialog
+import ./rules/dial { Dial }
+import ./rules/model { Model }
+import ./rules/overlap { curve_of }
+import ./rules/plate { Plate }
+import ./rules/progress { Job, Progress }
+import ./rules/station
+import ./workshop
+
+// Undo would erase what another tab has done, so that clears it.
+live saved = storage.slot("progress", Progress {}, on.outside_change: workshop.clear_bench())
+
+// Each tab has its own radio out.
+pub var model = @saved.value.latest
+
+live job = @saved.value.job(@model)
+pub live serial = @job.serial
+pub live dial = Dial(@model, @serial)
+pub live plate = @job.plate(@model)
+pub live curve = curve_of(@plate)
+pub live is_mended = station.is_mended(@dial.stations, @curve)
+
+pub fn was_mended(radio: Model) -> Bool { @saved.value.job(radio).was_mended }
+
+pub fn take_down(radio: Model) {
+  if radio == @model { return }
+  workshop.clear_bench()
+  @model = radio
+  @saved.change(it => it.latest = radio)
+}
+
+pub fn mount(next: Plate) {
+  save(@job.with_plate(next))
+  if @is_mended and not @job.was_mended { save(Job { ..@job, was_mended: true }) }
+}
+
+pub action change_dial() {
+  skip if running
+
+  workshop.drop_gesture()
+  is_unfinished = not @plate.snips.is_empty() and not @is_mended
+  detail = "You’ll get new stations and a fresh blank, and this plate will be thrown away."
+  if is_unfinished
+      and not await dialog.confirm("Give up on this dial?", detail: detail, accept: "Give up") {
+    return
+  }
+
+  workshop.clear_bench()
+  save(@job.next(@model))
+}
+
+fn save(changed: Job) {
+  radio = @model
+  @saved.change(it => it.jobs[radio] = copy changed)
+}

@@ -1,0 +1,30 @@
+// The row of radios along the top.
+import icons { Icon }
+import widgets/tabs { Tabs }
+import ../rules/model { Model }
+import ../shelf
+
+pub view Picker() {
+  <Tabs
+    id="radios"
+    aria-label="Radios"
+    items={Model.all}
+    selected={shelf.model}
+    on.select={shelf.take_down(value)}
+  >
+    view label(model) {
+      {model.title}
+      if shelf.was_mended(model) {
+        <Icon name={icons.check}/>
+        <span class="sr-only">" (mended)"</span>
+      }
+    }
+  </Tabs>
+}
+
+pub view Nameplate() {
+  <div class="nameplate">
+    <p>"The {shelf.model.title} of {shelf.model.year}, dial {shelf.serial}"</p>
+    <button class="ghost small" on.click={shelf.change_dial()}>"Another dial"</button>
+  </div>
+}

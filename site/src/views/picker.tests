@@ -1,0 +1,75 @@
+import test_tabs { BrowserTab, css, open_blank_tab, open_tab }
+import ../helpers { area_of }
+
+with test_tabs
+
+fn snips(tab: BrowserTab) -> Int { tab.count(css(".snip")) }
+fn names(tab: BrowserTab) -> List<Text> { tab.texts(css("#dial .name")) }
+
+test "each radio has its own dial and plate, and Undo doesn't reach from one to another" {
+  tab = open_tab("/")
+  tab.click("Add a snip")
+  tab.click("Starling")
+  expect names(tab) == ["Moth", "Fathom", "Luna", "Waltz"]
+  expect area_of(tab, ".plate") == 200.0 * 94.0
+  expect tab.is_disabled("Undo") and tab.is_disabled("Remove")
+  expect tab.has_text(css(".program"), "Fathom")
+  tab.click("Wren")
+  expect snips(tab) == 1
+}
+
+test "a reload brings back the same radio, dial and plate" {
+  tab = open_tab("/")
+  tab.click("Curlew")
+  tab.click("Another dial")
+  tab.click("Add a snip")
+  (stations, area) = (names(tab), area_of(tab, ".plate"))
+  tab.reload()
+  expect tab.is_visible("The Curlew of 1934, dial 2")
+  expect names(tab) == stations and area_of(tab, ".plate") == area and snips(tab) == 1
+}
+
+test "another dial asks before it throws an unfinished plate away" {
+  tab = open_tab("/")
+  first_stations = names(tab)
+  tab.click("Add a snip")
+  tab.click("Another dial")
+  tab.press("delete")
+  tab.click("Cancel")
+  expect snips(tab) == 1 and names(tab) == first_stations
+  tab.click("Another dial")
+  tab.click("Give up")
+  expect snips(tab) == 0 and names(tab) != first_stations and tab.is_disabled("Undo")
+}
+
+test "two tabs share their work, and neither can undo or nudge what the other has removed" {
+  (first, second) = (open_tab("/"), open_tab("/"))
+  first.click("Add a snip")
+  second.click("Fresh blank")
+  first.press("up")
+  expect snips(first) == 0 and first.is_disabled("Undo") and first.is_disabled("Deeper")
+
+  second.click("Linnet")
+  second.click("Add a snip")
+  first.click("Add a snip")
+  first.click("Add a snip")
+  expect first.is_visible("The Wren of 1924, dial 1")
+  second.reload()
+  expect snips(first) == 2 and snips(second) == 1
+}
+
+test "the game goes on when nothing can be saved" {
+  tab = open_tab("/")
+  tab.set_storage_full(true)
+  tab.click("Add a snip")
+  tab.click("Add a snip")
+  tab.click("Deeper")
+  expect snips(tab) == 2
+}
+
+test "saved text that can't be read gives a new game" {
+  tab = open_blank_tab()
+  tab.store(:local, "progress", `{"latest":"wren","jobs":[["wren",{"serial":0,"hole":0}]]}`)
+  tab.visit("/")
+  expect tab.is_visible("The Wren of 1924, dial 1")
+}
