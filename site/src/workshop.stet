@@ -103,6 +103,8 @@ pub fn deepen(millimeters: F64) {
   nudge(shelf.plate.snips[handle.snip].inward() * millimeters)
 }
 
+pub fn remount(hole: Int) { try_change(edited => edited.remount(hole)) }
+
 pub fn start_over() {
   @selected = none
   change_to(Plate(shelf.model))

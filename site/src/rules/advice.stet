@@ -15,18 +15,20 @@ pub fn next_task(stations: [Station], curve: Curve) -> Task? {
   Task { broadcast: stations[i].broadcast, fit: stations[i].fit(curve), after }
 }
 
-pub fn Task.in_words(self) -> Text {
+// A plate that's to the right of its maker's hole may run short of metal, however it's cut.
+pub fn Task.in_words(self, is_right_of_maker: Bool) -> Text {
   (title, line) = (@broadcast.title, @broadcast.initial())
   place = match @after {
     some(after) => "between lines {after.initial()} and {line}"
-    none => "below line {line}, on the left"
+    none => "to the left of line {line}"
   }
 
+  otherwise = if is_right_of_maker { ", or try a hole further left" } else { "" }
+  give_back = "Move a snip out to leave more metal {place}{otherwise}."
   match @fit {
     :early(degrees) => "{title} comes in {degrees}° early. Trim some metal {place}."
-    :late(degrees) =>
-      "{title} comes in {degrees}° late. Move a snip out, to leave more metal {place}."
-    :off_dial => "{title} is off the end of the dial. Move a snip out, to leave more metal {place}."
+    :late(degrees) => "{title} comes in {degrees}° late. {give_back}"
+    :off_dial => "{title} is off the dial. {give_back}"
     :on_mark => "{title} is on its mark."
   }
 }

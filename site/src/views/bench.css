@@ -38,9 +38,6 @@ svg { touch-action: none; cursor: crosshair; }
 .on-mark .tag rect { fill: var(--station); }
 .on-mark .tag text { fill: #0d1f1b; }
 
-.spindle circle { fill: #d5dbe0; stroke: #39424a; stroke-width: 0.7; }
-.spindle path { stroke: #39424a; stroke-width: 1.2; stroke-linecap: round; }
-
 @media (prefers-reduced-motion: no-preference) {
   .offcut { animation: fall 0.7s cubic-bezier(0.5, 0, 0.9, 0.6); }
 }

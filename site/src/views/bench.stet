@@ -7,6 +7,7 @@ import ../rules/station { Fit, Station }
 import ../shelf
 import ../workshop
 import ./drawing { Line, Shape, translate }
+import ./holes { Holes }
 import ./snips { Snips }
 
 const left = -122.0
@@ -45,11 +46,8 @@ pub view Bench() {
       <Shape class="plate" outline={workshop.draft.outline()}/>
       <SharedMetal/>
       for station in shelf.dial.stations { <Guide station={station}/> }
+      <Holes/>
       <Snips/>
-      <g class="spindle" transform={translate(shelf.plate.spindle())}>
-        <circle r="5"/>
-        <path d="M -3 1.5 L 3 -1.5"/>
-      </g>
     </svg>
   </div>
 }

@@ -1,6 +1,6 @@
 // The line above the mat, which says what to do next.
 import ../rules/advice { next_task }
-import ../rules/plate { Refusal, max_snips }
+import ../rules/plate { Plate, Refusal, max_snips }
 import ../shelf
 import ../workshop
 
@@ -20,9 +20,15 @@ fn next_step() -> Text {
   task = next_task(shelf.dial.stations, shelf.curve)
     else return "Mended! Every station is on its mark, with {snips.with_noun("snip", "snips")}."
 
-  if snips > 0 { return task.in_words() }
-  "The stations are all bunched at one end of the dial. Drag a line across the plate to snip it, and"
-    + " spread them out."
+  is_right_of_maker = shelf.plate.hole > shelf.dial.maker.hole
+  if shelf.plate != Plate(shelf.model) { return task.in_words(is_right_of_maker) }
+
+  "The stations are bunched at one end of the dial. "
+    + if is_right_of_maker {
+      "Remount the plate on a hole further left, so that less of it goes in first. Then snip."
+    } else {
+      "Drag a line across the plate to snip it, and spread them out to their marks."
+    }
 }
 
 pub view Note() {

@@ -1,0 +1,30 @@
+// The holes in the blank, and the spindle that goes through one of them.
+import ../shelf
+import ../workshop
+import ./drawing { translate }
+
+pub view Holes() {
+  for i, place in shelf.model.holes() key i {
+    is_mounted = i == shelf.plate.hole
+    <g
+      class="hole"
+      class.gone={not workshop.draft.has_hole(i)}
+      transform={translate(place)}
+      role="button"
+      tabindex="0"
+      aria-label="Mount on hole {i + 1}"
+      aria-pressed={is_mounted}
+      on.pointerdown={event.stop_propagation()}
+      on.click={workshop.remount(i)}
+      on.keydown.enter={workshop.remount(i)}
+      on.keydown.space.prevent={workshop.remount(i)}
+    >
+      <circle class="halo" r="5.5"/>
+      <circle class="bore" r="2.6"/>
+    </g>
+  }
+  <g class="spindle" style.translate="{shelf.plate.spindle().x}px 0">
+    <circle r="4.6"/>
+    <path d="M -2.8 1.4 L 2.8 -1.4"/>
+  </g>
+}
