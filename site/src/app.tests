@@ -1,4 +1,7 @@
-import test_tabs { css, open_tab }
+import test_tabs { BrowserTab, css, open_tab, wait }
+import ./helpers { degree_at, drag, hold, note, number }
+import ./rules/dial { Dial }
+import ./rules/model { Model }
 
 with test_tabs
 
@@ -6,4 +9,100 @@ with test_tabs
 test "the blank brings each station in far too early" {
   tab = open_tab("/")
   expect tab.texts(css(".tag")) == ["K −34°", "B −81°", "W −118°"]
+}
+
+// Takes a hint, and drags along the newest line on the mat with a slightly unsteady hand.
+fn follow_a_hint(tab: BrowserTab, lets_go: Bool = true) {
+  tab.click("Hint")
+  line = "line.scribe:last-of-type"
+  from = (number(tab, line, "x1"), number(tab, line, "y1"))
+  to = (number(tab, line, "x2"), number(tab, line, "y2"))
+  tab.press("escape")
+  hold(tab, (to.0 + 1.0, to.1 - 1.0), (from.0 - 1.0, from.1 - 1.0))
+  if lets_go { tab.pointer_up() }
+}
+
+test "every radio is mended by following its hints, and is then clear at each of its marks" {
+  set_time_limit(120s)
+  model = each(Model.all)
+  dial = Dial(model, 1)
+  tab = open_tab("/")
+  tab.click(model.title)
+  tab.click("Mount on hole {dial.maker.hole + 1}")
+  for _ in 0..model.maker_snips { follow_a_hint(tab) }
+  expect note(tab).starts_with("Mended!")
+  expect tab.texts(css(".fit")) == List.filled(model.station_count, "On its mark")
+
+  for station in dial.stations {
+    tab.click(css(".station-{station.broadcast.name} button"))
+    expect number(tab, "#knob", "aria-valuenow") == F64(station.mark)
+    expect tab.texts(css(".program")) == ["{station.broadcast.title}: {station.broadcast.program}"]
+    printed = tab.texts(css(".station-{station.broadcast.name} .kilohertz"))
+    expect tab.texts(css("#reading strong")) == printed
+  }
+}
+
+// How many degrees late a station is, by its tag on the mat.
+fn lateness(tab: BrowserTab, station: Int) -> Int {
+  tag = tab.texts(css(".tag"))[station][2..].replace("−", "-").replace("°", "")
+  if tag == "✓" { 0 } else { tag.to_int() else panic("{tag} isn't on the dial") }
+}
+
+// Swings the selected snip's second end in or out, as the tags say to.
+fn bring_in(tab: BrowserTab, snip: Int, station: Int) {
+  tab.click("Snip {snip}, second end")
+  for _ in 0..80 {
+    late = lateness(tab, station)
+    if late == 0 { return }
+    tab.click(if late > 0 { "Shallower" } else { "Deeper" })
+  }
+
+  panic("snip {snip} was drawn too far out to be nudged in")
+}
+
+test "the first radio is mended with a plate that isn't its maker's, a station at a time" {
+  set_time_limit(120s)
+  tab = open_tab("/")
+  drag(tab, (-40.0, 6.0), (-33.0, -32.0))
+  bring_in(tab, 1, 0)
+  expect note(tab).starts_with("Beacon comes in") and note(tab).ends_with("between lines K and B.")
+  tab.press("escape")
+  drag(tab, (-31.0, -41.0), (16.0, -71.0))
+  bring_in(tab, 2, 1)
+  tab.press("escape")
+  drag(tab, (22.0, -70.0), (48.0, -22.0))
+  bring_in(tab, 3, 2)
+  expect note(tab)
+    == "Mended! Every station is on its mark, with 3 snips and no hints. The maker used 2 snips."
+}
+
+test "a radio is mended only once the last snip is let go, and then plays its stations" {
+  tab = open_tab("/")
+  follow_a_hint(tab)
+  follow_a_hint(tab, lets_go: false)
+  expect tab.texts(css(".tag")) == ["K ✓", "B ✓", "W ✓"] and not note(tab).contains("Mended")
+  tab.pointer_up()
+  expect note(tab).contains("with 2 snips and 2 hints")
+  wait(3s)
+  expect degree_at(number(tab, "#dial .needle", "x1")) == 40.0
+
+  // The tick is for having mended it, so it outlasts an Undo and a reload.
+  tab.click("Undo")
+  expect not note(tab).contains("Mended") and tab.is_disabled("Hint")
+  tab.click("Redo")
+  tab.click("Next radio")
+  tab.reload()
+  expect tab.is_visible("The Linnet of 1927, dial 1") and tab.count(css(".scribe")) == 0
+  expect tab.texts(css("[role=tab]"))[..2] == ["Wren (mended)", "Linnet"]
+}
+
+test "hints lead to the maker's hole, and then to the maker's line" {
+  tab = open_tab("/")
+  tab.click("Linnet")
+  tab.click("Hint")
+  expect note(tab).contains("ringed in blue")
+  hole = Dial(:linnet, 1).maker.hole
+  expect tab.attribute(css(".makers-hole"), "transform") == "translate({hole * 20 - 40} 0)"
+  tab.click("Mount on hole {hole + 1}")
+  expect note(tab).contains("dashed blue line") and tab.count(css("line.scribe")) == 1
 }

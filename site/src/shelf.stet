@@ -22,6 +22,14 @@ pub live plate = @job.plate(@model)
 pub live curve = curve_of(@plate)
 pub live is_mended = station.is_mended(@dial.stations, @curve)
 
+// Each hint shows one more of the maker's snips.
+pub live scribes = @dial.maker.snips.first_items(Int(@job.hints)).list()
+pub live has_more_hints = @scribes.size < @dial.maker.snips.size
+
+pub fn take_hint() {
+  if @has_more_hints { save(Job { ..@job, hints: @job.hints + 1 }) }
+}
+
 pub fn was_mended(radio: Model) -> Bool { @saved.value.job(radio).was_mended }
 
 pub fn take_down(radio: Model) {

@@ -41,7 +41,7 @@ pub fn press(id: Int, place: Point, radius: F64) {
   @pointer = id
   @refusal = none
   @selected = handle_near(shelf.plate, @selected, place, radius)
-  @gesture = Gesture(shelf.plate, @selected, place)
+  @gesture = Gesture(shelf.plate, @selected, place, scribes: shelf.scribes)
 }
 
 pub fn drag(id: Int, place: Point, is_fine: Bool) {

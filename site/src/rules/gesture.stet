@@ -11,6 +11,7 @@ const fine_gearing = 0.125
 
 pub type Gesture {
   before: Plate,
+  scribes: List<Snip>,
   pub readonly handle: Handle?,
   pub readonly start: Point,
   pub readonly end: Point,
@@ -20,8 +21,16 @@ pub type Gesture {
 }
 
 // Without a handle, it draws a new snip.
-pub fn Gesture.new(plate: Plate, handle: Handle?, place: Point) -> Gesture {
-  Gesture { before: plate, handle, start: place, end: place, pointer: place, draft: plate }
+pub fn Gesture.new(plate: Plate, handle: Handle?, place: Point, scribes: [Snip] = []) -> Gesture {
+  Gesture {
+    before: plate,
+    scribes: scribes.list(),
+    handle,
+    start: place,
+    end: place,
+    pointer: place,
+    draft: plate,
+  }
 }
 
 pub fn Gesture.move_to(edit self, place: Point, is_fine: Bool = false) {
@@ -37,7 +46,8 @@ pub fn Gesture.move_to(edit self, place: Point, is_fine: Bool = false) {
 
 // If the snip can't go there, it stays at the last place where it could.
 fn Gesture.move_snip(edit self, handle: Handle) {
-  @draft.recut(handle.snip, handle.grip.move(@before.snips[handle.snip], @end - @start))
+  moved = handle.grip.move(@before.snips[handle.snip], @end - @start)
+  @draft.recut(handle.snip, moved.drawn_to(@scribes))
 }
 
 fn Gesture.draw_snip(edit self) {
@@ -47,7 +57,7 @@ fn Gesture.draw_snip(edit self) {
   // Until the line has some length, this is only a tap.
   if snip.length() < shortest { return }
   if not @before.is_crossed_by(snip) { fail Refusal.misses_plate }
-  @draft.cut(snip)
+  @draft.cut(snip.drawn_to(@scribes))
 }
 
 // The piece that falls away, if this makes a new snip.

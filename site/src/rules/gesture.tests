@@ -55,3 +55,12 @@ test "a fine drag goes an eighth as far, and doesn't jump when it turns coarse" 
   gesture.move_to(point(15.0, -40.0))
   expect gesture.draft.snips[0].from.y == -45.0
 }
+
+test "a snip slips into a scribed line only if both its ends are close" {
+  scribe = Snip { from: point(-10.0, -50.0), to: point(10.0, -50.0) }
+  var gesture = Gesture(Plate(:starling), none, point(-80.0, -48.0), scribes: [scribe])
+  gesture.move_to(point(80.0, -52.5))
+  expect gesture.draft.outline().area().is_near(200.0 * 56.0, 1e-6)
+  gesture.move_to(point(80.0, -54.0))
+  expect gesture.draft.snips == [Snip { from: point(-80.0, -48.0), to: point(80.0, -54.0) }]
+}

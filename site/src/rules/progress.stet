@@ -6,7 +6,13 @@ import ./plate { Plate }
 import ./snip { Snip }
 
 // The work on one model. `was_mended` stays true once any of its dials has been.
-pub data Job { serial: Serial = 1, hole: Int, snips: List<Snip> = [], was_mended: Bool = false }
+pub data Job {
+  serial: Serial = 1,
+  hole: Int,
+  snips: List<Snip> = [],
+  hints: u8 = 0,
+  was_mended: Bool = false,
+}
 
 pub data Progress { latest: Model = :wren, jobs: Map<Model, Job> = Map() }
 Progress is Json
@@ -30,5 +36,5 @@ pub fn Job.with_plate(self, plate: Plate) -> Job {
 
 // The model's next dial, with a fresh blank. The first comes round again after the last.
 pub fn Job.next(self, model: Model) -> Job {
-  Job { serial: @serial % dials_a_model + 1, hole: Plate(model).hole, was_mended: @was_mended }
+  Job { serial: @serial % dials_a_model + 1, hole: Plate(model).hole, hints: 0, was_mended: @was_mended }
 }

@@ -20,5 +20,5 @@ test "a saved plate that couldn't have been cut gives way to the blank" {
   expect Job { hole: 0, snips: List.filled(13, level) }.plate(:wren) == Plate(:wren)
 }
 
-expect Job { serial: 50, hole: 0, snips: [level], was_mended: true }.next(:linnet)
+expect Job { serial: 50, hole: 0, snips: [level], hints: 2, was_mended: true }.next(:linnet)
   == Job { serial: 1, hole: 4, was_mended: true }

@@ -11,6 +11,9 @@ pub const clearance = 8.0
 // Ends that are closer than this wouldn't give a clear direction.
 pub const shortest = 12.0
 
+// How far from a scribed line its pull reaches.
+const groove = 3.0
+
 // The cut runs on past both ends, and keeps the metal on its right.
 pub data Snip { from: Point, to: Point }
 
@@ -29,6 +32,22 @@ pub fn Snip.margin(self, place: Point) -> F64 { (@to - @from).cross(place - @fro
 pub fn Snip.inward(self) -> Point { (@to - @from).turned(90.0) / @length() }
 
 pub fn Snip.spares(self, hole: Point) -> Bool { @margin(hole) >= clearance }
+
+pub fn Snip.lies_along(self, other: Snip) -> Bool {
+  other.margin(@from).abs() < 0.001 and other.margin(@to).abs() < 0.001
+}
+
+// A snip that's made close to one of the maker's scribed lines slips into its groove.
+pub fn Snip.drawn_to(self, scribes: [Snip]) -> Snip {
+  for scribe in scribes {
+    (from_gap, to_gap) = (scribe.margin(@from), scribe.margin(@to))
+    if from_gap.abs() > groove or to_gap.abs() > groove { continue }
+    slipped = Snip { from: @from - scribe.inward() * from_gap, to: @to - scribe.inward() * to_gap }
+    if slipped.is_workable() { return slipped }
+  }
+
+  self
+}
 
 // Whether both ends can be reached, and told apart.
 pub fn Snip.is_workable(self) -> Bool {

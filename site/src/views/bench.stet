@@ -8,6 +8,7 @@ import ../shelf
 import ../workshop
 import ./drawing { Line, Shape, translate }
 import ./holes { Holes }
+import ./scribes { Scribes }
 import ./snips { Snips }
 
 const left = -122.0
@@ -46,6 +47,7 @@ pub view Bench() {
       <Shape class="plate" outline={workshop.draft.outline()}/>
       <SharedMetal/>
       for station in shelf.dial.stations { <Guide station={station}/> }
+      <Scribes/>
       <Holes/>
       <Snips/>
     </svg>

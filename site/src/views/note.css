@@ -14,3 +14,7 @@
 .note.mended { background: #c9eeb0; box-shadow: 0 0 28px #a6e57055; }
 .note.refused { background: #ffd2c2; }
 p { flex: 1; margin: 0; }
+
+button { flex: none; background: #33261a; color: var(--cream); font-family: var(--font-sans); }
+button:enabled:hover { background: #54402c; }
+button:focus-visible { outline-color: #33261a; }

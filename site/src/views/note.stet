@@ -1,5 +1,6 @@
 // The line above the mat, which says what to do next.
 import ../rules/advice { next_task }
+import ../rules/model { Model }
 import ../rules/plate { Plate, Refusal, max_snips }
 import ../shelf
 import ../workshop
@@ -16,19 +17,45 @@ fn explain(refusal: Refusal) -> Text {
 
 // This follows the plate that's been let go of, so that it isn't read aloud all through a drag.
 fn next_step() -> Text {
-  snips = shelf.plate.snips.size
-  task = next_task(shelf.dial.stations, shelf.curve)
-    else return "Mended! Every station is on its mark, with {snips.with_noun("snip", "snips")}."
-
+  task = next_task(shelf.dial.stations, shelf.curve) else return praise()
+  if follow_hints() is some(words) { return words }
   is_right_of_maker = shelf.plate.hole > shelf.dial.maker.hole
   if shelf.plate != Plate(shelf.model) { return task.in_words(is_right_of_maker) }
 
-  "The stations are bunched at one end of the dial. "
-    + if is_right_of_maker {
-      "Remount the plate on a hole further left, so that less of it goes in first. Then snip."
-    } else {
-      "Drag a line across the plate to snip it, and spread them out to their marks."
-    }
+  how = if is_right_of_maker {
+    "Remount the plate on a hole further left, so that less of it goes in first. Then snip."
+  } else {
+    "Drag a line across the plate to snip it, and spread them out to their marks."
+  }
+
+  "The stations are bunched at one end of the dial. {how}"
+}
+
+// Someone who has asked for a hint is led to the maker's own plate.
+fn follow_hints() -> Text? {
+  if shelf.scribes.is_empty() { return none }
+  if shelf.plate.hole != shelf.dial.maker.hole {
+    return "The maker mounted the plate on the hole that’s ringed in blue."
+  }
+
+  if shelf.scribes.any(scribe => not shelf.plate.snips.any(snip => snip.lies_along(scribe))) {
+    return "The maker cut along the dashed blue line. Drag a snip close to it, and it will slip in."
+  }
+
+  if shelf.has_more_hints { return none }
+  "Those are all the maker’s snips. Remove any others, and the dial will be right."
+}
+
+fn praise() -> Text {
+  snips = shelf.plate.snips.size.with_noun("snip", "snips")
+  hints = if shelf.scribes.is_empty() {
+    "no hints"
+  } else {
+    shelf.scribes.size.with_noun("hint", "hints")
+  }
+
+  "Mended! Every station is on its mark, with {snips} and {hints}."
+    + " The maker used {shelf.model.maker_snips} snips."
 }
 
 pub view Note() {
@@ -36,5 +63,12 @@ pub view Note() {
     <p role="status">
       if workshop.refusal is some(refusal) { {explain(refusal)} } else { {next_step()} }
     </p>
+    if not shelf.is_mended {
+      <button disabled={not shelf.has_more_hints} on.click={shelf.take_hint()}>"Hint"</button>
+    } else if Model.all.get(Int(shelf.model) + 1) is some(next) {
+      <button on.click={shelf.take_down(next)}>"Next radio"</button>
+    } else {
+      <button on.click={shelf.change_dial()}>"Next dial"</button>
+    }
   </div>
 }
