@@ -106,3 +106,14 @@ test "hints lead to the maker's hole, and then to the maker's line" {
   tab.click("Mount on hole {hole + 1}")
   expect note(tab).contains("dashed blue line") and tab.count(css("line.scribe")) == 1
 }
+
+test "hints can be followed after a snip that went too deep, and then that snip is removed" {
+  tab = open_tab("/")
+  drag(tab, (-25.0, 10.0), (-5.0, -80.0))
+  follow_a_hint(tab)
+  follow_a_hint(tab)
+  expect note(tab).starts_with("Those are all the maker’s snips. Remove any others")
+  tab.click("Snip 1, middle")
+  tab.click("Remove")
+  expect note(tab).starts_with("Mended!")
+}

@@ -56,8 +56,12 @@ fn Gesture.draw_snip(edit self) {
 
   // Until the line has some length, this is only a tap.
   if snip.length() < shortest { return }
-  if not @before.is_crossed_by(snip) { fail Refusal.misses_plate }
-  @draft.cut(snip.drawn_to(@scribes))
+
+  // A hint can still be followed where another snip has already taken the metal away.
+  guided = snip.drawn_to(@scribes)
+  is_hinted = @scribes.any(scribe => guided.lies_along(scribe))
+  if not is_hinted and not @before.is_crossed_by(snip) { fail Refusal.misses_plate }
+  @draft.cut(guided)
 }
 
 // The piece that falls away, if this makes a new snip.
