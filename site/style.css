@@ -30,7 +30,14 @@ main svg[role] { display: block; width: 100%; height: auto; user-select: none; }
 .station-fathom { --station: #5fe0dc; }
 .station-derby { --station: #a6e570; }
 
-.workshop { max-width: 1480px; margin-inline: auto; padding: 12px 24px 20px; background: none; color: inherit; }
+/* The drawings grow with the page's width, so limiting that keeps the graph within a short window. */
+.workshop {
+  max-width: clamp(1060px, 172vh, 1640px);
+  margin-inline: auto;
+  padding: 12px 24px 20px;
+  background: none;
+  color: inherit;
+}
 
 .workshop > header {
   display: flex;
@@ -51,3 +58,22 @@ h1 { margin: 0; font-size: 1.7rem; font-style: italic; font-weight: 600; color: 
 }
 
 .job > section { display: grid; grid-template-columns: minmax(0, 1fr); gap: 12px; }
+
+/* In one column, the graph comes straight after the mat, so that both are in sight during a drag. */
+@media (max-width: 960px) {
+  .workshop { max-width: 720px; padding: 8px 12px 20px; }
+  .workshop > header { gap: 0 12px; margin-bottom: 10px; }
+  .workshop [role="tablist"] { order: 1; flex-basis: 100%; justify-content: space-between; gap: 0; }
+  .job { grid-template-columns: minmax(0, 1fr); gap: 10px; }
+  .job > section { display: contents; }
+  .graph { order: 1; }
+  .tools { order: 2; }
+  .cabinet { order: 3; }
+  .stations { order: 4; }
+  .nameplate { order: 5; }
+}
+
+@media (max-width: 560px) {
+  h1 { font-size: 1.45rem; }
+  .workshop [role="tab"] { gap: 1px; font-size: 0.82rem; }
+}

@@ -6,6 +6,7 @@ import ./keys
 import ./views/bench { Bench }
 import ./views/cabinet { Cabinet }
 import ./views/graph { Graph }
+import ./views/help { Help }
 import ./views/note { Note }
 import ./views/picker { Nameplate, Picker }
 import ./views/stations { Stations }
@@ -16,6 +17,7 @@ view Page() {
     <header>
       <h1>"Cut the Tuning Plate"</h1>
       <Picker/>
+      <Help/>
     </header>
     <main>
       <tabs.Panel id="radios" class="job">

@@ -117,3 +117,30 @@ test "hints can be followed after a snip that went too deep, and then that snip 
   tab.click("Remove")
   expect note(tab).starts_with("Mended!")
 }
+
+test "the help opens and closes, and keys that are pressed in it leave the plate alone" {
+  tab = open_tab("/")
+  expect tab.count(css(".cue")) == 1
+  tab.click("How it works")
+  tab.press("a")
+  expect tab.has_text(css("dialog"), "Sweep the dial")
+  tab.click("Back to the bench")
+  expect tab.count(css("dialog")) == 0 and tab.count(css(".snip")) == 0
+  tab.press("a")
+  expect tab.count(css(".snip")) == 1 and tab.count(css(".cue")) == 0
+}
+
+test "the page fits a phone, with the mat and the graph in sight together" {
+  tab = open_tab("/")
+  tab.resize(360, 700)
+  tab.click("Albatross")
+  expect not tab.overflows_horizontally(css("html"))
+  (graph, words) = (tab.bounding_box(css("#graph")), tab.bounding_box(css(".note p")))
+  expect graph.y + graph.height <= 700.0
+  expect words.height <= tab.bounding_box(css(".note")).height
+}
+
+test "clicking and typing at random breaks nothing" {
+  set_time_limit(120s)
+  open_tab("/").run_random_steps(60)
+}

@@ -36,5 +36,10 @@ pub fn Job.with_plate(self, plate: Plate) -> Job {
 
 // The model's next dial, with a fresh blank. The first comes round again after the last.
 pub fn Job.next(self, model: Model) -> Job {
-  Job { serial: @serial % dials_a_model + 1, hole: Plate(model).hole, hints: 0, was_mended: @was_mended }
+  Job {
+    serial: @serial % dials_a_model + 1,
+    hole: Plate(model).hole,
+    hints: 0,
+    was_mended: @was_mended,
+  }
 }

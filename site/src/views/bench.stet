@@ -2,10 +2,12 @@
 import ../receiver
 import ../rules/model { hem }
 import ../rules/overlap { shared_metal }
+import ../rules/plate { Plate }
 import ../rules/point { Point, point, polar }
 import ../rules/station { Fit, Station }
 import ../shelf
 import ../workshop
+import ./cue { Cue }
 import ./drawing { Line, Shape, translate }
 import ./holes { Holes }
 import ./scribes { Scribes }
@@ -27,6 +29,9 @@ fn press(event: PointerEvent) {
 }
 
 pub view Bench() {
+  live is_untouched =
+    shelf.plate == Plate(:wren) and shelf.scribes.is_empty() and workshop.gesture is none
+
   <div class="mat">
     <svg
       id="bench"
@@ -47,6 +52,7 @@ pub view Bench() {
       <Shape class="plate" outline={workshop.draft.outline()}/>
       <SharedMetal/>
       for station in shelf.dial.stations { <Guide station={station}/> }
+      if @is_untouched { <Cue/> }
       <Scribes/>
       <Holes/>
       <Snips/>
@@ -116,7 +122,7 @@ view Guide(station: Station) {
 
 // A tag needs room on each side of its middle.
 fn within_mat(place: Point) -> Point {
-  point(place.x.clamp(left + 18.0, left + width - 18.0), max(place.y, top + 8.0))
+  point(place.x.clamp(left + 19.5, left + width - 19.5), max(place.y, top + 8.0))
 }
 
 fn in_brief(fit: Fit) -> Text {

@@ -32,15 +32,15 @@
   flex-wrap: wrap;
   align-items: center;
   justify-content: center;
-  gap: 6px 10px;
+  gap: 6px 8px;
 }
 
 .controls p { flex-basis: 100%; }
-.knob { width: max(50%, 64px); }
+.knob { width: min(100% - 70px, 54%); }
 
 button {
   width: auto;
-  padding: 7px 9px;
+  padding: 7px;
   border-radius: 5px;
   background: linear-gradient(#fff6dd, #d3bb8a);
   box-shadow: 0 3px 0 #2a1a0e;
@@ -52,3 +52,18 @@ button {
 button[aria-pressed="true"] { translate: 0 2px; background: #ffc65c; box-shadow: 0 0 12px #ffc65c; }
 
 p { margin: 0; font-size: 0.8rem; font-variant-numeric: tabular-nums; text-align: center; white-space: nowrap; }
+
+@media (max-width: 560px) {
+  .cabinet {
+    grid-template:
+      "screen screen" 15.5rem
+      "face face" auto
+      "inside controls" auto / 2fr 3fr;
+    gap: 10px 16px;
+    padding: 10px 8px 12px;
+    border-radius: 24px 24px 14px 14px;
+  }
+
+  .face { margin: 0; }
+  .controls { align-self: center; }
+}

@@ -18,3 +18,11 @@ p { flex: 1; margin: 0; }
 button { flex: none; background: #33261a; color: var(--cream); font-family: var(--font-sans); }
 button:enabled:hover { background: #54402c; }
 button:focus-visible { outline-color: #33261a; }
+
+@media (max-width: 1100px) {
+  .note { gap: 10px; padding-inline: 12px; font-size: 0.95rem; }
+}
+
+@media (max-width: 560px) {
+  .note { height: 5.6rem; font-size: 0.9rem; line-height: 1.2; }
+}

@@ -1,20 +1,21 @@
 .stations {
   display: grid;
-  grid-template-columns: repeat(auto-fit, minmax(5.9rem, 1fr));
-  gap: 8px;
+  grid-template-columns: repeat(auto-fit, minmax(var(--narrowest, 4.9rem), 1fr));
+  gap: 6px;
   margin: 0;
   padding: 0;
   list-style: none;
 }
 
-li { margin: 0; }
+li { margin: 0; container-type: inline-size; }
 
 button {
   display: grid;
   gap: 1px;
   justify-items: center;
   width: 100%;
-  padding: 10px 4px;
+  height: 100%;
+  padding: 10px 2px;
   border-radius: 10px;
   background: #ffffff0b;
   box-shadow: inset 0 0 0 1px #ffffff17;
@@ -25,9 +26,13 @@ button {
 button:hover { background: #ffffff17; }
 button.heard { box-shadow: inset 0 0 0 1.5px var(--station); }
 strong { color: var(--station); font: italic 600 1.15rem var(--font-heading); }
-small { color: var(--faded); font-size: 0.78rem; }
-.fit { font-size: 0.92rem; font-weight: 600; font-variant-numeric: tabular-nums; }
+small { color: var(--faded); font-size: min(0.78rem, 14cqi); }
+.fit { font-size: min(0.92rem, 15.5cqi); font-weight: 600; font-variant-numeric: tabular-nums; }
 
 .on-mark button { background: var(--station); }
 .on-mark button.heard { box-shadow: 0 0 16px color-mix(in srgb, var(--station) 60%, #0000); }
 .on-mark button > * { color: var(--glass); }
+
+@media (max-width: 560px) {
+  .stations { --narrowest: 6rem; }
+}
