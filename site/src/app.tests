@@ -90,7 +90,7 @@ test "a radio is mended only once the last snip is let go, and then plays its st
   tab.click("Undo")
   expect not note(tab).contains("Mended") and tab.is_disabled("Hint")
   tab.click("Redo")
-  tab.click("Next radio")
+  tab.double_click("Next radio")
   tab.reload()
   expect tab.is_visible("The Linnet of 1927, dial 1") and tab.count(css(".scribe")) == 0
   expect tab.texts(css("[role=tab]"))[..2] == ["Wren (mended)", "Linnet"]
@@ -99,6 +99,8 @@ test "a radio is mended only once the last snip is let go, and then plays its st
 test "hints lead to the maker's hole, and then to the maker's line" {
   tab = open_tab("/")
   tab.click("Linnet")
+  drag(tab, (-60.0, -110.0), (60.0, -110.0))
+  expect note(tab).starts_with("That line misses the metal.")
   tab.click("Hint")
   expect note(tab).contains("ringed in blue")
   hole = Dial(:linnet, 1).maker.hole

@@ -58,13 +58,20 @@ fn praise() -> Text {
     + " The maker used {shelf.model.maker_snips} snips."
 }
 
+// This button takes the place of Next radio, so the second half of a double click is ignored.
+fn ask_for_hint(event: PointerEvent) {
+  if event.click_count > 1 { return }
+  workshop.drop_gesture()
+  shelf.take_hint()
+}
+
 pub view Note() {
   <div class="note" class.refused={workshop.refusal is not none} class.mended={shelf.is_mended}>
     <p role="status">
       if workshop.refusal is some(refusal) { {explain(refusal)} } else { {next_step()} }
     </p>
     if not shelf.is_mended {
-      <button disabled={not shelf.has_more_hints} on.click={shelf.take_hint()}>"Hint"</button>
+      <button disabled={not shelf.has_more_hints} on.click={ask_for_hint(event)}>"Hint"</button>
     } else if Model.all.get(Int(shelf.model) + 1) is some(next) {
       <button on.click={shelf.take_down(next)}>"Next radio"</button>
     } else {
