@@ -44,6 +44,11 @@ fn are_spaced(stations: [Station]) -> Bool {
   true
 }
 
+// The player always has something to mend.
+pub proof fn the_blank_is_never_right(dial: Dial) {
+  claim not is_mended(dial.stations, curve_of(Plate(dial.maker.model)))
+}
+
 fn are_bunched(stations: [Station], curve: Curve) -> Bool {
   stations.all(station => {
     landing(curve, station.overlap) is some(at) and at <= bunched_within and at < station.mark

@@ -19,6 +19,7 @@ pub type Gesture {
   pub readonly draft: Plate,
   pub readonly refusal: Refusal? = none,
 }
+  claim @draft.model == @before.model and @draft.hole == @before.hole
 
 // Without a handle, it draws a new snip.
 pub fn Gesture.new(plate: Plate, handle: Handle?, place: Point, scribes: [Snip] = []) -> Gesture {

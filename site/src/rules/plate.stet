@@ -71,7 +71,9 @@ pub fn Plate.recut(edit self, index: Int, snip: Snip) {
   require 0 <= index < @snips.size
 
   claim succeeds == (snip.is_workable() and snip.spares(old @spindle()))
-  claim if fails { identical(self, old self) }
+  claim if fails { identical(self, old self) } else { identical(@snips[index], snip) }
+  claim identical(self, Plate { ..old self, snips: @snips }) and @snips.size == old @snips.size
+  claim every i in 0..@snips.size { i == index or identical(@snips[i], (old @snips)[i]) }
 
   @check(snip)
   @snips[index] = snip
