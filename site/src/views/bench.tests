@@ -1,5 +1,8 @@
 import test_tabs { css, open_tab }
-import ../helpers { area_of, drag, graphed_area, hold, note, plate_height }
+import ../helpers {
+  area_of, corners, drag, graphed_area, hold, note, number, plate_height, tune_to,
+}
+import ../rules/snip { Snip }
 
 with test_tabs
 
@@ -47,4 +50,20 @@ test "an interrupted touch cuts nothing, and a second finger doesn't take over" 
   expect plate_height(tab) == 30.0
   tab.cancel_touch()
   expect plate_height(tab) == 100.0
+}
+
+test "a station's line lies along the fixed plate's edge when the knob is at its mark" {
+  tab = open_tab("/")
+  tab.click("Linnet")
+  tab.click("Mount on hole 2")
+  tune_to(tab, 37)
+  ray = ".station-moth .ray"
+  edge = Snip {
+    from: point(number(tab, ray, "x1"), number(tab, ray, "y1")),
+    to: point(number(tab, ray, "x2"), number(tab, ray, "y2")),
+  }
+
+  // The hatched metal touches the line at the hem and at the rim, and is all on its left.
+  margins = corners(tab, "#bench polygon.shared").map(((x, y)) => edge.margin(point(x, y)))
+  expect margins.count(margin => margin.abs() < 0.05) == 2 and margins.all(margin => margin < 0.05)
 }

@@ -1,5 +1,5 @@
 import test_tabs { BrowserTab, css, open_tab }
-import ../helpers { area_of, corners, degree_at, drag, number, plate_height, tune_to }
+import ../helpers { area_of, corners, degree_at, drag, hold, number, plate_height, tune_to }
 
 with test_tabs
 
@@ -8,6 +8,9 @@ fn angle(tab: BrowserTab) -> F64 { number(tab, "#knob", "aria-valuenow") }
 test "the dial prints each station at its mark, and the lamps are bunched at one end" {
   tab = open_tab("/")
   expect tab.texts(css("#dial .name")) == ["Kettle", "Beacon", "Waltz"]
+
+  // Each is 1600 / √(1 + overlap / 615), for 547, 2019 and 3764 mm².
+  expect tab.texts(css("#dial .kilohertz")) == ["1164", "774", "600"]
   classes = [".station-kettle", ".station-beacon", ".station-waltz"]
   expect classes.map(it => degree_at(number(tab, "{it} .name", "x"))) == [40.0, 104.0, 161.0]
   expect classes.map(it => degree_at(number(tab, "{it} .lamp", "cx"))) == [6.0, 23.0, 43.0]
@@ -26,6 +29,17 @@ test "the readings, the needle and both pictures follow the knob" {
   // It's the left half that has gone in, and it now hangs to the left of the spindle.
   expect corners(tab, "#bench polygon.shared").all(((x, y)) => x <= -6.0 and y <= 6.0)
   expect corners(tab, "#porthole .shared").all(((x, y)) => x <= 6.0 and y >= 6.0)
+}
+
+test "the porthole and the readings follow a snip before it's let go" {
+  tab = open_tab("/")
+  tune_to(tab, 90)
+  hold(tab, (-60.0, -30.0), (60.0, -30.0))
+  expect area_of(tab, "#porthole .moving").is_near(area_of(tab, ".plate"), 2.0)
+  expect corners(tab, "#porthole .moving").all(((x, _)) => -30.5 < x <= 6.0)
+
+  // That's a strip 36 wide, and about 92 long below the hem.
+  expect tab.has_text(css("#overlap"), "33.")
 }
 
 test "the knob turns as far as it's twisted, and stops at the end" {

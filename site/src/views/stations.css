@@ -26,8 +26,8 @@ button {
 button:hover { background: #ffffff17; }
 button.heard { box-shadow: inset 0 0 0 1.5px var(--station); }
 strong { color: var(--station); font: italic 600 1.15rem var(--font-heading); }
-small { color: var(--faded); font-size: min(0.78rem, 14cqi); }
-.fit { font-size: min(0.92rem, 15.5cqi); font-weight: 600; font-variant-numeric: tabular-nums; }
+small { color: var(--faded); font-size: min(0.78rem, 12.8cqi); }
+.fit { font-size: min(0.92rem, 14.5cqi); font-weight: 600; font-variant-numeric: tabular-nums; }
 
 .on-mark button { background: var(--station); }
 .on-mark button.heard { box-shadow: 0 0 16px color-mix(in srgb, var(--station) 60%, #0000); }
