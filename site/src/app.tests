@@ -81,6 +81,9 @@ test "a radio is mended only once the last snip is let go, and then plays its st
   follow_a_hint(tab)
   follow_a_hint(tab, lets_go: false)
   expect tab.texts(css(".tag")) == ["K ✓", "B ✓", "W ✓"] and not note(tab).contains("Mended")
+  expect degree_at(number(tab, ".station-waltz .lamp", "cx")) == 161.0
+  expect degree_at(number(tab, ".station-waltz .landing", "cx")) == 161.0
+  expect tab.texts(css(".station-waltz .fit")) == ["On its mark"]
   tab.pointer_up()
   expect note(tab).contains("with 2 snips and 2 hints")
   wait(3s)

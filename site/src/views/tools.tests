@@ -88,3 +88,11 @@ test "undoing or removing the snip that's being dragged ends the drag" {
   tab.pointer_up()
   expect plate_height(tab) == 100.0 and tab.count(css(".snip")) == 0
 }
+
+test "a snip that has been undone is no longer selected" {
+  tab = open_tab("/")
+  tab.click("Add a snip")
+  tab.click("Undo")
+  tab.press("up")
+  expect tab.is_disabled("Deeper") and tab.is_enabled("Redo")
+}
