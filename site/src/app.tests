@@ -104,7 +104,7 @@ test "hints lead to the maker's hole, and then to the maker's line" {
   tab.click("Linnet")
   drag(tab, (-60.0, -110.0), (60.0, -110.0))
   expect note(tab).starts_with("That line misses the metal.")
-  tab.click("Hint")
+  tab.double_click("Hint")
   expect note(tab).contains("ringed in blue")
   hole = Dial(:linnet, 1).maker.hole
   expect tab.attribute(css(".makers-hole"), "transform") == "translate({hole * 20 - 40} 0)"

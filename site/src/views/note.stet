@@ -58,7 +58,7 @@ fn praise() -> Text {
     + " The maker used {shelf.model.maker_snips} snips."
 }
 
-// This button takes the place of Next radio, so the second half of a double click is ignored.
+// A hint can't be given back, so a double click spends only one.
 fn ask_for_hint(event: PointerEvent) {
   if event.click_count > 1 { return }
   workshop.drop_gesture()
