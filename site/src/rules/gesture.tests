@@ -1,3 +1,4 @@
+import ./dial { Dial }
 import ./point { point }
 
 fn dragged(from: Point, to: Point) -> Gesture {
@@ -63,4 +64,16 @@ test "a snip slips into a scribed line only if both its ends are close" {
   expect gesture.draft.outline().area().is_near(200.0 * 56.0, 1e-6)
   gesture.move_to(point(80.0, -54.0))
   expect gesture.draft.snips == [Snip { from: point(-80.0, -48.0), to: point(80.0, -54.0) }]
+}
+
+fn blank_on_makers_hole(dial: Dial) -> Plate {
+  Plate.restore(dial.maker.model, dial.maker.hole, []) else panic("a blank has all its holes")
+}
+
+test "of two hints that are nearly in line, a snip slips into the one that it's drawn on" {
+  dial = Dial(:albatross, 36)
+  hint = dial.maker.snips[each(1, 2)]
+  var gesture = Gesture(blank_on_makers_hole(dial), none, hint.from, scribes: dial.maker.snips)
+  gesture.move_to(hint.to)
+  expect gesture.draft.snips[0].lies_along(hint)
 }
