@@ -1,4 +1,5 @@
-import ./dial { Dial }
+import ./dial { Dial, dials_a_model }
+import ./model { Model }
 import ./point { point }
 
 fn dragged(from: Point, to: Point) -> Gesture {
@@ -76,4 +77,19 @@ test "of two hints that are nearly in line, a snip slips into the one that it's 
   var gesture = Gesture(blank_on_makers_hole(dial), none, hint.from, scribes: dial.maker.snips)
   gesture.move_to(hint.to)
   expect gesture.draft.snips[0].lies_along(hint)
+}
+
+test "on every dial, a snip that's drawn on a hint lies along it, and stays there if it's touched" {
+  set_time_limit(120s)
+  dial = Dial(each(Model.all), each(1..=dials_a_model))
+  hints = dial.maker.snips
+  for hint in hints {
+    var drawn = Gesture(blank_on_makers_hole(dial), none, hint.from, scribes: hints)
+    drawn.move_to(hint.to)
+    expect drawn.draft.snips[0].lies_along(hint)
+
+    var touched = Gesture(drawn.draft, Handle { snip: 0, grip: :to }, hint.to, scribes: hints)
+    touched.move_to(hint.to + point(0.2, 0.2))
+    expect touched.draft.snips[0].lies_along(hint)
+  }
 }
