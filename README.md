@@ -22,7 +22,8 @@ only been tried in Chromium.
 - **Remount** the plate by picking another hole. Every radio but the first has five.
 - **Listen** by turning the knob, dragging the needle, pressing Sweep or picking a station's card.
   The broadcasts are pictures and captions, and the page makes no sound.
-- **Hint** shows one of the snips that the dial's maker made, and the maker's hole.
+- **Hint** shows one of the snips that the dial's maker made, and the maker's hole. A snip with
+  both ends within 3 mm of a hint's line slips onto it, or onto the nearer if there are two.
 
 There are six radios, each with 50 dials. Your work on each radio is saved in the browser.
 

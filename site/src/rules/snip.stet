@@ -37,16 +37,28 @@ pub fn Snip.lies_along(self, other: Snip) -> Bool {
   other.margin(@from).abs() < 0.001 and other.margin(@to).abs() < 0.001
 }
 
-// A snip that's made close to one of the maker's scribed lines slips into its groove.
-pub fn Snip.drawn_to(self, scribes: [Snip]) -> Snip {
-  for scribe in scribes {
-    (from_gap, to_gap) = (scribe.margin(@from), scribe.margin(@to))
-    if from_gap.abs() > groove or to_gap.abs() > groove { continue }
-    slipped = Snip { from: @from - scribe.inward() * from_gap, to: @to - scribe.inward() * to_gap }
-    if slipped.is_workable() { return slipped }
+// How far the farther end is from the other's line.
+fn Snip.gap_to(self, other: Snip) -> F64 { max(other.margin(@from).abs(), other.margin(@to).abs()) }
+
+// The nearest of the maker's scribed lines, if both ends are within slipping distance of it.
+pub fn Snip.scribe_near(self, scribes: [Snip]) -> Snip? {
+  scribes.filter(scribe => @gap_to(scribe) <= groove).min_by(scribe => @gap_to(scribe))
+}
+
+// Moves both ends straight onto a line. It's none if they'd be off the bench, or too close together.
+pub fn Snip.slipped_into(self, scribe: Snip) -> Snip? {
+  slipped = Snip {
+    from: @from - scribe.inward() * scribe.margin(@from),
+    to: @to - scribe.inward() * scribe.margin(@to),
   }
 
-  self
+  if slipped.is_workable() { slipped } else { none }
+}
+
+// A snip that's made close to one of the maker's scribed lines slips into its groove.
+pub fn Snip.drawn_to(self, scribes: [Snip]) -> Snip {
+  scribe = @scribe_near(scribes) else return self
+  @slipped_into(scribe) else self
 }
 
 // Whether both ends can be reached, and told apart.
