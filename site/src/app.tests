@@ -1,5 +1,5 @@
 import test_tabs { BrowserTab, css, open_tab, wait }
-import ./helpers { degree_at, drag, hold, note, number }
+import ./helpers { degree_at, drag, hold, newest_hint, note, number }
 import ./rules/dial { Dial }
 import ./rules/model { Model }
 
@@ -14,9 +14,7 @@ test "the blank brings each station in far too early" {
 // Takes a hint, and drags along the newest line on the mat with a slightly unsteady hand.
 fn follow_a_hint(tab: BrowserTab, lets_go: Bool = true) {
   tab.click("Hint")
-  line = "line.scribe:last-of-type"
-  from = (number(tab, line, "x1"), number(tab, line, "y1"))
-  to = (number(tab, line, "x2"), number(tab, line, "y2"))
+  (from, to) = newest_hint(tab)
   tab.press("escape")
   hold(tab, (to.0 + 1.0, to.1 - 1.0), (from.0 - 1.0, from.1 - 1.0))
   if lets_go { tab.pointer_up() }

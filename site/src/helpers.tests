@@ -41,6 +41,14 @@ pub fn drag(tab: BrowserTab, from: (F64, F64), to: (F64, F64)) {
   tab.pointer_up()
 }
 
+// The two ends of the hint that was taken last.
+pub fn newest_hint(tab: BrowserTab) -> ((F64, F64), (F64, F64)) {
+  line = "line.scribe:last-of-type"
+  from = (number(tab, line, "x1"), number(tab, line, "y1"))
+  to = (number(tab, line, "x2"), number(tab, line, "y2"))
+  (from, to)
+}
+
 pub fn area_of(tab: BrowserTab, selector: Str) -> F64 {
   Outline { corners: corners(tab, selector).map(((x, y)) => point(x, y)) }.area()
 }

@@ -1,0 +1,125 @@
+import test_tabs { BrowserTab, css, open_blank_tab, open_tab }
+import ../helpers { newest_hint, note }
+import ../rules/dial { Dial }
+import ../rules/model { Model }
+
+with test_tabs
+
+// On the Wren's first dial, the hints run from A to B, and from B to C.
+const a = (-42.0, 0.0)
+const b = (-11.05, -66.02)
+const c = (97.95, -20.82)
+
+type Hand = mouse | finger
+
+// A finger plays on a phone.
+fn Hand.open_game(self) -> BrowserTab {
+  tab = open_blank_tab()
+  if self == :finger {
+    tab.add_touch_screen()
+    tab.resize(360, 700)
+  }
+
+  tab.visit("/")
+  tab
+}
+
+// Presses at one place and moves to another in small steps, without letting go.
+fn Hand.hold(self, tab: BrowserTab, from: (F64, F64), to: (F64, F64)) {
+  bench = css("#bench")
+  if self == :finger {
+    tab.finger_down(bench, from.0, from.1)
+    tab.finger_move(bench, to.0, to.1)
+    return
+  }
+
+  tab.point_at(bench, from.0, from.1)
+  tab.pointer_down()
+  for step in 1..=12 {
+    part = F64(step) / 12.0
+    tab.point_at(bench, from.0 + (to.0 - from.0) * part, from.1 + (to.1 - from.1) * part)
+  }
+}
+
+fn Hand.drag(self, tab: BrowserTab, from: (F64, F64), to: (F64, F64)) {
+  @hold(tab, from, to)
+  if self == :finger { tab.finger_up() } else { tab.pointer_up() }
+}
+
+fn tags(tab: BrowserTab) -> List<Text> { tab.texts(css(".tag")) }
+
+fn snip_count(tab: BrowserTab) -> Int { tab.count(css(".snip")) }
+
+// The first hint has been traced, and the second is showing.
+fn half_mended_wren(hand: Hand) -> BrowserTab {
+  tab = hand.open_game()
+  tab.click("Hint")
+  hand.drag(tab, a, b)
+  tab.click("Hint")
+  tab
+}
+
+test "a hint that's traced from the last snip's end is a new snip, which one Undo takes back" {
+  hand = each(Hand.all)
+  tab = half_mended_wren(hand)
+  hand.drag(tab, b, c)
+  expect note(tab)
+    == "Mended! Every station is on its mark, with 2 snips and 2 hints. The maker used 2 snips."
+  tab.click("Undo")
+  expect snip_count(tab) == 1 and tags(tab) == ["K ✓", "B −8°", "W −45°"]
+}
+
+test "two hints that are taken first can both be traced from the left, or from the right" {
+  (first, last) = each((a, c), (c, a))
+  tab = open_tab("/")
+  tab.click("Hint")
+  tab.click("Hint")
+  Hand.mouse.drag(tab, first, b)
+  Hand.mouse.drag(tab, b, last)
+  expect note(tab).starts_with("Mended!") and snip_count(tab) == 2
+}
+
+test "each other radio is mended by tracing each hint from where the one before finished" {
+  set_time_limit(240s)
+  (model, snips) = each(
+    (Model.linnet, 2),
+    (Model.starling, 3),
+    (Model.curlew, 3),
+    (Model.nightjar, 4),
+    (Model.albatross, 4),
+  )
+  hand = Hand.mouse
+  tab = hand.open_game()
+  tab.click(model.title)
+  tab.click("Mount on hole {Dial(model, 1).maker.hole + 1}")
+  for _ in 0..snips {
+    tab.click("Hint")
+    (from, to) = newest_hint(tab)
+    hand.drag(tab, from, to)
+  }
+
+  expect note(tab).starts_with("Mended!") and snip_count(tab) == snips
+}
+
+test "a trace shows what letting go would give, and Escape cancels it" {
+  tab = half_mended_wren(:mouse)
+  Hand.mouse.hold(tab, b, c)
+  expect snip_count(tab) == 2 and tags(tab) == ["K ✓", "B ✓", "W ✓"]
+  tab.press("escape")
+  tab.pointer_up()
+  expect snip_count(tab) == 1 and tags(tab) == ["K ✓", "B −8°", "W −45°"]
+}
+
+test "an end that's dragged away from the hint still moves its snip" {
+  tab = half_mended_wren(:mouse)
+  tab.click("Snip 1, middle")
+  Hand.mouse.drag(tab, b, (-30.0, -80.0))
+  expect snip_count(tab) == 1 and tags(tab) == ["K −4°", "B −26°", "W −63°"]
+}
+
+test "a maker's line that isn't shown can't be traced" {
+  tab = open_tab("/")
+  Hand.mouse.drag(tab, a, b)
+  Hand.mouse.drag(tab, b, (0.0, -61.0))
+  expect snip_count(tab) == 1 and tags(tab) == ["K +3°", "B +5°", "W −32°"]
+}
