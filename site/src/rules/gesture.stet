@@ -34,7 +34,26 @@ pub fn Gesture.new(plate: Plate, handle: Handle?, place: Point, scribes: [Snip] 
   }
 }
 
+// It's long enough for a snip, and begins and ends close to a hint that no snip lies along yet.
+spec fn Gesture.traces_a_hint(self) -> Bool {
+  stroke = Snip { from: @start, to: @end }
+  stroke.length() >= shortest and any scribe in @scribes {
+    stroke.is_close_to(scribe) and every snip in @before.snips { not snip.lies_along(scribe) }
+  }
+}
+
 pub fn Gesture.move_to(edit self, place: Point, is_fine: Bool = false) {
+  // A trace adds one snip, unless it's refused, and never moves or removes another.
+  claim if @traces_a_hint() {
+    @draft.snips.size == @before.snips.size + (if @refusal is none { 1 } else { 0 })
+  }
+
+  claim if @traces_a_hint() {
+    every i in 0..@before.snips.size { identical(@draft.snips[i], @before.snips[i]) }
+  }
+
+  claim identical(@before, old @before)
+
   @end += (place - @pointer) * (if is_fine { fine_gearing } else { 1.0 })
   @pointer = place
   @refusal = none

@@ -1,6 +1,9 @@
 import ./dial { Dial, dials_a_model }
+import ./handle { handle_near }
 import ./model { Model }
+import ./overlap { curve_of }
 import ./point { point }
+import ./station { is_mended }
 
 fn dragged(from: Point, to: Point) -> Gesture {
   var gesture = Gesture(Plate(:starling), none, from)
@@ -91,5 +94,35 @@ test "on every dial, a snip that's drawn on a hint lies along it, and stays ther
     var touched = Gesture(drawn.draft, Handle { snip: 0, grip: :to }, hint.to, scribes: hints)
     touched.move_to(hint.to + point(0.2, 0.2))
     expect touched.draft.snips[0].lies_along(hint)
+  }
+}
+
+// Drags as a finger does on a phone, where it reaches 16 mm, with the latest snip still selected.
+fn after_drag(plate: Plate, from: Point, to: Point, hints: [Snip]) -> Plate {
+  latest = Handle { snip: plate.snips.size - 1, grip: :middle }
+  var gesture = Gesture(plate, handle_near(plate, latest, from, 16.0), from, scribes: hints)
+  for step in 1..=12 { gesture.move_to(from + (to - from) * (F64(step) / 12.0)) }
+  gesture.draft
+}
+
+// The plates that come of tracing the hints that are left, in every order and both directions.
+fn every_tracing(plate: Plate, left: [Snip], hints: [Snip]) -> List<Plate> {
+  if left.is_empty() { return [plate] }
+  var plates = List<Plate>()
+  for hint in left {
+    others = left.filter(other => other != hint)
+    plates.append(every_tracing(after_drag(plate, hint.from, hint.to, hints), others, hints))
+    plates.append(every_tracing(after_drag(plate, hint.to, hint.from, hints), others, hints))
+  }
+
+  plates
+}
+
+test "every dial is mended by tracing its hints, in any order and either direction" {
+  set_time_limit(120s)
+  dial = Dial(each(Model.all), each(1..=dials_a_model))
+  hints = dial.maker.snips
+  for plate in every_tracing(blank_on_makers_hole(dial), hints, hints) {
+    expect plate.snips.size == hints.size and is_mended(dial.stations, curve_of(plate))
   }
 }

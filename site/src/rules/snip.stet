@@ -40,9 +40,12 @@ pub fn Snip.lies_along(self, other: Snip) -> Bool {
 // How far the farther end is from the other's line.
 fn Snip.gap_to(self, other: Snip) -> F64 { max(other.margin(@from).abs(), other.margin(@to).abs()) }
 
-// The nearest of the maker's scribed lines, if both ends are within slipping distance of it.
+// Whether both ends are within slipping distance of one of the maker's scribed lines.
+pub fn Snip.is_close_to(self, scribe: Snip) -> Bool { @gap_to(scribe) <= groove }
+
+// Two lines can both be close, and then it's the nearer.
 pub fn Snip.scribe_near(self, scribes: [Snip]) -> Snip? {
-  scribes.filter(scribe => @gap_to(scribe) <= groove).min_by(scribe => @gap_to(scribe))
+  scribes.filter(scribe => @is_close_to(scribe)).min_by(scribe => @gap_to(scribe))
 }
 
 // Moves both ends straight onto a line. It's none if they'd be off the bench, or too close together.
