@@ -15,7 +15,6 @@ test "the blank brings each station in far too early" {
 fn follow_a_hint(tab: BrowserTab, lets_go: Bool = true) {
   tab.click("Hint")
   (from, to) = newest_hint(tab)
-  tab.press("escape")
   hold(tab, (to.0 + 1.0, to.1 - 1.0), (from.0 - 1.0, from.1 - 1.0))
   if lets_go { tab.pointer_up() }
 }

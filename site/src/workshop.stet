@@ -36,12 +36,12 @@ pub live draft = @gesture?.draft else shelf.plate
 pub live curve = if @draft == shelf.plate { shelf.curve } else { curve_of(@draft) }
 
 // Picks up a handle that's within `radius` of the place, or else begins a new snip there.
-pub fn press(id: Int, place: Point, radius: F64) {
+pub fn press(id: Int, place: Point, radius: F64, with_shift: Bool) {
   if @gesture is not none and id != @pointer { return }
   @pointer = id
   @refusal = none
   @selected = handle_near(shelf.plate, @selected, place, radius)
-  @gesture = Gesture(shelf.plate, @selected, place, scribes: shelf.scribes)
+  @gesture = Gesture(shelf.plate, @selected, place, scribes: shelf.scribes, with_shift: with_shift)
 }
 
 pub fn drag(id: Int, place: Point, is_fine: Bool) {

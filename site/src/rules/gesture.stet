@@ -13,23 +13,36 @@ pub type Gesture {
   before: Plate,
   scribes: List<Snip>,
   pub readonly handle: Handle?,
+  can_trace: Bool,
   pub readonly start: Point,
   pub readonly end: Point,
   pointer: Point,
+  // What the drag gives if it turns out not to be a trace, which isn't known until it ends.
+  untraced: Plate,
+  pub readonly is_tracing: Bool = false,
   pub readonly draft: Plate,
   pub readonly refusal: Refusal? = none,
 }
   claim @draft.model == @before.model and @draft.hole == @before.hole
+  claim @untraced.model == @before.model and @untraced.hole == @before.hole
 
-// Without a handle, it draws a new snip.
-pub fn Gesture.new(plate: Plate, handle: Handle?, place: Point, scribes: [Snip] = []) -> Gesture {
+// Without a handle, it draws a new snip. A handle that's picked up with Shift is only ever moved.
+pub fn Gesture.new(
+  plate: Plate,
+  handle: Handle?,
+  place: Point,
+  scribes: [Snip] = [],
+  with_shift: Bool = false,
+) -> Gesture {
   Gesture {
     before: plate,
     scribes: scribes.list(),
     handle,
+    can_trace: handle is none or not with_shift,
     start: place,
     end: place,
     pointer: place,
+    untraced: plate,
     draft: plate,
   }
 }
@@ -37,12 +50,14 @@ pub fn Gesture.new(plate: Plate, handle: Handle?, place: Point, scribes: [Snip] 
 // It's long enough for a snip, and begins and ends close to a hint that no snip lies along yet.
 spec fn Gesture.traces_a_hint(self) -> Bool {
   stroke = Snip { from: @start, to: @end }
-  stroke.length() >= shortest and any scribe in @scribes {
+  @can_trace and stroke.length() >= shortest and any scribe in @scribes {
     stroke.is_close_to(scribe) and every snip in @before.snips { not snip.lies_along(scribe) }
   }
 }
 
 pub fn Gesture.move_to(edit self, place: Point, is_fine: Bool = false) {
+  claim @is_tracing == @traces_a_hint()
+
   // A trace adds one snip, unless it's refused, and never moves or removes another.
   claim if @traces_a_hint() {
     @draft.snips.size == @before.snips.size + (if @refusal is none { 1 } else { 0 })
@@ -62,16 +77,36 @@ pub fn Gesture.move_to(edit self, place: Point, is_fine: Bool = false) {
   } catch refusal {
     @refusal = refusal
   }
+
+  traced = @traced_snip()
+  @is_tracing = traced is not none
+  if traced is some(snip) { @trace(snip) } else { @draft = @untraced }
+}
+
+fn Gesture.traced_snip(self) -> Snip? {
+  stroke = Snip { from: @start, to: @end }
+  if not (@can_trace and stroke.length() >= shortest) { return none }
+  scribe = try stroke.scribe_near(@scribes.filter(line => not @before.is_cut_along(line)))
+
+  // If the drag's own ends won't do, as when they're off the bench, the snip takes the hint's.
+  ends = stroke.slipped_into(scribe) else scribe
+  Snip.along(ends.from, ends.to, @before.spindle())
+}
+
+fn Gesture.trace(edit self, snip: Snip) {
+  @draft = @before
+  @refusal = none
+  _ = @draft.cut(snip) catch refusal { @refusal = refusal }
 }
 
 // If the snip can't go there, it stays at the last place where it could.
 fn Gesture.move_snip(edit self, handle: Handle) {
   moved = handle.grip.move(@before.snips[handle.snip], @end - @start)
-  @draft.recut(handle.snip, moved.drawn_to(@scribes))
+  @untraced.recut(handle.snip, moved.drawn_to(@scribes))
 }
 
 fn Gesture.draw_snip(edit self) {
-  @draft = @before
+  @untraced = @before
   snip = Snip.along(onto_bench(@start), onto_bench(@end), @before.spindle())
 
   // Until the line has some length, this is only a tap.
@@ -81,7 +116,7 @@ fn Gesture.draw_snip(edit self) {
   guided = snip.drawn_to(@scribes)
   is_hinted = @scribes.any(scribe => guided.lies_along(scribe))
   if not is_hinted and not @before.is_crossed_by(snip) { fail Refusal.misses_plate }
-  @draft.cut(guided)
+  @untraced.cut(guided)
 }
 
 // The piece that falls away, if this makes a new snip.

@@ -126,3 +126,54 @@ test "every dial is mended by tracing its hints, in any order and either directi
     expect plate.snips.size == hints.size and is_mended(dial.stations, curve_of(plate))
   }
 }
+
+const level_hint = Snip { from: point(-60.0, -50.0), to: point(60.0, -50.0) }
+
+// Its second end is on the hint's first.
+const upright = Snip { from: point(-60.0, 0.0), to: point(-60.0, -50.0) }
+
+fn holding_an_end_on_a_hint(snips: [Snip]) -> Gesture {
+  plate = Plate.restore(:starling, 2, snips) else panic("these snips spare the spindle")
+  Gesture(plate, Handle { snip: 0, grip: :to }, upright.to, scribes: [level_hint])
+}
+
+test "a drag is a trace only while it's 12 mm long and within 3 mm of the hint" {
+  var gesture = holding_an_end_on_a_hint([upright])
+  gesture.move_to(point(-48.5, -50.0))
+  expect gesture.draft.snips == [Snip { ..upright, to: point(-48.5, -50.0) }]
+  gesture.move_to(point(-48.0, -50.0))
+  expect gesture.draft.snips == [upright, Snip { ..level_hint, to: point(-48.0, -50.0) }]
+  gesture.move_to(point(20.0, -53.5))
+  expect gesture.draft.snips == [Snip { ..upright, to: point(20.0, -53.5) }]
+  expect gesture.offcut() is none
+  gesture.move_to(point(20.0, -53.0))
+  expect gesture.draft.snips == [upright, Snip { ..level_hint, to: point(20.0, -50.0) }]
+}
+
+test "a drag that leaves the hint for the spindle is a move, which waits at its last safe place" {
+  var gesture = holding_an_end_on_a_hint([upright])
+  gesture.move_to(point(20.0, -50.0))
+  gesture.move_to(point(0.0, 0.0))
+  expect gesture.refusal == :too_near_spindle
+  expect gesture.draft.snips == [Snip { ..upright, to: point(20.0, -50.0) }]
+}
+
+test "a drag that begins too far from the hint is a move, wherever it ends" {
+  plate = holding_an_end_on_a_hint([upright]).draft
+  var gesture =
+    Gesture(plate, Handle { snip: 0, grip: :to }, point(-60.0, -53.5), scribes: [level_hint])
+  gesture.move_to(point(20.0, -50.0))
+  expect gesture.draft.snips == [Snip { ..upright, to: point(20.0, -46.5) }]
+}
+
+test "a hint that has its snip can't be traced again" {
+  var gesture = holding_an_end_on_a_hint([upright, level_hint])
+  gesture.move_to(point(20.0, -50.0))
+  expect gesture.draft.snips == [Snip { ..upright, to: point(20.0, -50.0) }, level_hint]
+}
+
+test "a trace that runs off the bench, or would slip to under 12 mm, still cuts along the hint" {
+  var gesture = holding_an_end_on_a_hint([upright])
+  gesture.move_to(each(point(130.0, -50.0), point(-48.25, -53.0)))
+  expect gesture.draft.snips == [upright, level_hint]
+}

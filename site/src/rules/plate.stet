@@ -42,6 +42,8 @@ pub fn Plate.is_crossed_by(self, snip: Snip) -> Bool {
   @outline().corners.any(corner => snip.margin(corner) < -0.01)
 }
 
+pub fn Plate.is_cut_along(self, line: Snip) -> Bool { @snips.any(snip => snip.lies_along(line)) }
+
 // A snip across the farthest corner, for someone who can't drag one.
 pub fn Plate.starter_snip(self) -> Snip {
   arms = @outline().corners.map(corner => corner - @spindle())

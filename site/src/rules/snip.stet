@@ -48,7 +48,8 @@ pub fn Snip.scribe_near(self, scribes: [Snip]) -> Snip? {
   scribes.filter(scribe => @is_close_to(scribe)).min_by(scribe => @gap_to(scribe))
 }
 
-// Moves both ends straight onto a line. It's none if they'd be off the bench, or too close together.
+// Moves both ends straight onto a line. It's none if they'd be off the bench, or too close
+// together.
 pub fn Snip.slipped_into(self, scribe: Snip) -> Snip? {
   slipped = Snip {
     from: @from - scribe.inward() * scribe.margin(@from),

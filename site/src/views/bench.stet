@@ -25,7 +25,7 @@ fn place_of(event: PointerEvent) -> Point {
 fn press(event: PointerEvent) {
   if event.button != 0 { return }
   pixels = if event.touch { 22.0 } else { 14.0 }
-  workshop.press(event.id, place_of(event), pixels * width / event.width)
+  workshop.press(event.id, place_of(event), pixels * width / event.width, event.shift)
 }
 
 pub view Bench() {

@@ -38,7 +38,7 @@ fn follow_hints() -> Text? {
     return "The maker mounted the plate on the hole that’s ringed in blue."
   }
 
-  if shelf.scribes.any(scribe => not shelf.plate.snips.any(snip => snip.lies_along(scribe))) {
+  if shelf.scribes.any(scribe => not shelf.plate.is_cut_along(scribe)) {
     return "The maker cut along the dashed blue line. Drag a snip close to it, and it will slip in."
   }
 

@@ -1,5 +1,5 @@
 import test_tabs { BrowserTab, css, open_blank_tab, open_tab }
-import ../helpers { newest_hint, note }
+import ../helpers { corners, drag, newest_hint, note, number, plate_height }
 import ../rules/dial { Dial }
 import ../rules/model { Model }
 
@@ -122,4 +122,38 @@ test "a maker's line that isn't shown can't be traced" {
   Hand.mouse.drag(tab, a, b)
   Hand.mouse.drag(tab, b, (0.0, -61.0))
   expect snip_count(tab) == 1 and tags(tab) == ["K +3°", "B +5°", "W −32°"]
+}
+
+test "an end that's picked up with Shift held is moved, even along a hint" {
+  tab = half_mended_wren(:mouse)
+  tab.point_at(css("#bench"), b.0, b.1)
+  tab.key_down("shift")
+  tab.pointer_down()
+  tab.key_up("shift")
+  tab.point_at(css("#bench"), 10.75, -56.98)
+  tab.pointer_up()
+  expect snip_count(tab) == 1 and number(tab, ".span", "x2").is_near(10.75, 0.5)
+}
+
+test "a hint can be traced from a snip's number, which isn't shown as held meanwhile" {
+  tab = open_tab("/")
+  drag(tab, (b.0 - 30.0, b.1), (b.0 + 30.0, b.1))
+  tab.click("Hint")
+  Hand.mouse.hold(tab, b, a)
+  expect tab.count(css(".held")) == 0 and tab.count(css(".stroke")) == 1
+  tab.pointer_up()
+  expect tab.texts(css(".held")) == ["2"] and tags(tab)[0] == "K ✓" and plate_height(tab) == 66.0
+}
+
+test "a trace that would be the thirteenth snip is refused, and changes nothing" {
+  tab = open_tab("/")
+  for _ in 0..11 { tab.press("a") }
+  drag(tab, (-90.0, -110.0), b)
+  tab.click("Hint")
+  before = tab.stored(:local, "progress")
+  outline = corners(tab, ".plate")
+  expect snip_count(tab) == 12 and before is not none
+  Hand.mouse.drag(tab, b, a)
+  expect note(tab) == "A plate takes 12 snips at most. Move one, or remove one."
+  expect corners(tab, ".plate") == outline and tab.stored(:local, "progress") == before
 }

@@ -5,21 +5,26 @@ import ../rules/snip { Snip, onto_bench }
 import ../workshop
 import ./drawing { Line, translate }
 
+// A trace lets go of any handle that it began on.
+live selected = if workshop.gesture?.is_tracing == true { none } else { workshop.selected }
+
 pub view Snips() {
   for i, snip in workshop.draft.snips key i { <Cut index={i} snip={snip}/> }
-  if workshop.gesture is some(gesture) and gesture.handle is none { <Stroke gesture={gesture}/> }
+  if workshop.gesture is some(gesture) and (gesture.handle is none or gesture.is_tracing) {
+    <Stroke gesture={gesture}/>
+  }
 }
 
 view Cut(index: Int, snip: Snip) {
   live beyond = (snip.to - snip.from) * (300.0 / snip.length())
 
-  <g class="snip" class.selected={workshop.selected?.snip == index}>
+  <g class="snip" class.selected={@selected?.snip == index}>
     <Line class="run-on" from={snip.from - @beyond} to={snip.to + @beyond}/>
     <Line class="span" from={snip.from} to={snip.to}/>
-    for grip in grips_shown(index, workshop.selected) {
+    for grip in grips_shown(index, @selected) {
       <g
         class="handle {grip.name}"
-        class.held={workshop.selected == Handle { snip: index, grip }}
+        class.held={@selected == Handle { snip: index, grip }}
         transform={translate(grip.place_on(snip))}
         role="button"
         tabindex="0"
