@@ -84,9 +84,12 @@ pub fn Gesture.move_to(edit self, place: Point, is_fine: Bool = false) {
 }
 
 fn Gesture.traced_snip(self) -> Snip? {
+  claim (result is not none) == @traces_a_hint()
+
   stroke = Snip { from: @start, to: @end }
   if not (@can_trace and stroke.length() >= shortest) { return none }
   scribe = try stroke.scribe_near(@scribes.filter(line => not @before.is_cut_along(line)))
+  prove not @before.is_cut_along(scribe) and any line in @scribes { identical(line, scribe) }
 
   // If the drag's own ends won't do, as when they're off the bench, the snip takes the hint's.
   ends = stroke.slipped_into(scribe) else scribe

@@ -45,6 +45,11 @@ pub fn Snip.is_close_to(self, scribe: Snip) -> Bool { @gap_to(scribe) <= groove 
 
 // Two lines can both be close, and then it's the nearer.
 pub fn Snip.scribe_near(self, scribes: [Snip]) -> Snip? {
+  claim (result is not none) == any scribe in scribes { @is_close_to(scribe) }
+  claim if result is some(found) {
+    @is_close_to(found) and any scribe in scribes { identical(scribe, found) }
+  }
+
   scribes.filter(scribe => @is_close_to(scribe)).min_by(scribe => @gap_to(scribe))
 }
 
