@@ -88,7 +88,7 @@ test "each other radio is mended by tracing each hint from where the one before 
     (Model.nightjar, 4),
     (Model.albatross, 4),
   )
-  hand = Hand.mouse
+  hand = each(Hand.all)
   tab = hand.open_game()
   tab.click(model.title)
   tab.click("Mount on hole {Dial(model, 1).maker.hole + 1}")
