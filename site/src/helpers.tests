@@ -60,6 +60,10 @@ pub fn plate_height(tab: BrowserTab) -> F64 {
 
 pub fn note(tab: BrowserTab) -> Text { tab.texts(css(".note p")).join(" ") }
 
+pub fn is_mounted_on(tab: BrowserTab, hole: Int) -> Bool {
+  tab.attribute("Mount on hole {hole}", "aria-pressed") == "true"
+}
+
 pub fn tune_to(tab: BrowserTab, degree: Int) {
   tab.press_in("Tuning knob", "home")
   for _ in 0..degree / 10 { tab.press("shift+right") }

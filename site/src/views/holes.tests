@@ -1,11 +1,7 @@
-import test_tabs { BrowserTab, css, open_tab }
-import ../helpers { drag, graphed_area, note }
+import test_tabs { css, open_tab }
+import ../helpers { drag, graphed_area, is_mounted_on, note }
 
 with test_tabs
-
-fn is_mounted_on(tab: BrowserTab, hole: Int) -> Bool {
-  tab.attribute("Mount on hole {hole}", "aria-pressed") == "true"
-}
 
 test "remounting changes the curve, and can be undone" {
   tab = open_tab("/")

@@ -1,7 +1,9 @@
+import json
 import test_tabs { BrowserTab, css, open_blank_tab, open_tab }
-import ../helpers { corners, drag, newest_hint, note, number, plate_height }
-import ../rules/dial { Dial }
+import ../helpers { corners, drag, is_mounted_on, newest_hint, note, number, plate_height }
+import ../rules/dial { Dial, dials_a_model }
 import ../rules/model { Model }
+import ../rules/progress { Job, Progress }
 
 with test_tabs
 
@@ -156,4 +158,57 @@ test "a trace that would be the thirteenth snip is refused, and changes nothing"
   Hand.mouse.drag(tab, b, a)
   expect note(tab) == "A plate takes 12 snips at most. Move one, or remove one."
   expect corners(tab, ".plate") == outline and tab.stored(:local, "progress") == before
+}
+
+// A blank on the maker's hole, with every hint showing.
+fn set_out_dial(tab: BrowserTab, model: Model, serial: Int) {
+  var progress = Progress { latest: model }
+  hole = Dial(model, serial).maker.hole
+  progress.jobs[model] = Job { serial, hole, hints: u8(model.maker_snips) }
+  tab.store(:local, "progress", json.encode(progress))
+}
+
+test "on every dial, a hint that ends near a hole can be traced from there" {
+  set_time_limit(240s)
+  (model, hand) = (each(Model.all), each(Hand.all))
+  tab = hand.open_game()
+  tab.click(model.title)
+  for serial in 1..=dials_a_model {
+    maker = Dial(model, serial).maker
+    for (from, to) in maker.snips.flat_map(hint => [(hint.from, hint.to), (hint.to, hint.from)]) {
+      if model.holes().all(hole => (hole - from).length() > 9.0) { continue }
+      set_out_dial(tab, model, serial)
+      expect snip_count(tab) == 0
+      hand.drag(tab, (from.x, from.y), (to.x, to.y))
+      expect snip_count(tab) == 1 and is_mounted_on(tab, maker.hole + 1)
+      expect tab.count(css(".note.refused")) == 0
+    }
+  }
+}
+
+// On this dial the maker's hole is the second, and a hint begins 4 mm to the left of the first.
+fn with_a_hint_at_a_hole(hand: Hand) -> BrowserTab {
+  tab = hand.open_game()
+  tab.click("Albatross")
+  set_out_dial(tab, :albatross, 3)
+  tab
+}
+
+test "any other drag from a hole does nothing, and an unsteady click still mounts the plate" {
+  hand = each(Hand.all)
+  tab = with_a_hint_at_a_hole(hand)
+  hand.drag(tab, (-44.0, 0.0), (-70.0, -50.0))
+  expect snip_count(tab) == 0 and is_mounted_on(tab, 2)
+  hand.drag(tab, (-44.0, 0.0), (-42.0, -1.0))
+  expect snip_count(tab) == 0 and is_mounted_on(tab, 1)
+}
+
+test "a trace from a hole that's canceled neither cuts nor mounts" {
+  tab = with_a_hint_at_a_hole(:mouse)
+  end = Dial(:albatross, 3).maker.snips[0].to
+  Hand.mouse.hold(tab, (-44.0, 0.0), (end.x, end.y))
+  expect snip_count(tab) == 1
+  tab.press("escape")
+  tab.pointer_up()
+  expect snip_count(tab) == 0 and is_mounted_on(tab, 2)
 }
