@@ -26,9 +26,9 @@ only been tried in Chromium.
   both ends within 3 mm of a hint's line slips onto it, or onto the nearer if there are two.
 - **Trace** a hint by dragging along it, in either direction. A drag traces a hint when it's at least
   12 mm long, and both begins and ends within 3 mm of a shown hint's line that no snip lies along
-  yet. It makes a new snip on that line, even if it began on another snip's end or number. If the
-  snip is refused, the note says why and the plate stays as it was. Every other drag from an end or
-  a number moves that snip, and so does one that begins there with Shift held.
+  yet. It makes a new snip on that line, even if it began on another snip's end or number, or on a
+  hole. If the snip is refused, the note says why and the plate stays as it was. Every other drag
+  from an end or a number moves that snip, and so does one that begins there with Shift held.
 
 There are six radios, each with 50 dials. Your work on each radio is saved in the browser.
 

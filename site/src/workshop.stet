@@ -44,6 +44,13 @@ pub fn press(id: Int, place: Point, radius: F64, with_shift: Bool) {
   @gesture = Gesture(shelf.plate, @selected, place, scribes: shelf.scribes, with_shift: with_shift)
 }
 
+// A drag that begins on a hole can only trace a hint.
+pub fn press_hole(id: Int, place: Point) {
+  if @gesture is not none and id != @pointer { return }
+  @pointer = id
+  @gesture = Gesture.from_hole(shelf.plate, place, shelf.scribes)
+}
+
 pub fn drag(id: Int, place: Point, is_fine: Bool) {
   if id == @pointer and edit @gesture is some(gesture) {
     gesture.move_to(place, is_fine: is_fine)

@@ -9,10 +9,13 @@ import ./snip { Snip, onto_bench, shortest }
 // A fine drag goes this much of the way that the pointer does.
 const fine_gearing = 0.125
 
+// What the drag began on, which decides what it does unless it traces a hint.
+type Origin = mat | hole | handle(Handle)
+
 pub type Gesture {
   before: Plate,
   scribes: List<Snip>,
-  pub readonly handle: Handle?,
+  origin: Origin,
   can_trace: Bool,
   pub readonly start: Point,
   pub readonly end: Point,
@@ -37,7 +40,7 @@ pub fn Gesture.new(
   Gesture {
     before: plate,
     scribes: scribes.list(),
-    handle,
+    origin: if handle is some(held) { :handle(held) } else { :mat },
     can_trace: handle is none or not with_shift,
     start: place,
     end: place,
@@ -46,6 +49,12 @@ pub fn Gesture.new(
     draft: plate,
   }
 }
+
+pub fn Gesture.from_hole(plate: Plate, place: Point, scribes: [Snip]) -> Gesture {
+  Gesture { ..Gesture(plate, none, place, scribes: scribes), origin: :hole }
+}
+
+pub fn Gesture.is_drawing(self) -> Bool { @origin == :mat or @is_tracing }
 
 // It's long enough for a snip, and begins and ends close to a hint that no snip lies along yet.
 spec fn Gesture.traces_a_hint(self) -> Bool {
@@ -73,7 +82,11 @@ pub fn Gesture.move_to(edit self, place: Point, is_fine: Bool = false) {
   @pointer = place
   @refusal = none
   _ = {
-    if @handle is some(handle) { @move_snip(copy handle) } else { @draw_snip() }
+    match @origin {
+      :mat => @draw_snip()
+      :hole => {}
+      :handle(handle) => @move_snip(copy handle)
+    }
   } catch refusal {
     @refusal = refusal
   }

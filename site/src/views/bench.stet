@@ -1,4 +1,5 @@
 // The cutting mat, with the moving plate lying flat on it. Its units are millimeters.
+import page
 import ../receiver
 import ../rules/model { hem }
 import ../rules/overlap { shared_metal }
@@ -28,6 +29,15 @@ fn press(event: PointerEvent) {
   workshop.press(event.id, place_of(event), pixels * width / event.width, event.shift)
 }
 
+fn press_hole(event: PointerEvent) {
+  if event.button != 0 or shelf.scribes.is_empty() { return }
+
+  // This event's own x and y are measured from the hole.
+  mat = page.rect("#bench") else panic("the holes are on the mat")
+  pixels = point(event.client_x - mat.x, event.client_y - mat.y)
+  workshop.press_hole(event.id, point(left, top) + pixels * (width / mat.width))
+}
+
 pub view Bench() {
   live is_untouched =
     shelf.plate == Plate(:wren) and shelf.scribes.is_empty() and workshop.gesture is none
@@ -54,7 +64,7 @@ pub view Bench() {
       for station in shelf.dial.stations { <Guide station={station}/> }
       if @is_untouched { <Cue/> }
       <Scribes/>
-      <Holes/>
+      <Holes on.press={press_hole(value)}/>
       <Snips/>
     </svg>
   </div>

@@ -212,3 +212,11 @@ test "a trace from a hole that's canceled neither cuts nor mounts" {
   tab.pointer_up()
   expect snip_count(tab) == 0 and is_mounted_on(tab, 2)
 }
+
+test "a trace from a hole can be let go beyond the mat" {
+  tab = with_a_hint_at_a_hole(:mouse)
+  hint = Dial(:albatross, 3).maker.snips[0]
+  beyond = hint.from + (hint.to - hint.from) * (-126.0 / hint.to.y)
+  Hand.mouse.drag(tab, (-44.0, 0.0), (beyond.x, beyond.y))
+  expect snip_count(tab) == 1 and tab.is_enabled("Undo")
+}

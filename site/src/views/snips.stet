@@ -10,9 +10,7 @@ live selected = if workshop.gesture?.is_tracing == true { none } else { workshop
 
 pub view Snips() {
   for i, snip in workshop.draft.snips key i { <Cut index={i} snip={snip}/> }
-  if workshop.gesture is some(gesture) and (gesture.handle is none or gesture.is_tracing) {
-    <Stroke gesture={gesture}/>
-  }
+  if workshop.gesture is some(gesture) and gesture.is_drawing() { <Stroke gesture={gesture}/> }
 }
 
 view Cut(index: Int, snip: Snip) {
