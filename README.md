@@ -56,7 +56,17 @@ a blank, a hole and a list of snips, for the maker as for the player.
 - Only tested: that the search finds a dial at all. A test makes all 300 and cuts each maker's plate
   again, and a page test mends each radio's first dial with the pointer.
 
-No claim covers what's drawn, the gestures, Undo or saving. Page tests read those back.
+**Tracing a hint never moves or removes another snip, and one Undo takes it back.**
+- Proved: while a drag traces a hint, the plate that it offers has every earlier snip unchanged, and
+  exactly one more unless that's refused.
+- Only tested: measuring a drag against a hint, noticing Shift, that the new snip is allowed and lies
+  on the hint's line, that letting go keeps that plate, and Undo.
+
+**From a blank on the maker's hole, tracing every hint from end to end mends the dial.**
+- Only tested: on all 300 dials, in every order and both directions. Page tests trace each radio's
+  first dial, and every hint that ends near a hole, by mouse and by touch.
+
+No claim covers what's drawn, the other gestures, Undo or saving. Page tests read those back.
 
 ## Where the brief was silent
 
@@ -65,6 +75,9 @@ No claim covers what's drawn, the gestures, Undo or saving. Page tests read thos
 - A station comes in where the sweep from 0° first reaches its overlap, at the whole degree whose
   overlap is nearer, or the later one in a tie. If an odd plate brings the overlap back down, the
   station can be heard again there, but only its first place counts.
+- A hint's line runs on past its dashes, as a snip's does. A traced snip's ends are the drag's, or
+  the hint's own if the drag's would be off the bench or under 12 mm apart once they're on the line.
+- A drag that begins on a hole does nothing unless it traces a hint.
 - The holes are treated as points, and take nothing from the area.
 - Any plate that puts the stations on their marks will do. It needn't be the maker's.
 - A radio keeps its tick once any of its dials has been mended, with or without hints.
