@@ -1,3 +1,6 @@
+import codec
+import sha256
+
 test "every dial in the game is made, and is mended by cutting its blank as its maker did" {
   set_time_limit(120s)
   model = each(Model.all)
@@ -15,4 +18,46 @@ test "every dial in the game is made, and is mended by cutting its blank as its 
 test "a serial number always gives the same dial, and the next gives another" {
   expect Dial(:curlew, 7) == Dial(:curlew, 7)
   expect Dial(:curlew, 7).stations != Dial(:curlew, 8).stations
+}
+
+// All that a player can tell about a dial. A hint is written more finely than a saved snip has to
+// lie along it.
+fn written_out(dial: Dial) -> List<Text> {
+  hints = dial.maker.snips.map(hint => {
+    ends = [hint.from.x, hint.from.y, hint.to.x, hint.to.y].map(it => it.to_fixed(4))
+    "hint {ends.join(" ")}"
+  })
+
+  stations = dial.stations.map(it => "{it.broadcast.name} {it.mark}° {it.overlap} ±{it.reach}")
+  ["hole {dial.maker.hole}, stray {dial.stray}"] + hints + stations
+}
+
+expect written_out(Dial(:wren, 1)) == [
+  "hole 0, stray 61722",
+  "hint -42.0000 0.0000 -11.0481 -66.0209",
+  "hint -11.0481 -66.0209 97.9452 -20.8189",
+  "kettle 40° 54717 ±14937",
+  "beacon 104° 201965 ±35099",
+  "waltz 161° 376433 ±52002",
+]
+
+fn fingerprint_of_dials(model: Model) -> Text {
+  var hash = sha256.Sha256()
+  for serial in 1..=50 { hash.add(written_out(Dial(model, serial)).join("\n")) }
+  codec.hex(hash.digest()[..8])
+}
+
+// A save holds only the serial number. If this fails, players' saved plates would meet other dials,
+// so mend the code, and don't copy in the new fingerprint. New dials need new serial numbers.
+test "all 300 dials are the ones that players have saved their plates for" {
+  set_time_limit(120s)
+  (model, fingerprint) = each(
+    (Model.wren, "450821b142144311"),
+    (Model.linnet, "a0c022a39fff6721"),
+    (Model.starling, "ae0143ddb804bd30"),
+    (Model.curlew, "52f079bef16002fc"),
+    (Model.nightjar, "da3cc92297699c38"),
+    (Model.albatross, "aca4b0730acbd03e"),
+  )
+  expect fingerprint_of_dials(model) == fingerprint
 }

@@ -1,5 +1,9 @@
+import json
 import test_tabs { BrowserTab, css, open_blank_tab, open_tab }
-import ../helpers { area_of }
+import ../helpers { area_of, note }
+import ../rules/dial { Dial, dials_a_model }
+import ../rules/model { Model }
+import ../rules/progress { Job, Progress }
 
 with test_tabs
 
@@ -72,4 +76,37 @@ test "saved text that can't be read gives a new game" {
   tab.store(:local, "progress", `{"latest":"wren","jobs":[["wren",{"serial":0,"hole":0}]]}`)
   tab.visit("/")
   expect tab.is_visible("The Wren of 1924, dial 1")
+}
+
+// This is written out, so that it stays what a player has in their browser when the code changes.
+const saved_nightjar = `{"latest":"nightjar","jobs":[["nightjar",{"serial":17,"hole":0,"snips":[`
+  + `{"from":{"x":-64,"y":0},"to":{"x":-70.35,"y":-18.6}},`
+  + `{"from":{"x":-70.35,"y":-18.6},"to":{"x":-50.42,"y":-59.09}},`
+  + `{"from":{"x":-50.42,"y":-59.09},"to":{"x":-22.5,"y":-59.06}},`
+  + `{"from":{"x":-22.5,"y":-59.06},"to":{"x":23.07,"y":-44.17}}`
+  + `],"hints":1,"was_mended":true}]]}`
+
+test "a plate that an earlier visit saved still mends its dial" {
+  tab = open_blank_tab()
+  tab.store(:local, "progress", saved_nightjar)
+  tab.visit("/")
+  expect tab.is_visible("The Nightjar of 1938, dial 17")
+  expect names(tab) == ["Sleeper", "Luna", "Fathom", "Kettle", "Moth"]
+  expect note(tab).starts_with("Mended! Every station is on its mark, with 4 snips and 1 hint.")
+}
+
+// The rules' tests run as native code, but a player's dials are made by the page's JavaScript.
+test "the page makes the same 300 dials as the rules' tests do" {
+  set_time_limit(240s)
+  model = each(Model.all)
+  tab = open_tab("/")
+  tab.click(model.title)
+  for serial in 1..=dials_a_model {
+    dial = Dial(model, serial)
+    var progress = Progress { latest: model }
+    progress.jobs[model] = Job { serial, hole: dial.maker.hole, snips: dial.maker.snips }
+    tab.store(:local, "progress", json.encode(progress))
+    expect tab.texts(css(".stations li"))
+      == dial.stations.map(it => "{it.broadcast.title} marked at {it.mark}° On its mark")
+  }
 }
