@@ -30,8 +30,20 @@ pub type Dial {
   claim @stations.size == @maker.model.station_count
   // The dial can be mended, since its maker's plate does it.
   claim is_mended(@stations, curve_of(@maker))
-  claim are_spaced(@stations)
-  claim are_bunched(@stations, curve_of(Plate(@maker.model)))
+  // These spell out README.md's figures, so that loosening a limit of the search breaks the proof.
+  claim every i in 1..@stations.size { @stations[i].mark - @stations[i - 1].mark >= 20 }
+  claim every station in @stations { starts_bunched(station, curve_of(Plate(@maker.model))) }
+  claim every station in @stations { climbs_through(curve_of(@maker), station.mark) }
+
+// The station comes in short of its mark, and within the dial's first 60°.
+spec fn starts_bunched(station: Station, curve: Curve) -> Bool {
+  station.fit(curve) is :early(degrees) and station.mark - degrees <= 60
+}
+
+// The overlap grows by 8 mm² from the degree before the mark to the one after.
+spec fn climbs_through(curve: Curve, mark: Degree) -> Bool {
+  0 < mark < 180 and curve[mark + 1] - curve[mark - 1] >= 800
+}
 
 fn are_spaced(stations: [Station]) -> Bool {
   claim result
@@ -50,6 +62,8 @@ pub proof fn the_blank_is_never_right(dial: Dial) {
 }
 
 fn are_bunched(stations: [Station], curve: Curve) -> Bool {
+  claim result == every station in stations { starts_bunched(station, curve) }
+
   stations.all(station => {
     landing(curve, station.overlap) is some(at) and at <= bunched_within and at < station.mark
   })
@@ -124,5 +138,7 @@ fn propose_stations(count: Int, curve: Curve, edit rng: Rng) -> List<Station> {
 // Where the curve is nearly level, a hair's breadth of metal moves a station by many degrees. So it
 // has to climb by 4 mm² a degree through every mark.
 fn is_fair(stations: [Station], curve: Curve) -> Bool {
+  claim result == every station in stations { climbs_through(curve, station.mark) }
+
   stations.all(station => curve[station.mark + 1] - curve[station.mark - 1] >= 800)
 }

@@ -61,3 +61,29 @@ test "all 300 dials are the ones that players have saved their plates for" {
   )
   expect fingerprint_of_dials(model) == fingerprint
 }
+
+fn climbing_by(area: Int) -> Curve { List.filled_by(181, degree => degree * area) }
+
+// On a curve that climbs by 100, it comes in at the degree `at`.
+fn station_marked(mark: Degree, at: Int = 0) -> Station {
+  Station { broadcast: :moth, mark, overlap: at * 100, reach: 0 }
+}
+
+test "marks are in order, and at least 20° apart" {
+  expect are_spaced([station_marked(40), station_marked(60), station_marked(80)])
+  expect not are_spaced([station_marked(40), station_marked(60), station_marked(79)])
+  expect not are_spaced([station_marked(80), station_marked(40)])
+}
+
+test "stations are bunched only if each comes in early, and by 60°" {
+  (first, curve) = (station_marked(40, at: 39), climbing_by(100))
+  expect are_bunched([first, station_marked(160, at: 60)], curve)
+  expect not are_bunched([first, station_marked(160, at: 61)], curve)
+  expect not are_bunched([first, station_marked(60, at: 60)], curve)
+  expect not are_bunched([first, station_marked(160, at: 200)], curve)
+}
+
+test "a fair curve climbs by 4 mm² a degree through each mark" {
+  expect is_fair([station_marked(90)], climbing_by(400))
+  expect not is_fair([station_marked(90)], climbing_by(399))
+}
