@@ -1,5 +1,6 @@
 import codec
 import sha256
+import ./station { Signal, signal_at }
 
 test "every dial in the game is made, and is mended by cutting its blank as its maker did" {
   set_time_limit(120s)
@@ -13,6 +14,16 @@ test "every dial in the game is made, and is mended by cutting its blank as its 
   expect plate.snips.size == model.maker_snips
   expect is_mended(dial.stations, curve_of(plate))
   expect Set.of(dial.stations.map(station => station.broadcast)).size == model.station_count
+}
+
+test "with its maker's plate, every dial plays each station clearly at that station's mark" {
+  set_time_limit(120s)
+  dial = Dial(each(Model.all), each(1..=dials_a_model))
+  curve = curve_of(dial.maker)
+  for station in dial.stations {
+    expect signal_at(dial.stations, curve[station.mark])
+      == Signal { broadcast: station.broadcast, clarity: 100 }
+  }
 }
 
 test "a serial number always gives the same dial, and the next gives another" {

@@ -43,8 +43,22 @@ pub proof fn a_mended_dial_tells_the_truth(stations: [Station], curve: Curve) {
 
 pub data Signal { broadcast: Broadcast, clarity: Percent }
 
+spec fn Station.clarity_at(self, overlap: Area) -> Percent { clarity(overlap, @overlap, @reach) }
+
 // The clearest station at this overlap. It's none if there's only static.
 pub fn signal_at(stations: [Station], overlap: Area) -> Signal? {
+  claim (result is none) == every station in stations { station.clarity_at(overlap) == 0 }
+  claim if result is some(heard) {
+    every station in stations { station.clarity_at(overlap) <= heard.clarity }
+  }
+
+  // The broadcast and its clarity belong to the same station.
+  claim if result is some(heard) {
+    any station in stations {
+      station.broadcast == heard.broadcast and station.clarity_at(overlap) == heard.clarity
+    }
+  }
+
   clearest = try stations.max_by(station => clarity(overlap, station.overlap, station.reach))
   strength = clarity(overlap, clearest.overlap, clearest.reach)
   if strength == 0 { none } else { Signal { broadcast: clearest.broadcast, clarity: strength } }

@@ -11,6 +11,10 @@ pub type Stray = Area where it >= 1
 pub fn frequency(overlap: Area, stray: Stray) -> Int {
   claim 0 <= result <= top_frequency
 
+  // It's 1600 / √(1 + overlap / stray), rounded down.
+  claim result * result * (stray + overlap) <= 1600 * 1600 * stray
+  claim (result + 1) * (result + 1) * (stray + overlap) > 1600 * 1600 * stray
+
   (top_frequency * top_frequency * stray / (stray + overlap)).isqrt()
 }
 
@@ -59,11 +63,17 @@ pub type Percent = Int where 0 <= it <= 100
 // How much of a broadcast gets through the static. None does from `reach` away, and all of it does
 // within a fifth of that.
 pub fn clarity(overlap: Area, wanted: Area, reach: Area) -> Percent {
-  claim if overlap == wanted { result == 100 }
+  claim (result == 100) == ((overlap - wanted).abs() * 5 <= reach)
   claim if (overlap - wanted).abs() > reach { result == 0 }
 
   miss = (overlap - wanted).abs()
   if miss * 5 <= reach { return 100 }
   if miss >= reach { return 0 }
   125 * (reach - miss) / reach
+}
+
+pub proof fn nearer_is_never_fainter(near: Area, far: Area, wanted: Area, reach: Area) {
+  require (near - wanted).abs() <= (far - wanted).abs()
+
+  claim clarity(near, wanted, reach) >= clarity(far, wanted, reach)
 }
