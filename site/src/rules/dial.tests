@@ -26,6 +26,16 @@ test "with its maker's plate, every dial plays each station clearly at that stat
   }
 }
 
+test "with the uncut blank, every dial plays each station at the degree where it comes in" {
+  set_time_limit(120s)
+  dial = Dial(each(Model.all), each(1..=dials_a_model))
+  curve = curve_of(Plate(dial.maker.model))
+  for station in dial.stations {
+    at = landing(curve, station.overlap) else panic("the blank brings every station in")
+    expect signal_at(dial.stations, curve[at])?.broadcast == station.broadcast
+  }
+}
+
 test "a serial number always gives the same dial, and the next gives another" {
   expect Dial(:curlew, 7) == Dial(:curlew, 7)
   expect Dial(:curlew, 7).stations != Dial(:curlew, 8).stations

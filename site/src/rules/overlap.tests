@@ -105,3 +105,12 @@ test "a snip never adds to the overlap" (model: Model, moves: List<Move>, at: De
   // Two equal areas may be rounded in opposite directions.
   expect overlap_at(plate, at) <= overlap_at(before, at) + 1
 }
+
+test "the overlap starts at nothing, and no degree adds over 195 mm²" (
+  model: Model,
+  moves: List<Move>,
+) {
+  curve = curve_of(play(model, moves))
+  expect curve[0] == 0
+  for degree in 0..180 { expect curve[degree + 1] - curve[degree] <= 19_500 }
+}

@@ -3,7 +3,11 @@ import ./broadcast { Broadcast }
 import ./overlap { Area, Curve, Degree }
 import ./tuning { Percent, clarity, landing }
 
-// `overlap` is what tunes it in, and it's heard faintly up to `reach` either side of that.
+// A degree's turn can add nearly 200 mm², so the knob could step right over a narrower station.
+const least_reach = 10_000
+
+// `overlap` is what tunes it in. It's heard faintly up to `reach` either side of that, or up to
+// `least_reach` if that's more.
 pub data Station { key broadcast: Broadcast, mark: Degree, overlap: Area, reach: Area }
 
 // How a station sits against its mark, in degrees.
@@ -43,7 +47,20 @@ pub proof fn a_mended_dial_tells_the_truth(stations: [Station], curve: Curve) {
 
 pub data Signal { broadcast: Broadcast, clarity: Percent }
 
-spec fn Station.clarity_at(self, overlap: Area) -> Percent { clarity(overlap, @overlap, @reach) }
+fn Station.clarity_at(self, overlap: Area) -> Percent {
+  claim if overlap == @overlap { result == 100 }
+  claim if (overlap - @overlap).abs() >= max(@reach, 10_000) { result == 0 }
+
+  clarity(overlap, @overlap, max(@reach, least_reach))
+}
+
+// Nobody is sent to a degree at which there's only static. overlap.tests tries the conditions.
+pub proof fn a_station_gets_through_where_it_comes_in(station: Station, curve: Curve) {
+  require curve[0] == 0
+  require every degree in 0..180 { curve[degree + 1] - curve[degree] <= 19_500 }
+
+  claim if landing(curve, station.overlap) is some(at) { station.clarity_at(curve[at]) > 0 }
+}
 
 // The clearest station at this overlap. It's none if there's only static.
 pub fn signal_at(stations: [Station], overlap: Area) -> Signal? {
@@ -59,7 +76,7 @@ pub fn signal_at(stations: [Station], overlap: Area) -> Signal? {
     }
   }
 
-  clearest = try stations.max_by(station => clarity(overlap, station.overlap, station.reach))
-  strength = clarity(overlap, clearest.overlap, clearest.reach)
+  clearest = try stations.max_by(station => station.clarity_at(overlap))
+  strength = clearest.clarity_at(overlap)
   if strength == 0 { none } else { Signal { broadcast: clearest.broadcast, clarity: strength } }
 }

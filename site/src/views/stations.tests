@@ -17,6 +17,14 @@ test "each card says how its station sits, and tunes to it" {
   expect angle(tab) == 43.0 and tab.has_text(css(".program"), "Waltz: Live from the Empty Ballroom")
 }
 
+test "a narrow station that falls midway between two degrees is still heard from its card" {
+  tab = open_tab("/")
+  tab.click("Linnet")
+  tab.store(:local, "progress", `{"jobs":[["linnet",{"serial":15,"hole":4}]]}`)
+  tab.click(css(".station-fathom button"))
+  expect angle(tab) == 2.0 and tab.count(css(".caption.station-fathom")) == 1
+}
+
 // What's left is about 200 by 20, and shares under 2800 mm², where Waltz needs 3764.
 test "a station that the plate is too small for is off the dial" {
   tab = open_tab("/")
