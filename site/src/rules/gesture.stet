@@ -28,6 +28,22 @@ pub type Gesture {
 }
   claim @draft.model == @before.model and @draft.hole == @before.hole
   claim @untraced.model == @before.model and @untraced.hole == @before.hole
+  // No drag disturbs a snip that it wasn't begun on.
+  claim match @origin {
+    :mat => only_adds_a_snip(@before, @untraced)
+    :hole => identical(@untraced, @before)
+    :handle(handle) => only_moves_snip(handle.snip, @before, @untraced)
+  }
+
+spec fn only_adds_a_snip(before: Plate, after: Plate) -> Bool {
+  before.snips.size <= after.snips.size <= before.snips.size + 1
+    and every i in 0..before.snips.size { identical(after.snips[i], before.snips[i]) }
+}
+
+spec fn only_moves_snip(moved: Int, before: Plate, after: Plate) -> Bool {
+  after.snips.size == before.snips.size
+    and every i in 0..before.snips.size { i == moved or identical(after.snips[i], before.snips[i]) }
+}
 
 // Without a handle, it draws a new snip. A handle that's picked up with Shift is only ever moved.
 pub fn Gesture.new(
@@ -37,6 +53,9 @@ pub fn Gesture.new(
   scribes: [Snip] = [],
   with_shift: Bool = false,
 ) -> Gesture {
+  claim identical(result.before, plate) and identical(result.draft, plate)
+  claim result.can_trace == not (with_shift and handle is not none)
+
   Gesture {
     before: plate,
     scribes: scribes.list(),
@@ -51,6 +70,9 @@ pub fn Gesture.new(
 }
 
 pub fn Gesture.from_hole(plate: Plate, place: Point, scribes: [Snip]) -> Gesture {
+  claim identical(result.before, plate) and identical(result.draft, plate)
+  claim result.origin == :hole and result.can_trace
+
   Gesture { ..Gesture(plate, none, place, scribes: scribes), origin: :hole }
 }
 
@@ -76,7 +98,8 @@ pub fn Gesture.move_to(edit self, place: Point, is_fine: Bool = false) {
     every i in 0..@before.snips.size { identical(@draft.snips[i], @before.snips[i]) }
   }
 
-  claim identical(@before, old @before)
+  claim if not @traces_a_hint() { identical(@draft, @untraced) }
+  claim identical(@before, old @before) and @origin == old @origin and @can_trace == old @can_trace
 
   @end += (place - @pointer) * (if is_fine { fine_gearing } else { 1.0 })
   @pointer = place
@@ -117,11 +140,15 @@ fn Gesture.trace(edit self, snip: Snip) {
 
 // If the snip can't go there, it stays at the last place where it could.
 fn Gesture.move_snip(edit self, handle: Handle) {
+  proved require @origin == :handle(handle)
+
   moved = handle.grip.move(@before.snips[handle.snip], @end - @start)
   @untraced.recut(handle.snip, moved.drawn_to(@scribes))
 }
 
 fn Gesture.draw_snip(edit self) {
+  proved require @origin == :mat
+
   @untraced = @before
   snip = Snip.along(onto_bench(@start), onto_bench(@end), @before.spindle())
 

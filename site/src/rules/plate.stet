@@ -84,6 +84,11 @@ pub fn Plate.recut(edit self, index: Int, snip: Snip) {
 pub fn Plate.uncut(edit self, index: Int) {
   require 0 <= index < @snips.size
 
+  claim @model == old @model and @hole == old @hole and @snips.size == old @snips.size - 1
+  claim every i in 0..@snips.size {
+    identical(@snips[i], (old @snips)[if i < index { i } else { i + 1 }])
+  }
+
   @snips.remove(index)
 }
 
