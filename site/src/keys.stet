@@ -36,11 +36,7 @@ fn run(command: Action) {
     :undo => workshop.undo()
     :sweep => receiver.toggle_sweep()
     :redo => workshop.redo()
-    :put_down => if workshop.gesture is none {
-      workshop.select(none)
-    } else {
-      workshop.drop_gesture()
-    }
+    :put_down => workshop.put_down()
   }
 }
 

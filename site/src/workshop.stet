@@ -1,76 +1,39 @@
-// The hand at the bench: what it's holding, and the changes that it makes to the plate.
-import extra/undo { History }
-import ./rules/gesture { Gesture }
-import ./rules/handle { Handle, handle_near }
-import ./rules/outline { Outline }
+// The page's workbench. Its rules are in rules/workbench.stet, and this joins them to the shelf.
+import ./rules/handle { Handle }
 import ./rules/overlap { curve_of }
-import ./rules/plate { Plate, Refusal }
+import ./rules/plate { Plate }
 import ./rules/point { Point }
+import ./rules/workbench { Workbench }
 import ./shelf
 
 // The smallest nudge, in millimeters.
 pub const hair = 0.1
 
-pub var selected: Handle? = none
-pub var gesture: Gesture? = none
+var bench = Workbench()
 
-// The pointer that began the gesture. A second finger is ignored.
-var pointer = 0
+pub live selected = @bench.selected
+pub live gesture = @bench.gesture
+pub live refusal = @bench.refusal
+pub live offcut = @bench.offcut
+pub live can_undo = @bench.history.can_undo()
+pub live can_redo = @bench.history.can_redo()
 
-// Why the last thing that the player tried wasn't done.
-pub var refusal: Refusal? = none
-
-// The piece that was just cut off, which is shown falling.
-pub var offcut: Outline? = none
-
-var history = History<Plate>.new()
-
-// The handle that the latest change nudged. A run of nudges is undone as one step.
-var nudged: Handle? = none
-
-pub live can_undo = @history.can_undo()
-pub live can_redo = @history.can_redo()
-
-// The plate as it would be if the player let go now. Every picture and figure follows this one.
-pub live draft = @gesture?.draft else shelf.plate
+// Every picture and figure follows this plate.
+pub live draft = @bench.shown(shelf.plate)
 pub live curve = if @draft == shelf.plate { shelf.curve } else { curve_of(@draft) }
 
-// Picks up a handle that's within `radius` of the place, or else begins a new snip there.
 pub fn press(id: Int, place: Point, radius: F64, with_shift: Bool) {
-  if @gesture is not none and id != @pointer { return }
-  @pointer = id
-  @refusal = none
-  @selected = handle_near(shelf.plate, @selected, place, radius)
-  @gesture = Gesture(shelf.plate, @selected, place, scribes: shelf.scribes, with_shift: with_shift)
+  @bench.press(shelf.plate, shelf.scribes, id, place, radius, with_shift)
 }
 
-// A drag that begins on a hole can only trace a hint.
 pub fn press_hole(id: Int, place: Point) {
-  if @gesture is not none and id != @pointer { return }
-  @pointer = id
-  @gesture = Gesture.from_hole(shelf.plate, place, shelf.scribes)
+  @bench.press_hole(shelf.plate, shelf.scribes, id, place)
 }
 
-pub fn drag(id: Int, place: Point, is_fine: Bool) {
-  if id == @pointer and edit @gesture is some(gesture) {
-    gesture.move_to(place, is_fine: is_fine)
-    @refusal = gesture.refusal
-  }
-}
-
-pub fn release(id: Int) {
-  if id != @pointer { return }
-  finished = @gesture.take() else return
-  if finished.draft == shelf.plate { return }
-  change_to(finished.draft)
-  @offcut = finished.offcut()
-  if @offcut is not none { select_last_snip() }
-}
-
-pub fn drop_gesture() {
-  @gesture = none
-  @refusal = none
-}
+pub fn drag(id: Int, place: Point, is_fine: Bool) { @bench.drag(id, place, is_fine) }
+pub fn drop_gesture() { @bench.drop_gesture() }
+pub fn put_down() { @bench.put_down() }
+pub fn select(handle: Handle) { @bench.select(handle) }
 
 // A button that's let go in another window is never reported.
 task drop_gesture_on_leaving {
@@ -80,90 +43,36 @@ task drop_gesture_on_leaving {
   }
 }
 
-pub fn select(handle: Handle?) { @selected = handle }
-
-fn select_last_snip() {
-  @selected = Handle { snip: shelf.plate.snips.size - 1, grip: :middle }
+pub fn release(id: Int) {
+  work_on_plate((bench, plate) => bench.release(edit plate, id))
 }
 
-pub fn add_snip() {
-  snip = shelf.plate.starter_snip()
-  if try_change(edited => edited.cut(snip)) { select_last_snip() }
-}
+pub fn add_snip() { work_on_plate(Workbench.add_snip) }
+pub fn remove_snip() { work_on_plate(Workbench.remove_snip) }
 
-pub fn remove_snip() {
-  handle = @selected.take() else return
-  try_change(edited => edited.uncut(handle.snip))
-}
-
-// Moves the selected handle by a step, in millimeters.
 pub fn nudge(step: Point) {
-  handle = @selected else return
-  snip = handle.grip.move(shelf.plate.snips[handle.snip], step)
-  if try_change(edited => edited.recut(handle.snip, snip), is_new_step: @nudged != handle) {
-    @nudged = handle
-  }
+  work_on_plate((bench, plate) => bench.nudge(edit plate, step))
 }
+
+pub fn remount(hole: Int) {
+  work_on_plate((bench, plate) => bench.remount(edit plate, hole))
+}
+
+pub fn start_over() { work_on_plate(Workbench.start_over) }
+pub fn undo() { work_on_plate(Workbench.undo) }
+pub fn redo() { work_on_plate(Workbench.redo) }
 
 pub fn deepen(millimeters: F64) {
   handle = @selected else return
   nudge(shelf.plate.snips[handle.snip].inward() * millimeters)
 }
 
-pub fn remount(hole: Int) { try_change(edited => edited.remount(hole)) }
-
-pub fn start_over() {
-  @selected = none
-  change_to(Plate(shelf.model))
-}
-
-pub fn undo() {
-  var earlier = copy shelf.plate
-  if @history.undo(edit earlier) { go_back_to(earlier) }
-}
-
-pub fn redo() {
-  var later = copy shelf.plate
-  if @history.redo(edit later) { go_back_to(later) }
-}
-
-fn go_back_to(other: Plate) {
-  if other.snips.size != shelf.plate.snips.size { @selected = none }
-  put_on_bench(other)
-}
-
-// Returns whether the plate changed. If the change was refused, the note says why.
-fn try_change(change: fn(edit Plate) fails Refusal, is_new_step: Bool = true) -> ignorable Bool {
-  drop_gesture()
-  var edited = copy shelf.plate
-  change(edit edited) catch reason {
-    @refusal = reason
-    return false
-  }
-
-  if edited == shelf.plate { return false }
-  if is_new_step { change_to(edited) } else { put_on_bench(edited) }
-  true
-}
-
-fn change_to(next: Plate) {
-  if next != shelf.plate { @history.record(shelf.plate) }
-  put_on_bench(next)
-}
-
-// Every change comes through here, so nothing that referred to the last plate outlives it.
-fn put_on_bench(next: Plate) {
-  drop_gesture()
-  @offcut = none
-  @nudged = none
-  shelf.mount(next)
+// Lends the shelf's plate to the bench, and saves what comes back.
+fn work_on_plate(work: fn(edit Workbench, edit Plate)) {
+  var plate = copy shelf.plate
+  work(edit @bench, edit plate)
+  if plate != shelf.plate { shelf.mount(plate) }
 }
 
 // Lets go of everything, when a different plate is put in this one's place.
-pub fn clear_bench() {
-  drop_gesture()
-  @selected = none
-  @offcut = none
-  @nudged = none
-  @history.clear()
-}
+pub fn clear_bench() { @bench = Workbench() }
