@@ -13,7 +13,7 @@ const fine_gearing = 0.125
 type Origin = mat | hole | handle(Handle)
 
 pub type Gesture {
-  before: Plate,
+  pub readonly before: Plate,
   scribes: List<Snip>,
   origin: Origin,
   can_trace: Bool,

@@ -22,11 +22,54 @@ pub type Workbench {
   // The handle that the latest change nudged. A run of nudges is undone as one step.
   nudged: Handle? = none,
 }
+  claim @history.max_steps == 1000
 
-pub fn Workbench.new() -> Workbench { Workbench { history: History<Plate>.new() } }
+pub fn Workbench.new() -> Workbench {
+  claim result.gesture is none and result.selected is none and result.nudged is none
+  claim not result.history.can_undo() and not result.history.can_redo()
+
+  Workbench { history: History<Plate>.new() }
+}
+
+// The plate that one Undo would bring back. Only claims use this and the next two. They aren't
+// spec functions, since they call code that builds a list.
+fn Workbench.undone(self, plate: Plate) -> Plate {
+  var history = copy @history, earlier = copy plate
+  history.undo(edit earlier)
+  earlier
+}
+
+fn Workbench.redone(self, plate: Plate) -> Plate {
+  var history = copy @history, later = copy plate
+  history.redo(edit later)
+  later
+}
+
+fn with_step(history: History<Plate>, earlier: Plate) -> History<Plate> {
+  var longer = copy history
+  longer.record(earlier)
+  longer
+}
+
+spec fn Workbench.took_no_step(self, before: Workbench) -> Bool {
+  identical(@history, before.history) and @nudged == before.nudged
+}
+
+// A change is exactly one step, which one Undo takes back. Without a change there's no step.
+spec fn Workbench.is_one_undo_from(self, plate: Plate, before: Workbench, earlier: Plate) -> Bool {
+  if plate == earlier {
+    identical(@history, before.history)
+  } else {
+    identical(@undone(plate), earlier) and identical(@history, with_step(before.history, earlier))
+  }
+}
 
 // The plate as it would be if the player let go now.
-pub fn Workbench.shown(self, plate: Plate) -> Plate { @gesture?.draft else plate }
+pub fn Workbench.shown(self, plate: Plate) -> Plate {
+  claim identical(result, if @gesture is some(held) { held.draft } else { plate })
+
+  @gesture?.draft else plate
+}
 
 // Picks up a handle that's within `radius` of the place, or else begins a new snip there.
 pub fn Workbench.press(
@@ -38,6 +81,13 @@ pub fn Workbench.press(
   radius: F64,
   with_shift: Bool,
 ) {
+  claim @took_no_step(old self)
+  claim if old @gesture is not none and id != old @pointer {
+    identical(self, old self)
+  } else {
+    @pointer == id and @gesture is some(held) and identical(held.before, plate)
+  }
+
   if @gesture is not none and id != @pointer { return }
   @pointer = id
   @refusal = none
@@ -47,12 +97,22 @@ pub fn Workbench.press(
 
 // A drag that begins on a hole can only trace a hint.
 pub fn Workbench.press_hole(edit self, plate: Plate, scribes: [Snip], id: Int, place: Point) {
+  claim @took_no_step(old self)
+  claim if old @gesture is not none and id != old @pointer {
+    identical(self, old self)
+  } else {
+    @pointer == id and @gesture is some(held) and identical(held.before, plate)
+  }
+
   if @gesture is not none and id != @pointer { return }
   @pointer = id
   @gesture = Gesture.from_hole(plate, place, scribes)
 }
 
 pub fn Workbench.drag(edit self, id: Int, place: Point, is_fine: Bool) {
+  claim @took_no_step(old self) and @pointer == old @pointer
+  claim if old @gesture is none or id != @pointer { identical(self, old self) }
+
   if id == @pointer and edit @gesture is some(gesture) {
     gesture.move_to(place, is_fine: is_fine)
     @refusal = gesture.refusal
@@ -60,6 +120,12 @@ pub fn Workbench.drag(edit self, id: Int, place: Point, is_fine: Bool) {
 }
 
 pub fn Workbench.release(edit self, edit plate: Plate, id: Int) {
+  // Letting go keeps the plate that was shown.
+  claim if id == old @pointer { plate == (old self).shown(old plate) and @gesture is none }
+  claim if id != old @pointer { identical(self, old self) and identical(plate, old plate) }
+  claim @is_one_undo_from(plate, old self, old plate)
+  claim plate == old plate or (@gesture is none and @nudged is none)
+
   if id != @pointer { return }
   finished = @gesture.take() else return
   if finished.draft == plate { return }
@@ -69,33 +135,52 @@ pub fn Workbench.release(edit self, edit plate: Plate, id: Int) {
 }
 
 pub fn Workbench.drop_gesture(edit self) {
+  claim @took_no_step(old self) and @gesture is none
+
   @gesture = none
   @refusal = none
 }
 
 // Cancels a drag, or if there's none, lets go of the selected snip.
 pub fn Workbench.put_down(edit self) {
+  claim @took_no_step(old self) and @gesture is none
+
   if @gesture is none { @selected = none } else { @drop_gesture() }
 }
 
-pub fn Workbench.select(edit self, handle: Handle) { @selected = handle }
+pub fn Workbench.select(edit self, handle: Handle) {
+  claim @took_no_step(old self)
+
+  @selected = handle
+}
 
 fn Workbench.select_last_snip(edit self, plate: Plate) {
   @selected = Handle { snip: plate.snips.size - 1, grip: :middle }
 }
 
 pub fn Workbench.add_snip(edit self, edit plate: Plate) {
+  claim @is_one_undo_from(plate, old self, old plate)
+  claim plate == old plate or (@gesture is none and @nudged is none)
+
   snip = plate.starter_snip()
   if @try_change(edit plate, edited => edited.cut(snip)) { @select_last_snip(plate) }
 }
 
 pub fn Workbench.remove_snip(edit self, edit plate: Plate) {
+  claim @is_one_undo_from(plate, old self, old plate)
+  claim plate == old plate or (@gesture is none and @nudged is none)
+
   handle = @selected.take() else return
   @try_change(edit plate, edited => edited.uncut(handle.snip))
 }
 
 // Moves the selected handle by a step, in millimeters.
 pub fn Workbench.nudge(edit self, edit plate: Plate, step: Point) {
+  spec continues_a_run = old @nudged == old @selected
+  claim if continues_a_run { @took_no_step(old self) }
+  claim if not continues_a_run { @is_one_undo_from(plate, old self, old plate) }
+  claim plate == old plate or (@gesture is none and @nudged == @selected)
+
   handle = @selected else return
   snip = handle.grip.move(plate.snips[handle.snip], step)
   is_new_step = @nudged != handle
@@ -105,21 +190,35 @@ pub fn Workbench.nudge(edit self, edit plate: Plate, step: Point) {
 }
 
 pub fn Workbench.remount(edit self, edit plate: Plate, hole: Int) {
+  claim @is_one_undo_from(plate, old self, old plate)
+  claim plate == old plate or (@gesture is none and @nudged is none)
+
   @try_change(edit plate, edited => edited.remount(hole))
 }
 
 pub fn Workbench.start_over(edit self, edit plate: Plate) {
+  claim @is_one_undo_from(plate, old self, old plate)
+  claim plate == old plate or (@gesture is none and @nudged is none)
+
   @selected = none
   blank = Plate(plate.model)
   @change_to(edit plate, blank)
 }
 
 pub fn Workbench.undo(edit self, edit plate: Plate) {
+  claim identical(plate, (old self).undone(old plate))
+  claim if old @history.can_undo() { identical(@redone(plate), old plate) }
+  claim plate == old plate or (@gesture is none and @nudged is none)
+
   var earlier = copy plate
   if @history.undo(edit earlier) { @go_back_to(edit plate, earlier) }
 }
 
 pub fn Workbench.redo(edit self, edit plate: Plate) {
+  claim identical(plate, (old self).redone(old plate))
+  claim if old @history.can_redo() { identical(@undone(plate), old plate) }
+  claim plate == old plate or (@gesture is none and @nudged is none)
+
   var later = copy plate
   if @history.redo(edit later) { @go_back_to(edit plate, later) }
 }
@@ -159,4 +258,25 @@ fn Workbench.put_on_bench(edit self, edit plate: Plate, next: Plate) {
   @offcut = none
   @nudged = none
   plate = next
+}
+
+// However far a drag has got, Escape shows the plate as it was, and nothing comes of moving on and
+// letting go.
+pub proof fn escape_changes_nothing(bench: Workbench, plate: Plate, id: Int, place: Point) {
+  spec after = escaped_and_let_go(bench, plate, id, place)
+  claim identical(after.1, plate) and identical(after.0.shown(plate), plate)
+  claim after.0.took_no_step(bench)
+}
+
+spec fn escaped_and_let_go(
+  bench: Workbench,
+  plate: Plate,
+  id: Int,
+  place: Point,
+) -> (Workbench, Plate) {
+  var later = copy bench, kept = copy plate
+  later.put_down()
+  later.drag(id, place, false)
+  later.release(edit kept, id)
+  (later, kept)
 }
