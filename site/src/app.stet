@@ -3,6 +3,8 @@ import widgets/dialog
 import widgets/tabs
 import widgets/tooltips { Tooltips }
 import ./keys
+import ./rules/progress { Job }
+import ./shelf
 import ./views/bench { Bench }
 import ./views/cabinet { Cabinet }
 import ./views/graph { Graph }
@@ -11,6 +13,16 @@ import ./views/note { Note }
 import ./views/picker { Nameplate, Picker }
 import ./views/stations { Stations }
 import ./views/tools { Tools }
+import ./workshop
+
+// No handler can change the plate behind the workbench's back, where Undo wouldn't know of it.
+claim never uses shelf.mount except [workshop.work_on_plate]
+claim never uses shelf.save except [shelf.mount, shelf.take_hint, shelf.change_dial]
+
+// An unfinished plate is never thrown away without asking.
+claim before Job.next(_, _) {
+  shelf.is_unfinished returned false or dialog.confirm returned true
+}
 
 view Page() {
   <div class="workshop dark" on.keydown={keys.hear(event)}>

@@ -44,13 +44,14 @@ pub fn mount(next: Plate) {
   if @is_mended and not @job.was_mended { save(Job { ..@job, was_mended: true }) }
 }
 
+fn is_unfinished() -> Bool { not @plate.snips.is_empty() and not @is_mended }
+
 pub action change_dial() {
   skip if running
 
   workshop.drop_gesture()
-  is_unfinished = not @plate.snips.is_empty() and not @is_mended
   detail = "You’ll get new stations and a fresh blank, and this plate will be thrown away."
-  if is_unfinished
+  if is_unfinished()
       and not await dialog.confirm("Give up on this dial?", detail: detail, accept: "Give up") {
     return
   }

@@ -11,6 +11,10 @@ pub const hair = 0.1
 
 var bench = Workbench()
 
+// What's in the hand belongs to the plate that's on the shelf now.
+tested claim if @bench.selected is some(handle) { 0 <= handle.snip < shelf.plate.snips.size }
+tested claim if @bench.gesture is some(held) { held.before == shelf.plate }
+
 pub live selected = @bench.selected
 pub live gesture = @bench.gesture
 pub live refusal = @bench.refusal
@@ -31,9 +35,21 @@ pub fn press_hole(id: Int, place: Point) {
 }
 
 pub fn drag(id: Int, place: Point, is_fine: Bool) { @bench.drag(id, place, is_fine) }
-pub fn drop_gesture() { @bench.drop_gesture() }
-pub fn put_down() { @bench.put_down() }
 pub fn select(handle: Handle) { @bench.select(handle) }
+
+pub fn drop_gesture() {
+  claim never uses shelf.save
+  claim @bench.gesture is none and identical(@bench.history, old @bench.history)
+
+  @bench.drop_gesture()
+}
+
+pub fn put_down() {
+  claim never uses shelf.save
+  claim @bench.gesture is none and identical(@bench.history, old @bench.history)
+
+  @bench.put_down()
+}
 
 // A button that's let go in another window is never reported.
 task drop_gesture_on_leaving {

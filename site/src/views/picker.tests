@@ -1,6 +1,6 @@
 import json
 import test_tabs { BrowserTab, css, open_blank_tab, open_tab }
-import ../helpers { area_of, note }
+import ../helpers { area_of, hold, note }
 import ../rules/dial { Dial, dials_a_model }
 import ../rules/model { Model }
 import ../rules/progress { Job, Progress }
@@ -109,4 +109,14 @@ test "the page makes the same 300 dials as the rules' tests do" {
     expect tab.texts(css(".stations li"))
       == dial.stations.map(it => "{it.broadcast.title} marked at {it.mark}° On its mark")
   }
+}
+
+test "a drag is dropped when another tab changes the plate, so letting go can't erase that" {
+  (first, second) = (open_tab("/"), open_tab("/"))
+  hold(first, (-60.0, -30.0), (60.0, -30.0))
+  expect snips(first) == 1
+  second.press("a")
+  second.press("a")
+  first.pointer_up()
+  expect snips(first) == 2 and snips(second) == 2 and first.is_disabled("Undo")
 }

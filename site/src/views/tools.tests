@@ -96,3 +96,28 @@ test "a snip that has been undone is no longer selected" {
   tab.press("up")
   expect tab.is_disabled("Deeper") and tab.is_enabled("Redo")
 }
+
+test "Escape leaves the save, Undo and Redo as they were" {
+  tab = with_a_level_snip()
+  tab.click("Add a snip")
+  tab.click("Undo")
+  saved = tab.stored(:local, "progress")
+  hold(tab, each((0.0, -30.0), (-80.0, -15.0)), (20.0, -20.0))
+  expect tab.count(css(".curve-before")) == 1
+  tab.press("escape")
+  tab.pointer_up()
+  expect tab.stored(:local, "progress") == saved and tab.is_enabled("Redo")
+  tab.click("Undo")
+  expect plate_height(tab) == 100.0 and tab.is_disabled("Undo")
+}
+
+test "letting go saves the plate that was shown, even while a move is being refused" {
+  tab = with_a_level_snip()
+  hold(tab, (0.0, -30.0), (0.0, -20.0))
+  tab.point_at(css("#bench"), 0.0, 15.0)
+  shown = area_of(tab, ".plate")
+  expect note(tab).contains("too near the spindle") and plate_height(tab) <= 20.0
+  tab.pointer_up()
+  tab.reload()
+  expect area_of(tab, ".plate") == shown
+}
