@@ -11,7 +11,7 @@ pub type Refusal = unworkable | misses_plate | too_near_spindle | too_many_snips
 
 pub type Plate { pub readonly model: Model, pub readonly hole: Int, pub readonly snips: List<Snip> }
   claim 0 <= @hole < @model.holes().size
-  claim @snips.size <= max_snips
+  claim @snips.size <= 12
   // The plate never falls off its spindle.
   claim every snip in @snips { snip.is_workable() and snip.spares(@model.holes()[@hole]) }
 
