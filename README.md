@@ -36,15 +36,26 @@ There are six radios, each with 50 dials. Your work on each radio is saved in th
 
 **Tuning depends only on the area that the two outlines really share.** The plate is clipped against
 the fixed plate at each whole degree, and the code that tunes is given only those areas.
-- Proved: more overlap never gives a higher frequency.
+- Proved: the frequency is 1600 kHz / √(1 + overlap / stray), rounded down, where the stray is the
+  dial's allowance for its wiring. So more overlap never gives a higher frequency.
 - Only tested: the areas themselves, against sums worked by hand and against a plain model that adds
   up thin rows, on generated plates. They're computed in floating point, and rounded to 0.01 mm².
+
+**The broadcast that's heard is the clearest one.**
+- Proved: no station is clearer than the one that's picked, its clarity is its own, and there's only
+  static exactly when no station gets through. Clarity never falls as the overlap nears a station's.
+- Proved: a station gets through at the degree where it comes in, as long as the overlap starts at
+  nothing and no degree adds over 195 mm². That plates keep to those two conditions is only tested.
+- Only tested: that it's also the clearest there, on all 300 dials, with the blank and the maker's
+  plate.
 
 **Each station is matched to exactly one whole-degree mark.**
 - Proved: a station comes in at just one degree, or at none if the plates never share enough. No
   plate makes two stations swap places. A dial counts as mended exactly when every station comes in
   at its own mark, and a card's degrees early or late are the real difference.
-- Checked each time a dial is made: the printed marks are at least 20° apart.
+- Checked each time a dial is made: the printed marks are at least 20° apart, and the maker's
+  overlap climbs by at least 4 mm² a degree through each. It's proved that no dial gets past those
+  checks, by claims that have their own copies of the figures.
 
 **Every dial is generated from a plate that can be cut from the supplied blank.** A plate is kept as
 a blank, a hole and a list of snips, for the maker as for the player.
@@ -52,21 +63,48 @@ a blank, a hole and a list of snips, for the maker as for the player.
   test for clearing the spindle. That test's geometry, and the outline that the snips leave, are
   only tested.
 - Checked each time a dial is made: the maker's plate mends it, and the uncut blank brings every
-  station in early and by 60°. It's proved that no dial gets past that check.
+  station in early and by 60°. It's proved that no dial gets past that check, 60° included.
 - Only tested: that the search finds a dial at all. A test makes all 300 and cuts each maker's plate
   again, and a page test mends each radio's first dial with the pointer.
+
+**A saved plate always meets the dial that it was cut for.** A save holds only the dial's serial
+number, so the dials, blanks, holes and fixed plates mustn't change.
+- Only tested: all 300 dials against fingerprints, and each blank, hole and fixed plate against its
+  measurements. Page tests load a save that's written out, and each of the 300 makers' plates.
 
 **Tracing a hint never moves or removes another snip, and one Undo takes it back.**
 - Proved: while a drag traces a hint, the plate that it offers has every earlier snip unchanged, and
   exactly one more unless that's refused.
-- Only tested: measuring a drag against a hint, noticing Shift, that the new snip is allowed and lies
-  on the hint's line, that letting go keeps that plate, and Undo.
+- Proved: any other drag at most adds one snip if it began on the mat, moves only its own snip if it
+  began on a handle, and changes nothing if it began on a hole.
+- Only tested: measuring a drag against a hint, finding the handle under the pointer, noticing Shift,
+  and that the new snip is allowed and lies on the hint's line.
+
+**Letting go keeps the plate that was shown, Escape changes nothing, and one Undo takes one change
+back.** The handlers pass their work to a `Workbench`, and the proofs are about that.
+- Proved: when the pointer that began a drag lets go, the plate becomes the one that was offered for
+  drawing. A second finger can't take over, move or finish a drag.
+- Proved: Escape ends a drag, and leaves the plate, Undo and Redo as they were, even if the pointer
+  then moves and lets go.
+- Proved: a drag, an added or removed snip, a remount or a fresh blank is exactly one step if it
+  changes the plate, and none if it doesn't. One Undo brings back the plate before it. A run of
+  nudges to one handle is one step, and Undo and Redo reverse each other.
+- Checked by the compiler: the shelf takes a changed plate only from the function that runs the
+  workbench, and otherwise saves a radio's work only for a hint or another dial. Canceling a drag
+  saves no plate.
+- Only tested: that each key, button and pointer event reaches the workbench and makes the change
+  that it should, that the shelf saves what comes back, and that a drag, a selection or Undo never
+  outlives its plate, as when another tab saves.
+
+**Another dial never throws an unfinished plate away without asking.**
+- Proved, for every handler: the next dial is set out only after a yes, or after the plate was found
+  to be uncut or mended. Finding that is only tested.
 
 **From a blank on the maker's hole, tracing every hint from end to end mends the dial.**
 - Only tested: on all 300 dials, in every order and both directions. Page tests trace each radio's
   first dial, and every hint that ends near a hole, by mouse and by touch.
 
-No claim covers what's drawn, the other gestures, Undo or saving. Page tests read those back.
+No claim covers what's drawn, the knob or the browser's storage. Page tests read those back.
 
 ## Where the brief was silent
 
@@ -75,19 +113,22 @@ No claim covers what's drawn, the other gestures, Undo or saving. Page tests rea
 - A station comes in where the sweep from 0° first reaches its overlap, at the whole degree whose
   overlap is nearer, or the later one in a tie. If an odd plate brings the overlap back down, the
   station can be heard again there, but only its first place counts.
+- A station fades over at least 100 mm² either side of its overlap, so the knob can't step over it.
 - A hint's line runs on past its dashes, as a snip's does. A traced snip's ends are the drag's, or
   the hint's own if the drag's would be off the bench or under 12 mm apart once they're on the line.
 - A drag that begins on a hole does nothing unless it traces a hint.
 - The holes are treated as points, and take nothing from the area.
 - Any plate that puts the stations on their marks will do. It needn't be the maker's.
 - A radio keeps its tick once any of its dials has been mended, with or without hints.
-- Undo lasts until you change the radio or the dial, reload, or save from another tab.
+- Undo lasts until you change the radio or the dial, reload, or save from another tab. It keeps
+  1,000 steps. A run of nudges is a step even if it ends where it began.
 
 ## The code
 
-- site/src/rules has the geometry, the tuning and the dials, with their claims. It has no state.
-- site/src/shelf.stet has the saved work, workshop.stet the changes to the plate, and receiver.stet
-  the knob.
+- site/src/rules has the geometry, the tuning, the dials and the workbench, with their claims. It has
+  no state.
+- site/src/shelf.stet has the saved work, workshop.stet joins the workbench to it, and receiver.stet
+  has the knob. The claims about every handler are in app.stet.
 - site/src/views draws them.
 
 It uses Stet's look, icons, tabs, dialog, tooltips, shortcuts and extra/undo. It leaves out toasts,
