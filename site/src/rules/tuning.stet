@@ -11,11 +11,14 @@ pub type Stray = Area where it >= 1
 pub fn frequency(overlap: Area, stray: Stray) -> Int {
   claim 0 <= result <= top_frequency
 
-  // It's 1600 / √(1 + overlap / stray), rounded down.
-  claim result * result * (stray + overlap) <= 1600 * 1600 * stray
-  claim (result + 1) * (result + 1) * (stray + overlap) > 1600 * 1600 * stray
-
   (top_frequency * top_frequency * stray / (stray + overlap)).isqrt()
+}
+
+// It's 1600 / √(1 + overlap / stray), rounded down.
+pub proof fn frequency_follows_its_formula(overlap: Area, stray: Stray) {
+  spec kilohertz = frequency(overlap, stray)
+  claim kilohertz * kilohertz * (stray + overlap) <= 1600 * 1600 * stray
+  claim (kilohertz + 1) * (kilohertz + 1) * (stray + overlap) > 1600 * 1600 * stray
 }
 
 pub proof fn more_overlap_is_never_higher(less: Area, more: Area, stray: Stray) {
