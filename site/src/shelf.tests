@@ -1,0 +1,37 @@
+import json
+import test_tabs { BrowserTab, css, open_tab }
+import ./rules/point { point }
+import ./rules/snip { Snip }
+
+with test_tabs
+
+const level = Snip { from: point(-50.0, -30.0), to: point(50.0, -30.0) }
+
+// The player mended the Linnet's first dial in another tab, and has begun on its second.
+const newer_job = Job { serial: 2, hole: 2, snips: [level], was_mended: true }
+
+// A tab that's frozen, or waiting behind the Back button, doesn't hear of a save.
+fn save_elsewhere(tab: BrowserTab, radio: Model, work: Job, is_heard: Bool) {
+  var progress = stored_progress(tab)
+  progress.jobs[radio] = work
+  tab.store(:local, "progress", json.encode(progress), is_heard: is_heard)
+}
+
+fn stored_progress(tab: BrowserTab) -> Progress {
+  text = tab.stored(:local, "progress") else panic("nothing has been saved")
+  json.try_decode<Progress>(text) else panic("{text} can't be read")
+}
+
+test "a tab that missed a save shows that work, and doesn't save over it" {
+  tab = open_tab("/")
+  tab.click("Linnet")
+  save_elsewhere(tab, :linnet, newer_job, false)
+  tab.click(each("Hint", "Add a snip", "Mount on hole 1", "Another dial"))
+  expect stored_progress(tab).job(:linnet) == newer_job
+  expect tab.is_visible("The Linnet of 1927, dial 2") and tab.count(css(".snip")) == 1
+  expect tab.is_disabled("Undo") and tab.is_disabled("Remove")
+
+  // Now that it has caught up, it saves as usual.
+  tab.click("Add a snip")
+  expect stored_progress(tab).job(:linnet).snips.size == 2
+}
