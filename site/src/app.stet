@@ -18,6 +18,7 @@ import ./workshop
 // No handler can change the plate behind the workbench's back, where Undo wouldn't know of it.
 claim never uses shelf.mount except [workshop.work_on_plate]
 claim never uses shelf.save except [shelf.mount, shelf.take_hint, shelf.change_dial]
+claim never uses Storage.set except [shelf.save, shelf.take_down]
 
 // An unfinished plate is never thrown away without asking.
 claim before Job.next(_, _) {

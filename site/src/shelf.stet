@@ -61,6 +61,6 @@ pub action change_dial() {
 }
 
 fn save(changed: Job) {
-  radio = @model
-  @saved.change(it => it.jobs[radio] = copy changed)
+  (radio, seen) = (@model, @job)
+  @saved.change(it => it.save(radio, seen, changed))
 }

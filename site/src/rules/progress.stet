@@ -21,6 +21,19 @@ pub fn Progress.job(self, model: Model) -> Job {
   @jobs.get(model) else Job { hole: Plate(model).hole }
 }
 
+// Saves a change that a tab made to `seen`, which is the work on that radio as the tab knew it.
+pub fn Progress.save(edit self, model: Model, seen: Job, changed: Job) {
+  claim if (old self).job(model) == seen { identical(@job(model), changed) }
+
+  // Work that the tab hasn't seen is never lost, on this radio or on another.
+  claim every radio: Model {
+    (radio == model and (old self).job(radio) == seen)
+      or identical(@job(radio), (old self).job(radio))
+  }
+
+  @jobs[model] = changed
+}
+
 // Saved text can be changed by hand, so a plate that breaks the rules gives way to a blank.
 pub fn Job.plate(self, model: Model) -> Plate {
   claim result.model == model
