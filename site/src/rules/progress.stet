@@ -22,6 +22,7 @@ pub fn Progress.job(self, model: Model) -> Job {
 }
 
 // Saves a change that a tab made to `seen`, which is the work on that radio as the tab knew it.
+// A frozen tab misses other tabs' saves, and if it has missed one there, its change is dropped.
 pub fn Progress.save(edit self, model: Model, seen: Job, changed: Job) {
   claim if (old self).job(model) == seen { identical(@job(model), changed) }
 
@@ -31,7 +32,7 @@ pub fn Progress.save(edit self, model: Model, seen: Job, changed: Job) {
       or identical(@job(radio), (old self).job(radio))
   }
 
-  @jobs[model] = changed
+  if @job(model) == seen { @jobs[model] = changed }
 }
 
 // Saved text can be changed by hand, so a plate that breaks the rules gives way to a blank.
