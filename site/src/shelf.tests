@@ -35,3 +35,15 @@ test "a tab that missed a save shows that work, and doesn't save over it" {
   tab.click("Add a snip")
   expect stored_progress(tab).job(:linnet).snips.size == 2
 }
+
+test "Give up is withdrawn if another tab replaces the plate that it asked about" {
+  (first, second) = (open_tab("/"), open_tab("/"))
+  first.click("Add a snip")
+  first.click("Another dial")
+  expect first.is_visible("Give up")
+  second.click("Another dial")
+  second.click("Give up")
+  second.click("Add a snip")
+  if first.count(css("dialog")) > 0 { first.click("Give up") }
+  expect second.is_visible("The Wren of 1924, dial 2") and second.count(css(".snip")) == 1
+}
