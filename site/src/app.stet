@@ -20,9 +20,10 @@ claim never uses shelf.mount except [workshop.work_on_plate]
 claim never uses shelf.save except [shelf.mount, shelf.take_hint, shelf.change_dial]
 claim never uses Storage.set except [shelf.save, shelf.take_down]
 
-// An unfinished plate is never thrown away without asking.
-claim before Job.next(_, _) {
-  shelf.is_unfinished returned false or dialog.confirm returned true
+// An unfinished plate is never thrown away without asking, and a yes is only good for that plate.
+claim before Job.next(job, _) {
+  Job.is_unfinished(job, _) returned false
+    or (Job.is_unfinished(job, _) returned true and dialog.confirm returned true)
 }
 
 view Page() {

@@ -27,7 +27,7 @@ pub live scribes = @dial.maker.snips.first_items(Int(@job.hints)).list()
 pub live has_more_hints = @scribes.size < @dial.maker.snips.size
 
 pub fn take_hint() {
-  if @has_more_hints { save(Job { ..@job, hints: @job.hints + 1 }) }
+  if @has_more_hints { save(@job, Job { ..@job, hints: @job.hints + 1 }) }
 }
 
 pub fn was_mended(radio: Model) -> Bool { @saved.value.job(radio).was_mended }
@@ -40,27 +40,25 @@ pub fn take_down(radio: Model) {
 }
 
 pub fn mount(next: Plate) {
-  save(@job.with_plate(next))
-  if @is_mended and not @job.was_mended { save(Job { ..@job, was_mended: true }) }
+  save(@job, @job.with_plate(next))
+  if @is_mended and not @job.was_mended { save(@job, Job { ..@job, was_mended: true }) }
 }
-
-fn is_unfinished() -> Bool { not @plate.snips.is_empty() and not @is_mended }
 
 pub action change_dial() {
   skip if running
 
   workshop.drop_gesture()
   detail = "You’ll get new stations and a fresh blank, and this plate will be thrown away."
-  if is_unfinished()
+  if @job.is_unfinished(@model)
       and not await dialog.confirm("Give up on this dial?", detail: detail, accept: "Give up") {
     return
   }
 
   workshop.clear_bench()
-  save(@job.next(@model))
+  save(@job, @job.next(@model))
 }
 
-fn save(changed: Job) {
-  (radio, seen) = (@model, @job)
+fn save(seen: Job, changed: Job) {
+  radio = @model
   @saved.change(it => it.save(radio, seen, changed))
 }

@@ -1,9 +1,11 @@
 // What's kept between visits. A dial isn't, since its serial number makes it again.
 import json { Json }
-import ./dial { Serial, dials_a_model }
+import ./dial { Dial, Serial, dials_a_model }
 import ./model { Model }
+import ./overlap { curve_of }
 import ./plate { Plate }
 import ./snip { Snip }
+import ./station { is_mended }
 
 // The work on one model. `was_mended` stays true once any of its dials has been.
 pub data Job {
@@ -46,6 +48,12 @@ pub fn Job.with_plate(self, plate: Plate) -> Job {
   claim identical(result.plate(plate.model), plate)
 
   Job { ..self, hole: plate.hole, snips: plate.snips }
+}
+
+// Whether the plate has been cut, and doesn't mend its dial yet.
+pub fn Job.is_unfinished(self, model: Model) -> Bool {
+  plate = @plate(model)
+  not plate.snips.is_empty() and not is_mended(Dial(model, @serial).stations, curve_of(plate))
 }
 
 // The model's next dial, with a fresh blank. The first comes round again after the last.
