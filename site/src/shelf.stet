@@ -9,8 +9,7 @@ import ./rules/progress { Job, Progress }
 import ./rules/station
 import ./workshop
 
-// Undo would erase what another tab has done, so that clears it.
-live saved = storage.slot("progress", Progress {}, on.outside_change: workshop.clear_bench())
+live saved = storage.slot("progress", Progress {}, on.outside_change: hear_other_tab())
 
 // Each tab has its own radio out.
 pub var model = @saved.value.latest
@@ -49,13 +48,20 @@ pub action change_dial() {
 
   workshop.drop_gesture()
   detail = "You’ll get new stations and a fresh blank, and this plate will be thrown away."
-  if @job.is_unfinished(@model)
+  asked_about = @job
+  if asked_about.is_unfinished(@model)
       and not await dialog.confirm("Give up on this dial?", detail: detail, accept: "Give up") {
     return
   }
 
   workshop.clear_bench()
-  save(@job, @job.next(@model))
+  save(asked_about, asked_about.next(@model))
+}
+
+// Undo would erase what the other tab has done, and an open question was about the old plate.
+fn hear_other_tab() {
+  workshop.clear_bench()
+  change_dial.stop()
 }
 
 fn save(seen: Job, changed: Job) {

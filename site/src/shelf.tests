@@ -44,6 +44,17 @@ test "Give up is withdrawn if another tab replaces the plate that it asked about
   second.click("Another dial")
   second.click("Give up")
   second.click("Add a snip")
-  if first.count(css("dialog")) > 0 { first.click("Give up") }
+  expect first.count(css("dialog")) == 0
   expect second.is_visible("The Wren of 1924, dial 2") and second.count(css(".snip")) == 1
+}
+
+test "Give up spares a plate that was saved while it asked, even if this tab missed that" {
+  tab = open_tab("/")
+  tab.click("Linnet")
+  tab.click("Add a snip")
+  tab.click("Another dial")
+  save_elsewhere(tab, :linnet, newer_job, false)
+  tab.click("Give up")
+  expect stored_progress(tab).job(:linnet) == newer_job
+  expect tab.is_visible("The Linnet of 1927, dial 2") and tab.count(css(".snip")) == 1
 }
