@@ -58,3 +58,12 @@ test "Give up spares a plate that was saved while it asked, even if this tab mis
   expect stored_progress(tab).job(:linnet) == newer_job
   expect tab.is_visible("The Linnet of 1927, dial 2") and tab.count(css(".snip")) == 1
 }
+
+test "a plate that's behind a fresh blank outlasts another tab's look at another radio" {
+  (first, second) = (open_tab("/"), open_tab("/"))
+  first.click("Add a snip")
+  first.click("Fresh blank")
+  second.click("Linnet")
+  first.press("ctrl+z")
+  expect first.count(css(".snip")) == 1
+}
