@@ -1,4 +1,5 @@
 import json
+import random
 import test_tabs { BrowserTab, css, open_tab }
 import ./rules/point { point }
 import ./rules/snip { Snip }
@@ -66,4 +67,48 @@ test "a plate that's behind a fresh blank outlasts another tab's look at another
   second.click("Linnet")
   first.press("ctrl+z")
   expect first.count(css(".snip")) == 1
+}
+
+type Deed = add_snip | fresh_blank | undo | swap_radio
+
+// A plain model of a tab. `earlier` has the number of snips at each step that it can undo.
+data Player { tab: BrowserTab, radio: Model = :wren, earlier: List<Int> = [] }
+
+test "a tab keeps its Undo exactly until it leaves its radio, or the other tab changes that" {
+  set_time_limit(120s)
+  var players = [Player { tab: open_tab("/") }, Player { tab: open_tab("/") }]
+  var snips = Map<Model, Int>(), rng = random.new(each(1..=6))
+  for _ in 0..24 {
+    turn = rng.below(2)
+    (tab, radio) = (players[turn].tab, players[turn].radio)
+    before = snips.get(radio) else 0
+    match Deed.all[rng.below(Deed.all.size)] {
+      :add_snip => {
+        tab.press("a")
+        players[turn].earlier.push(before)
+        snips[radio] = before + 1
+      }
+      :fresh_blank => {
+        if before == 0 { continue }
+        tab.click("Fresh blank")
+        players[turn].earlier.push(before)
+        snips[radio] = 0
+      }
+      :undo => {
+        tab.press("ctrl+z")
+        snips[radio] = players[turn].earlier.pop() else before
+      }
+      :swap_radio => {
+        players[turn] = Player { tab, radio: if radio == :wren { :linnet } else { :wren } }
+        tab.click(players[turn].radio.title)
+      }
+    }
+
+    is_changed = (snips.get(radio) else 0) != before
+    if is_changed and players[1 - turn].radio == radio { players[1 - turn].earlier.clear() }
+    for player in players {
+      expect player.tab.count(css(".snip")) == (snips.get(player.radio) else 0)
+      expect player.tab.is_disabled("Undo") == player.earlier.is_empty()
+    }
+  }
 }
