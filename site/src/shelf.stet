@@ -15,6 +15,11 @@ live saved = storage.slot("progress", Progress {}, on.outside_change: hear_other
 pub var model = @saved.value.latest
 
 live job = @saved.value.job(@model)
+
+// The job as this tab last saved it or heard of it, which tells whether another tab changed it.
+var known_job = @job
+tested claim @known_job == @job
+
 pub live serial = @job.serial
 pub live dial = Dial(@model, @serial)
 pub live plate = @job.plate(@model)
@@ -35,6 +40,7 @@ pub fn take_down(radio: Model) {
   if radio == @model { return }
   workshop.clear_bench()
   @model = radio
+  @known_job = @job
   @saved.change(it => it.latest = radio)
 }
 
@@ -60,6 +66,8 @@ pub action change_dial() {
 
 // Undo would erase what the other tab has done, and an open question was about the old plate.
 fn hear_other_tab() {
+  if @job == @known_job { return }
+  @known_job = @job
   workshop.clear_bench()
   change_dial.stop()
 }
@@ -67,4 +75,5 @@ fn hear_other_tab() {
 fn save(seen: Job, changed: Job) {
   radio = @model
   @saved.change(it => it.save(radio, seen, changed))
+  @known_job = @job
 }

@@ -69,6 +69,19 @@ test "a plate that's behind a fresh blank outlasts another tab's look at another
   expect first.count(css(".snip")) == 1
 }
 
+test "a save for another radio, heard or missed, leaves this tab's Undo and its question alone" {
+  tab = open_tab("/")
+  tab.click("Add a snip")
+  tab.click("Another dial")
+  save_elsewhere(tab, :linnet, newer_job, each(true, false))
+  tab.click("Cancel")
+  tab.click("Add a snip")
+  expect tab.count(css(".snip")) == 2 and stored_progress(tab).job(:linnet) == newer_job
+  tab.click("Undo")
+  tab.click("Undo")
+  expect stored_progress(tab).job(:wren).snips.is_empty()
+}
+
 type Deed = add_snip | fresh_blank | undo | swap_radio
 
 // A plain model of a tab. `earlier` has the number of snips at each step that it can undo.
@@ -77,7 +90,7 @@ data Player { tab: BrowserTab, radio: Model = :wren, earlier: List<Int> = [] }
 test "a tab keeps its Undo exactly until it leaves its radio, or the other tab changes that" {
   set_time_limit(120s)
   var players = [Player { tab: open_tab("/") }, Player { tab: open_tab("/") }]
-  var snips = Map<Model, Int>(), rng = random.new(each(1..=6))
+  var snips = Map<Model, Int>(), rng = random.new(each(1, 2, 3, 4, 5, 58465306))
   for _ in 0..24 {
     turn = rng.below(2)
     (tab, radio) = (players[turn].tab, players[turn].radio)
