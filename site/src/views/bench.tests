@@ -52,6 +52,15 @@ test "an interrupted touch cuts nothing, and a second finger doesn't take over" 
   expect plate_height(tab) == 100.0
 }
 
+test "a palm that the screen rejects doesn't cancel the snip that's being drawn" {
+  tab = open_tab("/")
+  hold(tab, (-60.0, -30.0), (60.0, -30.0))
+  tab.finger_down(css("#bench"), 90.0, 10.0)
+  tab.cancel_touch()
+  tab.pointer_up()
+  expect plate_height(tab) == 30.0
+}
+
 test "a station's line lies along the fixed plate's edge when the knob is at its mark" {
   tab = open_tab("/")
   tab.click("Linnet")
