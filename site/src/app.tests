@@ -1,4 +1,4 @@
-import test_tabs { BrowserTab, css, open_tab, wait }
+import test_tabs { BrowserTab, css, open_blank_tab, open_tab, wait }
 import ./helpers { degree_at, drag, hold, newest_hint, note, number }
 import ./rules/dial { Dial }
 import ./rules/model { Model }
@@ -130,6 +130,44 @@ test "the help opens and closes, and keys that are pressed in it leave the plate
   expect tab.count(css("dialog")) == 0 and tab.count(css(".snip")) == 0
   tab.press("a")
   expect tab.count(css(".snip")) == 1 and tab.count(css(".cue")) == 0
+}
+
+type Stray = lifted | slid | canceled
+
+// A drag across one drawing, and where on that a stray finger would land.
+data Stroke { surface: Text, from: (F64, F64), to: (F64, F64), touched: (F64, F64) }
+
+const strokes = [
+  Stroke { surface: "#bench", from: (-60.0, -30.0), to: (60.0, -30.0), touched: (90.0, -90.0) },
+  Stroke { surface: "#bench", from: (-60.0, -30.0), to: (60.0, -30.0), touched: (-40.0, 0.0) },
+  Stroke { surface: "#knob", from: (0.0, -30.0), to: (30.0, 0.0), touched: (0.0, 30.0) },
+  Stroke { surface: "#dial", from: (100.0, 60.0), to: (200.0, 60.0), touched: (400.0, 60.0) },
+]
+
+// Makes the drag in a new game, and returns the readings before it moves and after it's let go.
+fn Stroke.readings(self, tab: BrowserTab, stray: Stray?) -> List<Text> {
+  (surface, readings) = (css(@surface), css(".tag, #reading"))
+  tab.store(:local, "progress", `{"latest":"linnet"}`)
+  tab.visit("/")
+  tab.point_at(surface, @from.0, @from.1)
+  tab.pointer_down()
+  if stray is some(how) {
+    tab.finger_down(surface, @touched.0, @touched.1)
+    if how == :slid { tab.finger_move(surface, @to.0, @to.1) }
+    if how == :canceled { tab.cancel_touch() } else { tab.finger_up() }
+  }
+
+  before = tab.texts(readings)
+  tab.point_at(surface, @to.0, @to.1)
+  tab.pointer_up()
+  before + tab.texts(readings)
+}
+
+test "a stray finger changes nothing about a drag, wherever it lands and however it leaves" {
+  set_time_limit(120s)
+  (tab, stroke) = (open_blank_tab(), each(strokes))
+  undisturbed = stroke.readings(tab, none)
+  for stray in Stray.all { expect stroke.readings(tab, stray) == undisturbed }
 }
 
 test "the page fits a phone, with the mat and the graph in sight together" {

@@ -37,6 +37,12 @@ pub fn press_hole(id: Int, place: Point) {
 pub fn drag(id: Int, place: Point, is_fine: Bool) { @bench.drag(id, place, is_fine) }
 pub fn select(handle: Handle) { @bench.select(handle) }
 
+pub fn cancel(id: Int) {
+  claim never uses shelf.save
+
+  @bench.cancel(id)
+}
+
 pub fn drop_gesture() {
   claim never uses shelf.save
   claim @bench.gesture is none and identical(@bench.history, old @bench.history)

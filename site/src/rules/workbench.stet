@@ -134,6 +134,14 @@ pub fn Workbench.release(edit self, edit plate: Plate, id: Int) {
   if @offcut is not none { @select_last_snip(plate) }
 }
 
+// The browser has taken a pointer away, as it does a palm that rests on the screen.
+pub fn Workbench.cancel(edit self, id: Int) {
+  claim @took_no_step(old self)
+  claim if id == old @pointer { @gesture is none } else { identical(self, old self) }
+
+  @drop_gesture()
+}
+
 pub fn Workbench.drop_gesture(edit self) {
   claim @took_no_step(old self) and @gesture is none
 

@@ -51,7 +51,7 @@ pub view Bench() {
       on.pointerdown={press(event)}
       on.pointermove={workshop.drag(event.id, place_of(event), event.shift)}
       on.pointerup={workshop.release(event.id)}
-      on.pointercancel={workshop.drop_gesture()}
+      on.pointercancel={workshop.cancel(event.id)}
     >
       <Mat/>
       <Shape class="blank" outline={shelf.model.blank()}/>
