@@ -139,7 +139,7 @@ pub fn Workbench.cancel(edit self, id: Int) {
   claim @took_no_step(old self)
   claim if id == old @pointer { @gesture is none } else { identical(self, old self) }
 
-  @drop_gesture()
+  if id == @pointer { @drop_gesture() }
 }
 
 pub fn Workbench.drop_gesture(edit self) {

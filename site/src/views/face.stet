@@ -13,12 +13,17 @@ const ticks = List
   .join(" ")
 
 pub view Face() {
-  var is_held = false
+  // The pointer that has hold of the needle.
+  var pointer: Int? = none
 
   fn follow(event: PointerEvent) {
-    if @is_held {
+    if @pointer == event.id {
       receiver.turn_to(degree_at(event.x * scale.width / event.width))
     }
+  }
+
+  fn let_go(event: PointerEvent) {
+    if @pointer == event.id { @pointer = none }
   }
 
   <svg
@@ -27,12 +32,12 @@ pub view Face() {
     role="img"
     aria-label="The dial"
     on.pointerdown={
-      @is_held = event.button == 0
+      if event.button == 0 and @pointer is none { @pointer = event.id }
       follow(event)
     }
     on.pointermove={follow(event)}
-    on.pointerup={@is_held = false}
-    on.pointercancel={@is_held = false}
+    on.pointerup={let_go(event)}
+    on.pointercancel={let_go(event)}
   >
     <path class="ticks" d="M {scale.start} 54 H {scale.end} {ticks}"/>
     for station in shelf.dial.stations { <Label station={station}/> }

@@ -6,6 +6,9 @@ import ./drawing { translate }
 
 // A hole follows the pointer that pressed it, so a mouse clicks it even at the end of a long drag.
 fn click(hole: Int, event: PointerEvent) {
+  // A drag ends before its own click, so this one is a stray finger's.
+  if workshop.gesture is not none { return }
+
   from_middle = point(event.x, event.y) - point(event.width, event.height) / 2.0
   is_by_mouse = event.click_count > 0 and not event.touch
   if is_by_mouse and from_middle.length() > event.width / 2.0 { return }

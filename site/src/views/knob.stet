@@ -30,7 +30,7 @@ pub view Knob() {
   var twist: Twist? = none
 
   fn grasp(event: PointerEvent) {
-    if event.button != 0 { return }
+    if event.button != 0 or (@twist is some(held) and held.pointer != event.id) { return }
     @twist = Twist { pointer: event.id, arm: arm_of(event), degrees: F64(receiver.angle) }
   }
 
@@ -41,6 +41,10 @@ pub view Knob() {
       held.arm = arm
       receiver.turn_to(held.degrees.round().to_int_clamped())
     }
+  }
+
+  fn let_go(event: PointerEvent) {
+    if @twist?.pointer == event.id { @twist = none }
   }
 
   <svg
@@ -55,8 +59,8 @@ pub view Knob() {
     aria-valuetext="{receiver.angle}°, {receiver.kilohertz} kHz"
     on.pointerdown={grasp(event)}
     on.pointermove={follow(event)}
-    on.pointerup={@twist = none}
-    on.pointercancel={@twist = none}
+    on.pointerup={let_go(event)}
+    on.pointercancel={let_go(event)}
     on.keydown={turn_by_key(event)}
   >
     <radialGradient id="bakelite" cx="0.35" cy="0.25" r="0.9">
