@@ -220,3 +220,17 @@ test "a trace from a hole can be let go beyond the mat" {
   Hand.mouse.drag(tab, (-44.0, 0.0), (beyond.x, beyond.y))
   expect snip_count(tab) == 1 and tab.is_enabled("Undo")
 }
+
+test "a hint can be traced by the keyboard, as the note says, and one Undo takes that back" {
+  tab = open_tab("/")
+  tab.press("t")
+  expect snip_count(tab) == 0
+  tab.press_in("Hint", "enter")
+  expect note(tab).ends_with("Or press T to trace it.")
+  tab.press("t")
+  tab.press("t")
+  expect snip_count(tab) == 1 and tags(tab) == ["K ✓", "B −8°", "W −45°"]
+  expect note(tab).starts_with("Beacon comes in 8° early.")
+  tab.press("ctrl+z")
+  expect snip_count(tab) == 0
+}
