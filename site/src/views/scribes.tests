@@ -234,3 +234,22 @@ test "a hint can be traced by the keyboard, as the note says, and one Undo takes
   tab.press("ctrl+z")
   expect snip_count(tab) == 0
 }
+
+test "every radio is mended by keys alone, with a hint at a time or with all of them first" {
+  set_time_limit(120s)
+  (model, takes_all_first) = (each(Model.all), each(false, true))
+  tab = open_tab("/")
+  tab.focus("Wren")
+  for _ in 0..Int(model) { tab.press("right") }
+  tab.press_in("Mount on hole {Dial(model, 1).maker.hole + 1}", "enter")
+  for _ in 0..model.maker_snips {
+    tab.press_in("Hint", "enter")
+    if not takes_all_first { tab.press("t") }
+  }
+
+  if takes_all_first {
+    for _ in 0..model.maker_snips { tab.press("t") }
+  }
+
+  expect note(tab).starts_with("Mended!") and snip_count(tab) == model.maker_snips
+}
