@@ -4,10 +4,11 @@ import ./receiver
 import ./rules/point { Point, point }
 import ./workshop
 
-pub type Action = add_snip | remove_snip | undo | redo | put_down | sweep
+pub type Action = add_snip | trace_hint | remove_snip | undo | redo | put_down | sweep
 
 pub const commands: List<Command<Action>> = [
   Command { id: :add_snip, label: "Add a snip", keys: "a" },
+  Command { id: :trace_hint, label: "Trace a hint", keys: "t" },
   Command { id: :remove_snip, label: "Remove the selected snip", keys: "delete" },
   Command { id: :undo, label: "Undo", keys: "mod+z" },
   Command { id: :redo, label: "Redo", keys: "mod+shift+z" },
@@ -32,6 +33,7 @@ pub fn hear(event: KeyEvent) {
 fn run(command: Action) {
   match command {
     :add_snip => workshop.add_snip()
+    :trace_hint => workshop.trace_hint()
     :remove_snip => workshop.remove_snip()
     :undo => workshop.undo()
     :sweep => receiver.toggle_sweep()

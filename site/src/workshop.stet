@@ -72,6 +72,11 @@ pub fn release(id: Int) {
 pub fn add_snip() { work_on_plate(Workbench.add_snip) }
 pub fn remove_snip() { work_on_plate(Workbench.remove_snip) }
 
+pub fn trace_hint() {
+  scribes = shelf.scribes
+  work_on_plate((bench, plate) => bench.trace_hint(edit plate, scribes))
+}
+
 pub fn nudge(step: Point) {
   work_on_plate((bench, plate) => bench.nudge(edit plate, step))
 }

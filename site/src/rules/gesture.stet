@@ -35,7 +35,7 @@ pub type Gesture {
     :handle(handle) => only_moves_snip(handle.snip, @before, @untraced)
   }
 
-spec fn only_adds_a_snip(before: Plate, after: Plate) -> Bool {
+pub spec fn only_adds_a_snip(before: Plate, after: Plate) -> Bool {
   before.snips.size <= after.snips.size <= before.snips.size + 1
     and every i in 0..before.snips.size { identical(after.snips[i], before.snips[i]) }
 }

@@ -2,7 +2,7 @@
 // itself is the shelf's, so it's passed in, and only a method that takes it by `edit` can change
 // it.
 import extra/undo { History }
-import ./gesture { Gesture }
+import ./gesture { Gesture, only_adds_a_snip }
 import ./handle { Handle, handle_near }
 import ./outline { Outline }
 import ./plate { Plate, Refusal }
@@ -171,6 +171,17 @@ pub fn Workbench.add_snip(edit self, edit plate: Plate) {
   claim plate == old plate or (@gesture is none and @nudged is none)
 
   snip = plate.starter_snip()
+  if @try_change(edit plate, edited => edited.cut(snip)) { @select_last_snip(plate) }
+}
+
+// Cuts along the first hint that has no snip yet, for someone who can't drag one.
+pub fn Workbench.trace_hint(edit self, edit plate: Plate, scribes: [Snip]) {
+  claim @is_one_undo_from(plate, old self, old plate)
+  claim plate == old plate or (@gesture is none and @nudged is none)
+  claim plate.hole == old plate.hole and only_adds_a_snip(old plate, plate)
+
+  hint = scribes.first_where(scribe => not plate.is_cut_along(scribe)) else return
+  snip = Snip.along(hint.from, hint.to, plate.spindle())
   if @try_change(edit plate, edited => edited.cut(snip)) { @select_last_snip(plate) }
 }
 

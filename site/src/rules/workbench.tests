@@ -1,5 +1,7 @@
 import random
+import ./dial { Dial, dials_a_model }
 import ./handle { Grip }
+import ./model { Model }
 import ./point { point }
 
 type Deed =
@@ -12,6 +14,7 @@ type Deed =
   | second_finger
   | escape
   | add_snip
+  | trace_hint
   | remove_snip
   | nudge
   | remount
@@ -40,9 +43,11 @@ fn perform(deed: Deed, edit bench: Workbench, edit plate: Plate, edit rng: rando
       bench.press_hole(plate, [hint], 2, hint.from)
       bench.drag(2, hint.to, false)
       bench.release(edit plate, 2)
+      bench.cancel(2)
     }
     :escape => bench.put_down()
     :add_snip => bench.add_snip(edit plate)
+    :trace_hint => bench.trace_hint(edit plate, [hint])
     :remove_snip => bench.remove_snip(edit plate)
     :nudge => bench.nudge(edit plate, point(0.0, F64(rng.between(-1, 1))))
     :remount => bench.remount(edit plate, rng.below(5))
@@ -68,7 +73,7 @@ test "over a long session, Undo and Redo walk along a plain list of the plates" 
           nudging = none
         }
       }
-      :release | :add_snip | :remove_snip | :nudge | :remount | :start_over
+      :release | :add_snip | :trace_hint | :remove_snip | :nudge | :remount | :start_over
           if plate != plates[at] => {
         if deed != :nudge or nudging != bench.selected { at += 1 }
         plates.truncate(at)
@@ -85,4 +90,13 @@ test "over a long session, Undo and Redo walk along a plain list of the plates" 
     if deed == :escape { expect bench.shown(plate) == plate }
     if deed == :second_finger { expect bench.shown(plate) == shown }
   }
+}
+
+test "on every dial, tracing each hint without a drag gives the maker's own plate" {
+  set_time_limit(120s)
+  maker = Dial(each(Model.all), each(1..=dials_a_model)).maker
+  var bench = Workbench(), plate = Plate(maker.model)
+  bench.remount(edit plate, maker.hole)
+  for _ in maker.snips { bench.trace_hint(edit plate, maker.snips) }
+  expect plate == maker
 }

@@ -40,6 +40,7 @@ fn follow_hints() -> Text? {
 
   if shelf.scribes.any(scribe => not shelf.plate.is_cut_along(scribe)) {
     return "The maker cut along the dashed blue line. Drag a snip close to it, and it will slip in."
+      + " Or press T to trace it."
   }
 
   if shelf.has_more_hints { return none }
