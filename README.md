@@ -12,6 +12,23 @@ only been tried in Chromium.
     stet test --thorough --scripts    # runs the tests, some of them in Chromium
     stet release                      # writes the site to site/dist
 
+## Open questions for the owner
+
+1. **Should Fresh blank ask first?** It doesn't, and then only Undo has the old plate. Picking
+   another radio or dial, or reloading, loses it for good. It could ask, or Undo could be saved for
+   each radio.
+2. **Should a mended plate be kept?** Another dial throws it away without asking, and only the tick
+   stays. It could ask, or each dial could keep its own plate.
+3. **Is a dial mended if a station is heard again past its mark?** It is today. A plate can bring
+   the overlap back down, as one more snip can on the Linnet's dial 14, where the station at 157°
+   comes back at 179°. Counting that as unmended would undo some saved wins.
+4. **Should a run of nudges that ends where it began be an Undo step?** It is, so that Undo seems to
+   do nothing. Dropping it needs a tolerance, since Up and then Down can miss by a rounding error.
+5. **Should a snip be able to begin on a hole?** Only a trace can. On a phone, the holes take up
+   most of the middle of the plate's straight edge, and any other drag from there does nothing.
+6. **Should saves outlast a killed browser?** The last minute's may be lost. Stet's `:unsent`
+   storage keeps them, but the saves that players already have would need moving there.
+
 ## How to play
 
 - **Snip** by dragging a line across the plate. The graph bends as you drag, and you want its curve
@@ -22,13 +39,15 @@ only been tried in Chromium.
 - **Remount** the plate by picking another hole. Every radio but the first has five.
 - **Listen** by turning the knob, dragging the needle, pressing Sweep or picking a station's card.
   The broadcasts are pictures and captions, and the page makes no sound.
-- **Hint** shows one of the snips that the dial's maker made, and the maker's hole. A snip with
-  both ends within 3 mm of a hint's line slips onto it, or onto the nearer if there are two.
-- **Trace** a hint by dragging along it, in either direction. A drag traces a hint when it's at least
-  12 mm long, and both begins and ends within 3 mm of a shown hint's line that no snip lies along
-  yet. It makes a new snip on that line, even if it began on another snip's end or number, or on a
-  hole. If the snip is refused, the note says why and the plate stays as it was. Every other drag
-  from an end or a number moves that snip, and so does one that begins there with Shift held.
+- **Hint** shows one of the snips that the dial's maker made, and the maker's hole. A snip that's
+  dragged to have both ends within 3 mm of a hint's line slips onto it, or onto the nearer if there
+  are two. One that's nudged doesn't.
+- **Trace** a hint by dragging along it, in either direction. A drag traces a hint when it's at
+  least 12 mm long, and both begins and ends within 3 mm of a shown hint's line that no snip lies
+  along yet. It makes a new snip on that line, even if it began on another snip's end or number, or
+  on a hole. If the snip is refused, the note says why and the plate stays as it was. Every other
+  drag from an end or a number moves that snip, and so does one that begins there with Shift held.
+  The T key traces the first shown hint that has no snip.
 
 There are six radios, each with 50 dials. Your work on each radio is saved in the browser.
 
@@ -54,13 +73,13 @@ the fixed plate at each whole degree, and the code that tunes is given only thos
   plate makes two stations swap places. A dial counts as mended exactly when every station comes in
   at its own mark, and a card's degrees early or late are the real difference.
 - Checked each time a dial is made: the printed marks are at least 20° apart, and the maker's
-  overlap climbs by at least 4 mm² a degree through each. It's proved that no dial gets past those
-  checks, by claims that have their own copies of the figures.
+  overlap climbs by at least 8 mm² from the degree before each to the degree after. It's proved that
+  no dial gets past those checks, by claims that have their own copies of the figures.
 
 **Every dial is generated from a plate that can be cut from the supplied blank.** A plate is kept as
 a blank, a hole and a list of snips, for the maker as for the player.
-- Proved: no plate, even one that's loaded from storage, has more than 12 snips or one that fails the
-  test for clearing the spindle. That test's geometry, and the outline that the snips leave, are
+- Proved: no plate, even one that's loaded from storage, has more than 12 snips or one that fails
+  the test for clearing the spindle. That test's geometry, and the outline that the snips leave, are
   only tested.
 - Checked each time a dial is made: the maker's plate mends it, and the uncut blank brings every
   station in early and by 60°. It's proved that no dial gets past that check, 60° included.
@@ -72,18 +91,28 @@ number, so the dials, blanks, holes and fixed plates mustn't change.
 - Only tested: all 300 dials against fingerprints, and each blank, hole and fixed plate against its
   measurements. Page tests load a save that's written out, and each of the 300 makers' plates.
 
+**No tab saves over work that it hasn't seen.** A frozen tab misses other tabs' saves. If it has
+missed one for its radio, its next change is dropped, and it shows the newer work.
+- Proved: a change is kept if the radio's saved work is what the change began from, and otherwise
+  that work stays as it was. No other radio's work is touched.
+- Checked by the compiler: only the shelf's save, and picking a radio, write to the storage.
+- Only tested: that the shelf says truly what a change began from, and that picking a radio changes
+  no work.
+- Not covered: the browser has no lock, so of two saves within a few milliseconds, one may be lost.
+
 **Tracing a hint never moves or removes another snip, and one Undo takes it back.**
 - Proved: while a drag traces a hint, the plate that it offers has every earlier snip unchanged, and
   exactly one more unless that's refused.
 - Proved: any other drag at most adds one snip if it began on the mat, moves only its own snip if it
   began on a handle, and changes nothing if it began on a hole.
-- Only tested: measuring a drag against a hint, finding the handle under the pointer, noticing Shift,
-  and that the new snip is allowed and lies on the hint's line.
+- Proved: the T key at most adds one snip, and leaves the others and the hole as they were.
+- Only tested: measuring a drag against a hint, finding the handle under the pointer, noticing
+  Shift, and that the new snip is allowed and lies on the hint's line.
 
 **Letting go keeps the plate that was shown, Escape changes nothing, and one Undo takes one change
 back.** The handlers pass their work to a `Workbench`, and the proofs are about that.
 - Proved: when the pointer that began a drag lets go, the plate becomes the one that was offered for
-  drawing. A second finger can't take over, move or finish a drag.
+  drawing. A second finger can't take over, move, finish or cancel a drag.
 - Proved: Escape ends a drag, and leaves the plate, Undo and Redo as they were, even if the pointer
   then moves and lets go.
 - Proved: a drag, an added or removed snip, a remount or a fresh blank is exactly one step if it
@@ -94,15 +123,18 @@ back.** The handlers pass their work to a `Workbench`, and the proofs are about 
   saves no plate.
 - Only tested: that each key, button and pointer event reaches the workbench and makes the change
   that it should, that the shelf saves what comes back, and that a drag, a selection or Undo never
-  outlives its plate, as when another tab saves.
+  outlives its plate, as when another tab changes it. So is that a stray finger's tap on a hole is
+  ignored during a drag, and that the knob and the needle follow only the pointer that took hold.
 
 **Another dial never throws an unfinished plate away without asking.**
-- Proved, for every handler: the next dial is set out only after a yes, or after the plate was found
-  to be uncut or mended. Finding that is only tested.
+- Proved, for every handler: the next dial follows on only from work that was found to be uncut or
+  mended, or that was found unfinished and got a yes.
+- Only tested: finding that, and that the question is withdrawn if another tab changes the work.
 
 **From a blank on the maker's hole, tracing every hint from end to end mends the dial.**
 - Only tested: on all 300 dials, in every order and both directions. Page tests trace each radio's
-  first dial, and every hint that ends near a hole, by mouse and by touch.
+  first dial, and every hint that ends near a hole, by mouse and by touch. They also mend each
+  first dial by keys alone.
 
 No claim covers what's drawn, the knob or the browser's storage. Page tests read those back.
 
@@ -111,8 +143,9 @@ No claim covers what's drawn, the knob or the browser's storage. Page tests read
 - A snip is a straight cut right across the plate, and must leave 8 mm round the spindle. It can be
   moved or removed afterward, which gives the metal back.
 - A station comes in where the sweep from 0° first reaches its overlap, at the whole degree whose
-  overlap is nearer, or the later one in a tie. If an odd plate brings the overlap back down, the
-  station can be heard again there, but only its first place counts.
+  overlap is nearer, or the later one in a tie. If a plate brings the overlap back down, as the
+  Starling's blank does on a few dials, the station can be heard again there, but only its first
+  place counts.
 - A station fades over at least 100 mm² either side of its overlap, so the knob can't step over it.
 - A hint's line runs on past its dashes, as a snip's does. A traced snip's ends are the drag's, or
   the hint's own if the drag's would be off the bench or under 12 mm apart once they're on the line.
@@ -120,13 +153,13 @@ No claim covers what's drawn, the knob or the browser's storage. Page tests read
 - The holes are treated as points, and take nothing from the area.
 - Any plate that puts the stations on their marks will do. It needn't be the maker's.
 - A radio keeps its tick once any of its dials has been mended, with or without hints.
-- Undo lasts until you change the radio or the dial, reload, or save from another tab. It keeps
-  1,000 steps. A run of nudges is a step even if it ends where it began.
+- Undo lasts until you change the radio or the dial, reload, or work on the same radio in another
+  tab. It keeps 1,000 steps.
 
 ## The code
 
-- site/src/rules has the geometry, the tuning, the dials and the workbench, with their claims. It has
-  no state.
+- site/src/rules has the geometry, the tuning, the dials and the workbench, with their claims. It
+  has no state.
 - site/src/shelf.stet has the saved work, workshop.stet joins the workbench to it, and receiver.stet
   has the knob. The claims about every handler are in app.stet.
 - site/src/views draws them.
