@@ -1,5 +1,5 @@
 // Ways for the page tests to work the page and read it back.
-import test_tabs { BrowserTab, css }
+import test_tabs { BrowserTab, css, open_blank_tab }
 import ./rules/outline { Outline }
 import ./rules/point { point }
 
@@ -40,6 +40,60 @@ pub fn drag(tab: BrowserTab, from: (F64, F64), to: (F64, F64)) {
   hold(tab, from, to)
   tab.pointer_up()
 }
+
+pub type Hand = mouse | finger
+
+// A finger plays on a phone.
+pub fn Hand.open_game(self, phone_width: Int = 360) -> BrowserTab {
+  tab = open_blank_tab()
+  if self == :finger {
+    tab.add_touch_screen()
+    tab.resize(phone_width, 700)
+  }
+
+  tab.visit("/")
+  tab
+}
+
+pub fn Hand.press(self, tab: BrowserTab, place: (F64, F64)) {
+  if self == :finger {
+    tab.finger_down(css("#bench"), place.0, place.1)
+    return
+  }
+
+  tab.point_at(css("#bench"), place.0, place.1)
+  tab.pointer_down()
+}
+
+pub fn Hand.move_to(self, tab: BrowserTab, place: (F64, F64)) {
+  match self {
+    :mouse => tab.point_at(css("#bench"), place.0, place.1)
+    :finger => tab.finger_move(css("#bench"), place.0, place.1)
+  }
+}
+
+pub fn Hand.let_go(self, tab: BrowserTab) {
+  if self == :finger { tab.finger_up() } else { tab.pointer_up() }
+}
+
+// Presses at one place and moves to another in small steps, without letting go.
+pub fn Hand.hold(self, tab: BrowserTab, from: (F64, F64), to: (F64, F64)) {
+  @press(tab, from)
+  steps = if self == :finger { 1 } else { 12 }
+  for step in 1..=steps {
+    part = F64(step) / F64(steps)
+    @move_to(tab, (from.0 + (to.0 - from.0) * part, from.1 + (to.1 - from.1) * part))
+  }
+}
+
+pub fn Hand.drag(self, tab: BrowserTab, from: (F64, F64), to: (F64, F64)) {
+  @hold(tab, from, to)
+  @let_go(tab)
+}
+
+pub fn tags(tab: BrowserTab) -> List<Text> { tab.texts(css(".tag")) }
+
+pub fn snip_count(tab: BrowserTab) -> Int { tab.count(css(".snip")) }
 
 // The two ends of the hint that was taken last.
 pub fn newest_hint(tab: BrowserTab) -> ((F64, F64), (F64, F64)) {

@@ -1,6 +1,8 @@
 import json
-import test_tabs { BrowserTab, css, open_blank_tab, open_tab }
-import ../helpers { corners, drag, is_mounted_on, newest_hint, note, number, plate_height }
+import test_tabs { BrowserTab, css, open_tab }
+import ../helpers {
+  Hand, corners, drag, is_mounted_on, newest_hint, note, number, plate_height, snip_count, tags,
+}
 import ../rules/dial { Dial, dials_a_model }
 import ../rules/model { Model }
 import ../rules/progress { Job, Progress }
@@ -11,46 +13,6 @@ with test_tabs
 const a = (-42.0, 0.0)
 const b = (-11.05, -66.02)
 const c = (97.95, -20.82)
-
-type Hand = mouse | finger
-
-// A finger plays on a phone.
-fn Hand.open_game(self) -> BrowserTab {
-  tab = open_blank_tab()
-  if self == :finger {
-    tab.add_touch_screen()
-    tab.resize(360, 700)
-  }
-
-  tab.visit("/")
-  tab
-}
-
-// Presses at one place and moves to another in small steps, without letting go.
-fn Hand.hold(self, tab: BrowserTab, from: (F64, F64), to: (F64, F64)) {
-  bench = css("#bench")
-  if self == :finger {
-    tab.finger_down(bench, from.0, from.1)
-    tab.finger_move(bench, to.0, to.1)
-    return
-  }
-
-  tab.point_at(bench, from.0, from.1)
-  tab.pointer_down()
-  for step in 1..=12 {
-    part = F64(step) / 12.0
-    tab.point_at(bench, from.0 + (to.0 - from.0) * part, from.1 + (to.1 - from.1) * part)
-  }
-}
-
-fn Hand.drag(self, tab: BrowserTab, from: (F64, F64), to: (F64, F64)) {
-  @hold(tab, from, to)
-  if self == :finger { tab.finger_up() } else { tab.pointer_up() }
-}
-
-fn tags(tab: BrowserTab) -> List<Text> { tab.texts(css(".tag")) }
-
-fn snip_count(tab: BrowserTab) -> Int { tab.count(css(".snip")) }
 
 // The first hint has been traced, and the second is showing.
 fn half_mended_wren(hand: Hand) -> BrowserTab {
