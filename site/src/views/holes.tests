@@ -1,5 +1,5 @@
-import test_tabs { css, open_tab }
-import ../helpers { drag, graphed_area, is_mounted_on, note }
+import test_tabs { BrowserTab, css, open_tab }
+import ../helpers { Hand, drag, graphed_area, is_mounted_on, note, snip_count, tags }
 
 with test_tabs
 
@@ -30,4 +30,76 @@ test "a hole that has been snipped off is refused until the snip is removed" {
   tab.click("Remove")
   tab.click("Mount on hole 1")
   expect is_mounted_on(tab, 1)
+}
+
+const uncut_tags: List<Text> = ["M −27°", "B −55°", "D −48°"]
+const snipped_tags: List<Text> = ["M +50°", "B +11°", "D ✓"]
+
+const first_hole = (-40.0, 0.0)
+const across = (-28.0, -70.0)
+
+fn linnet_on_hole_2(hand: Hand) -> BrowserTab {
+  tab = hand.open_game(phone_width: 390)
+  tab.click("Linnet")
+  tab.click("Mount on hole 2")
+  expect tags(tab) == uncut_tags
+  tab
+}
+
+test "a drag from a hole cuts as it does the other way, and one Undo takes that back" {
+  set_time_limit(120s)
+  hand = each(Hand.all)
+  tab = linnet_on_hole_2(hand)
+  for (from, to) in [(across, first_hole), (first_hole, across)] {
+    hand.drag(tab, from, to)
+    expect snip_count(tab) == 1 and is_mounted_on(tab, 2) and tags(tab) == snipped_tags
+    tab.click("Undo")
+    expect snip_count(tab) == 0 and is_mounted_on(tab, 2)
+  }
+}
+
+test "a snip from just beside a hole begins at the very point that was pressed" {
+  set_time_limit(120s)
+  hand = each(Hand.all)
+  tab = linnet_on_hole_2(hand)
+  hand.drag(tab, (-52.0, 0.0), (-40.0, -70.0))
+  expect snip_count(tab) == 1 and tags(tab) == ["M +19°", "B −2°", "D −11°"]
+}
+
+test "a snip's end that's drawn over a hole is picked up by pressing it" {
+  set_time_limit(120s)
+  hand = each(Hand.all)
+  tab = linnet_on_hole_2(hand)
+  hand.drag(tab, first_hole, across)
+  hand.drag(tab, first_hole, (-60.0, 0.0))
+  expect snip_count(tab) == 1 and is_mounted_on(tab, 2) and tags(tab) == ["M +6°", "B +3°", "D −6°"]
+}
+
+test "a drag from the spindle is refused, and the note says why" {
+  set_time_limit(120s)
+  hand = each(Hand.all)
+  tab = linnet_on_hole_2(hand)
+  hand.drag(tab, (-20.0, 0.0), (-20.0, -70.0))
+  expect note(tab).starts_with("That’s too near the spindle.") and snip_count(tab) == 0
+}
+
+test "a drag from a hole shows what letting go would give, and Escape cancels it" {
+  set_time_limit(120s)
+  hand = each(Hand.all)
+  tab = linnet_on_hole_2(hand)
+  hand.hold(tab, first_hole, across)
+  expect tags(tab) == snipped_tags and tab.count(css(".stroke")) == 1
+  expect tab.count(css(".curve-before")) == 1
+  tab.press("escape")
+  hand.let_go(tab)
+  expect snip_count(tab) == 0 and is_mounted_on(tab, 2) and tags(tab) == uncut_tags
+}
+
+test "an unsteady click or tap mounts the plate" {
+  set_time_limit(120s)
+  hand = each(Hand.all)
+  tab = linnet_on_hole_2(hand)
+  hand.drag(tab, (0.0, 0.0), (0.0, -2.0))
+  expect snip_count(tab) == 0 and is_mounted_on(tab, 3)
+  expect tags(tab) == ["M −31°", "B −71°", "D −72°"]
 }

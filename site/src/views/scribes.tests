@@ -5,7 +5,9 @@ import ../helpers {
 }
 import ../rules/dial { Dial, dials_a_model }
 import ../rules/model { Model }
+import ../rules/point { point }
 import ../rules/progress { Job, Progress }
+import ../rules/snip { Snip }
 
 with test_tabs
 
@@ -150,17 +152,31 @@ test "on every dial, a hint that ends near a hole can be traced from there" {
 
 // On this dial the maker's hole is the second, and a hint begins 4 mm to the left of the first.
 fn with_a_hint_at_a_hole(hand: Hand) -> BrowserTab {
-  tab = hand.open_game()
+  tab = hand.open_game(phone_width: 390)
   tab.click("Albatross")
   set_out_dial(tab, :albatross, 3)
   tab
 }
 
-test "any other drag from a hole does nothing, and an unsteady click still mounts the plate" {
+fn only_snip(tab: BrowserTab) -> Snip {
+  Snip {
+    from: point(number(tab, ".span", "x1"), number(tab, ".span", "y1")),
+    to: point(number(tab, ".span", "x2"), number(tab, ".span", "y2")),
+  }
+}
+
+test "a drag from a hole traces a hint or else is a plain snip, and an unsteady click mounts" {
+  set_time_limit(120s)
   hand = each(Hand.all)
   tab = with_a_hint_at_a_hole(hand)
+  hints = Dial(:albatross, 3).maker.snips
   hand.drag(tab, (-44.0, 0.0), (-70.0, -50.0))
-  expect snip_count(tab) == 0 and is_mounted_on(tab, 2)
+  expect snip_count(tab) == 1 and is_mounted_on(tab, 2)
+  expect not hints.any(hint => only_snip(tab).is_close_to(hint))
+  tab.click("Undo")
+  hand.drag(tab, (-44.0, 0.0), (-44.2, -21.4))
+  expect snip_count(tab) == 1 and is_mounted_on(tab, 2) and only_snip(tab).lies_along(hints[0])
+  tab.click("Undo")
   hand.drag(tab, (-44.0, 0.0), (-42.0, -1.0))
   expect snip_count(tab) == 0 and is_mounted_on(tab, 1)
 }
