@@ -78,6 +78,8 @@ pub fn Gesture.from_hole(plate: Plate, place: Point, scribes: [Snip]) -> Gesture
 
 pub fn Gesture.is_drawing(self) -> Bool { @origin == :mat or @is_tracing }
 
+pub spec fn Gesture.holds_a_handle(self) -> Bool { @origin is :handle(_) }
+
 // It's long enough for a snip, and begins and ends close to a hint that no snip lies along yet.
 spec fn Gesture.traces_a_hint(self) -> Bool {
   stroke = Snip { from: @start, to: @end }
@@ -99,6 +101,12 @@ pub fn Gesture.move_to(edit self, place: Point, is_fine: Bool = false) {
   }
 
   claim if not @traces_a_hint() { identical(@draft, @untraced) }
+
+  // A drag that's long enough is never ignored. It offers a new snip, or else says why it can't.
+  claim if not @holds_a_handle() and Snip { from: @start, to: @end }.length() >= shortest {
+    @draft.snips.size == @before.snips.size + (if @refusal is none { 1 } else { 0 })
+  }
+
   claim identical(@before, old @before) and @origin == old @origin and @can_trace == old @can_trace
 
   @end += (place - @pointer) * (if is_fine { fine_gearing } else { 1.0 })

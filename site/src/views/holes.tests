@@ -1,5 +1,6 @@
 import test_tabs { BrowserTab, css, open_tab }
-import ../helpers { Hand, drag, graphed_area, is_mounted_on, note, snip_count, tags }
+import ../helpers { Hand, corners, drag, graphed_area, is_mounted_on, note, snip_count, tags }
+import ../rules/model { Model }
 
 with test_tabs
 
@@ -102,4 +103,35 @@ test "an unsteady click or tap mounts the plate" {
   hand.drag(tab, (0.0, 0.0), (0.0, -2.0))
   expect snip_count(tab) == 0 and is_mounted_on(tab, 3)
   expect tags(tab) == ["M −31°", "B −71°", "D −72°"]
+}
+
+// What the page shows while the drag is held, and after it's let go. Then it's taken back.
+fn readings_of_drag(tab: BrowserTab, hand: Hand, from: (F64, F64), to: (F64, F64)) -> List<Text> {
+  (readings, snips) = (css(".tag, .note p, .handle"), snip_count(tab))
+  tab.click("Snip 1, middle")
+  hand.hold(tab, from, to)
+  held = tab.texts(readings)
+  hand.let_go(tab)
+  after = tab.texts(readings)
+  expect snip_count(tab) == snips + 1 or tab.count(css(".note.refused")) == 1
+  if snip_count(tab) > snips { tab.click("Undo") }
+  held + after
+}
+
+test "on every radio, a drag from any hole does what it does from the bare mat at its other end" {
+  set_time_limit(240s)
+  (model, hand) = (each(Model.all), each(Hand.all))
+  tab = hand.open_game(phone_width: 390)
+  tab.click(model.title)
+
+  // This snip takes the first hole off, where there are five.
+  hand.drag(tab, (-10.0, -80.0), (-25.0, -20.0))
+  outline = corners(tab, ".plate")
+  for hole in model.holes() {
+    on_hole = (hole.x, hole.y)
+    on_mat = (hole.x + 50.0, -30.0)
+    expected = readings_of_drag(tab, hand, on_mat, on_hole)
+    expect readings_of_drag(tab, hand, on_hole, on_mat) == expected
+    expect corners(tab, ".plate") == outline and is_mounted_on(tab, model.holes().size)
+  }
 }
