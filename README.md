@@ -24,16 +24,15 @@ only been tried in Chromium.
    comes back at 179°. Counting that as unmended would undo some saved wins.
 4. **Should a run of nudges that ends where it began be an Undo step?** It is, so that Undo seems to
    do nothing. Dropping it needs a tolerance, since Up and then Down can miss by a rounding error.
-5. **Should a snip be able to begin on a hole?** Only a trace can. On a phone, the holes take up
-   most of the middle of the plate's straight edge, and any other drag from there does nothing.
-6. **Should saves outlast a killed browser?** The last minute's may be lost. Stet's `:unsent`
+5. **Should saves outlast a killed browser?** The last minute's may be lost. Stet's `:unsent`
    storage keeps them, but the saves that players already have would need moving there.
 
 ## How to play
 
 - **Snip** by dragging a line across the plate. The graph bends as you drag, and you want its curve
   to pass through every ring. Work from the left, since only the metal before a station's line
-  counts toward its mark.
+  counts toward its mark. A drag can begin on any hole, and once it's 12 mm long it does what one
+  from the bare mat does. A snip's end or number that's drawn over a hole is picked up instead.
 - **Adjust** a snip by its number or by either end. For the last degree, hold Shift as you drag, or
   use the arrow keys, or Deeper and Shallower.
 - **Remount** the plate by picking another hole. Every radio but the first has five.
@@ -103,8 +102,8 @@ missed one for its radio, its next change is dropped, and it shows the newer wor
 **Tracing a hint never moves or removes another snip, and one Undo takes it back.**
 - Proved: while a drag traces a hint, the plate that it offers has every earlier snip unchanged, and
   exactly one more unless that's refused.
-- Proved: any other drag at most adds one snip if it began on the mat, moves only its own snip if it
-  began on a handle, and changes nothing if it began on a hole.
+- Proved: any other drag at most adds one snip if it began on the mat or a hole, and moves only its
+  own snip if it began on a handle.
 - Proved: the T key at most adds one snip, and leaves the others and the hole as they were.
 - Only tested: measuring a drag against a hint, finding the handle under the pointer, noticing
   Shift, and that the new snip is allowed and lies on the hint's line.
@@ -149,7 +148,6 @@ No claim covers what's drawn, the knob or the browser's storage. Page tests read
 - A station fades over at least 100 mm² either side of its overlap, so the knob can't step over it.
 - A hint's line runs on past its dashes, as a snip's does. A traced snip's ends are the drag's, or
   the hint's own if the drag's would be off the bench or under 12 mm apart once they're on the line.
-- A drag that begins on a hole does nothing unless it traces a hint.
 - The holes are treated as points, and take nothing from the area.
 - Any plate that puts the stations on their marks will do. It needn't be the maker's.
 - A radio keeps its tick once any of its dials has been mended, with or without hints.

@@ -9,8 +9,8 @@ import ./snip { Snip, onto_bench, shortest }
 // A fine drag goes this much of the way that the pointer does.
 const fine_gearing = 0.125
 
-// What the drag began on, which decides what it does unless it traces a hint.
-type Origin = mat | hole | handle(Handle)
+// What the drag began on, which decides what it does unless it traces a hint. A hole counts as mat.
+type Origin = mat | handle(Handle)
 
 pub type Gesture {
   pub readonly before: Plate,
@@ -20,6 +20,8 @@ pub type Gesture {
   pub readonly start: Point,
   pub readonly end: Point,
   pointer: Point,
+  // The pointer has been a snip's length from where it went down, even if it has come back since.
+  pub readonly has_strayed: Bool = false,
   // What the drag gives if it turns out not to be a trace, which isn't known until it ends.
   untraced: Plate,
   pub readonly is_tracing: Bool = false,
@@ -31,7 +33,6 @@ pub type Gesture {
   // No drag disturbs a snip that it wasn't begun on.
   claim match @origin {
     :mat => only_adds_a_snip(@before, @untraced)
-    :hole => identical(@untraced, @before)
     :handle(handle) => only_moves_snip(handle.snip, @before, @untraced)
   }
 
@@ -69,16 +70,11 @@ pub fn Gesture.new(
   }
 }
 
-pub fn Gesture.from_hole(plate: Plate, place: Point, scribes: [Snip]) -> Gesture {
-  claim identical(result.before, plate) and identical(result.draft, plate)
-  claim result.origin == :hole and result.can_trace
-
-  Gesture { ..Gesture(plate, none, place, scribes: scribes), origin: :hole }
-}
-
 pub fn Gesture.is_drawing(self) -> Bool { @origin == :mat or @is_tracing }
 
-pub spec fn Gesture.holds_a_handle(self) -> Bool { @origin is :handle(_) }
+pub fn Gesture.holds_a_handle(self) -> Bool { @origin is :handle(_) }
+
+fn Gesture.is_long_enough(self) -> Bool { Snip { from: @start, to: @end }.length() >= shortest }
 
 // It's long enough for a snip, and begins and ends close to a hint that no snip lies along yet.
 spec fn Gesture.traces_a_hint(self) -> Bool {
@@ -111,11 +107,11 @@ pub fn Gesture.move_to(edit self, place: Point, is_fine: Bool = false) {
 
   @end += (place - @pointer) * (if is_fine { fine_gearing } else { 1.0 })
   @pointer = place
+  if (place - @start).length() >= shortest { @has_strayed = true }
   @refusal = none
   _ = {
     match @origin {
       :mat => @draw_snip()
-      :hole => {}
       :handle(handle) => @move_snip(copy handle)
     }
   } catch refusal {
@@ -130,8 +126,8 @@ pub fn Gesture.move_to(edit self, place: Point, is_fine: Bool = false) {
 fn Gesture.traced_snip(self) -> Snip? {
   claim (result is not none) == @traces_a_hint()
 
+  if not (@can_trace and @is_long_enough()) { return none }
   stroke = Snip { from: @start, to: @end }
-  if not (@can_trace and stroke.length() >= shortest) { return none }
   scribe = try stroke.scribe_near(@scribes.filter(line => not @before.is_cut_along(line)))
   prove not @before.is_cut_along(scribe) and any line in @scribes { identical(line, scribe) }
 
@@ -158,10 +154,10 @@ fn Gesture.draw_snip(edit self) {
   proved require @origin == :mat
 
   @untraced = @before
-  snip = Snip.along(onto_bench(@start), onto_bench(@end), @before.spindle())
 
   // Until the line has some length, this is only a tap.
-  if snip.length() < shortest { return }
+  if not @is_long_enough() { return }
+  snip = Snip.along(onto_bench(@start), onto_bench(@end), @before.spindle())
 
   // A hint can still be followed where another snip has already taken the metal away.
   guided = snip.drawn_to(@scribes)

@@ -37,6 +37,13 @@ test "a pointer that leaves the mat stays at its edge" {
   expect gesture.draft.snips.map(snip => snip.to) == [point(116.0, -48.0)]
 }
 
+test "a long drag that's mostly off the bench is refused, and not ignored" {
+  clipped = dragged(point(-40.0, 9.0), point(-40.0, 25.0))
+  expect clipped.refusal == :unworkable and clipped.draft.snips.is_empty()
+  beyond = dragged(point(-40.0, 22.0), point(-40.0, 60.0))
+  expect beyond.refusal == :misses_plate and beyond.draft.snips.is_empty()
+}
+
 // It's held a little off its middle, as it would be by hand.
 fn holding_a_level_snip() -> Gesture {
   plate = dragged(point(0.0, -48.0), point(30.0, -48.0)).draft

@@ -95,7 +95,7 @@ pub fn Workbench.press(
   @gesture = Gesture(plate, @selected, place, scribes: scribes, with_shift: with_shift)
 }
 
-// A drag that begins on a hole can only trace a hint.
+// Begins a new snip, even if a handle is near. It may only be a click, so the selection stays.
 pub fn Workbench.press_hole(edit self, plate: Plate, scribes: [Snip], id: Int, place: Point) {
   claim @took_no_step(old self)
   claim if old @gesture is not none and id != old @pointer {
@@ -106,7 +106,7 @@ pub fn Workbench.press_hole(edit self, plate: Plate, scribes: [Snip], id: Int, p
 
   if @gesture is not none and id != @pointer { return }
   @pointer = id
-  @gesture = Gesture.from_hole(plate, place, scribes)
+  @gesture = Gesture(plate, none, place, scribes: scribes)
 }
 
 pub fn Workbench.drag(edit self, id: Int, place: Point, is_fine: Bool) {
@@ -116,6 +116,7 @@ pub fn Workbench.drag(edit self, id: Int, place: Point, is_fine: Bool) {
   if id == @pointer and edit @gesture is some(gesture) {
     gesture.move_to(place, is_fine: is_fine)
     @refusal = gesture.refusal
+    if gesture.has_strayed and not gesture.holds_a_handle() { @selected = none }
   }
 }
 

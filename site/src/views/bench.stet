@@ -30,7 +30,7 @@ fn press(event: PointerEvent) {
 }
 
 fn press_hole(event: PointerEvent) {
-  if event.button != 0 or shelf.scribes.is_empty() { return }
+  if event.button != 0 { return }
 
   // This event's own x and y are measured from the hole.
   mat = page.rect("#bench") else panic("the holes are on the mat")
