@@ -135,3 +135,13 @@ test "on every radio, a drag from any hole does what it does from the bare mat a
     expect corners(tab, ".plate") == outline and is_mounted_on(tab, model.holes().size)
   }
 }
+
+test "a drag that's brought back to its hole neither cuts nor mounts" {
+  set_time_limit(120s)
+  hand = each(Hand.all)
+  tab = linnet_on_hole_2(hand)
+  hand.hold(tab, first_hole, across)
+  hand.move_to(tab, first_hole)
+  hand.let_go(tab)
+  expect snip_count(tab) == 0 and is_mounted_on(tab, 2) and tags(tab) == uncut_tags
+}
