@@ -1,6 +1,8 @@
+import json
 import test_tabs { BrowserTab, css, open_tab }
 import ../helpers { Hand, corners, drag, graphed_area, is_mounted_on, note, snip_count, tags }
 import ../rules/model { Model }
+import ../rules/progress { Job, Progress }
 
 with test_tabs
 
@@ -144,4 +146,52 @@ test "a drag that's brought back to its hole neither cuts nor mounts" {
   hand.move_to(tab, first_hole)
   hand.let_go(tab)
   expect snip_count(tab) == 0 and is_mounted_on(tab, 2) and tags(tab) == uncut_tags
+}
+
+type Interruption = nothing | escape | escape_and_stray_tap | other_tab
+
+fn interrupt(tab: BrowserTab, interruption: Interruption) {
+  match interruption {
+    :nothing => {}
+    :escape => tab.press("escape")
+    :escape_and_stray_tap => {
+      tab.press("escape")
+      tab.finger_down(css("#bench"), 90.0, -90.0, finger: 2)
+      tab.finger_up(finger: 2)
+    }
+    :other_tab => {
+      var progress = Progress { latest: :linnet }
+      progress.jobs[:linnet] = Job { hole: 1, hints: u8(tab.count(css("line.scribe")) + 1) }
+      tab.store(:local, "progress", json.encode(progress))
+    }
+  }
+}
+
+// On so narrow a screen, the browser still takes a finger that has gone 12.5 mm for a tap.
+test "a press that has been 12 mm away never mounts, whatever happens on the way" {
+  set_time_limit(240s)
+  (hand, interruption) = (each(Hand.all), each(Interruption.all))
+  tab = linnet_on_hole_2(hand)
+  if hand == :finger { tab.resize(280, 700) }
+
+  // The first would be a snip, and the second is refused as too near the spindle.
+  for (farthest, is_early) in [((-40.0, -12.5), false), ((-27.5, 0.0), true)] {
+    hand.press(tab, first_hole)
+    if is_early { interrupt(tab, interruption) }
+    hand.move_to(tab, farthest)
+    if not is_early { interrupt(tab, interruption) }
+    hand.move_to(tab, first_hole)
+    hand.let_go(tab)
+    expect snip_count(tab) == 0 and is_mounted_on(tab, 2)
+  }
+
+  hand.drag(tab, first_hole, first_hole)
+  expect is_mounted_on(tab, 1)
+}
+
+test "a click that slips off its hole still mounts, as long as it stays within 12 mm" {
+  set_time_limit(120s)
+  tab = linnet_on_hole_2(:mouse)
+  Hand.mouse.drag(tab, (4.0, 0.0), (4.0, -11.0))
+  expect snip_count(tab) == 0 and is_mounted_on(tab, 3)
 }
