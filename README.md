@@ -35,7 +35,9 @@ only been tried in Chromium.
   from the bare mat does. A snip's end or number that's drawn over a hole is picked up instead.
 - **Adjust** a snip by its number or by either end. For the last degree, hold Shift as you drag, or
   use the arrow keys, or Deeper and Shallower.
-- **Remount** the plate by picking another hole. Every radio but the first has five.
+- **Remount** the plate by clicking or tapping another hole, or with Enter or Space. Every radio but
+  the first has five. The click can be unsteady, but once the pointer has been 12 mm from where it
+  went down, or the press is canceled, that press never remounts the plate.
 - **Listen** by turning the knob, dragging the needle, pressing Sweep or picking a station's card.
   The broadcasts are pictures and captions, and the page makes no sound.
 - **Hint** shows one of the snips that the dial's maker made, and the maker's hole. A snip that's

@@ -85,6 +85,10 @@ pub fn remount(hole: Int) {
   work_on_plate((bench, plate) => bench.remount(edit plate, hole))
 }
 
+pub fn click_hole(hole: Int) {
+  work_on_plate((bench, plate) => bench.click_hole(edit plate, hole))
+}
+
 pub fn start_over() { work_on_plate(Workbench.start_over) }
 pub fn undo() { work_on_plate(Workbench.undo) }
 pub fn redo() { work_on_plate(Workbench.redo) }

@@ -56,6 +56,7 @@ pub fn Gesture.new(
 ) -> Gesture {
   claim identical(result.before, plate) and identical(result.draft, plate)
   claim result.can_trace == not (with_shift and handle is not none)
+  claim not result.has_strayed
 
   Gesture {
     before: plate,
@@ -85,6 +86,7 @@ spec fn Gesture.traces_a_hint(self) -> Bool {
 }
 
 pub fn Gesture.move_to(edit self, place: Point, is_fine: Bool = false) {
+  claim @has_strayed == (old @has_strayed or (place - old @start).length() >= shortest)
   claim @is_tracing == @traces_a_hint()
 
   // A trace adds one snip, unless it's refused, and never moves or removes another.

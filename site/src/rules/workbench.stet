@@ -14,6 +14,8 @@ pub type Workbench {
   pub readonly gesture: Gesture? = none,
   // The pointer that began the gesture. A second finger is ignored.
   pointer: Int = 0,
+  // The browser can send a hole a click even after a drag, a canceled press or a stray finger.
+  ignores_next_click: Bool = false,
   // Why the last thing that the player tried wasn't done.
   pub readonly refusal: Refusal? = none,
   // The piece that was just cut off, which is shown falling.
@@ -123,13 +125,27 @@ pub fn Workbench.drag(edit self, id: Int, place: Point, is_fine: Bool) {
 pub fn Workbench.release(edit self, edit plate: Plate, id: Int) {
   // Letting go keeps the plate that was shown.
   claim if id == old @pointer { plate == (old self).shown(old plate) and @gesture is none }
-  claim if id != old @pointer { identical(self, old self) and identical(plate, old plate) }
+  claim if id != old @pointer {
+    identical(self, Workbench { ..old self, ignores_next_click: true })
+      and identical(plate, old plate)
+  }
+
+  spec was_a_click = id == old @pointer
+    and old @gesture is some(held)
+    and not held.has_strayed
+    and held.draft == old plate
+  claim @ignores_next_click == not was_a_click
   claim @is_one_undo_from(plate, old self, old plate)
   claim plate == old plate or (@gesture is none and @nudged is none)
 
+  @ignores_next_click = true
   if id != @pointer { return }
   finished = @gesture.take() else return
-  if finished.draft == plate { return }
+  if finished.draft == plate {
+    @ignores_next_click = finished.has_strayed
+    return
+  }
+
   @change_to(edit plate, finished.draft)
   @offcut = finished.offcut()
   if @offcut is not none { @select_last_snip(plate) }
@@ -216,6 +232,23 @@ pub fn Workbench.remount(edit self, edit plate: Plate, hole: Int) {
   @try_change(edit plate, edited => edited.remount(hole))
 }
 
+pub fn Workbench.click_hole(edit self, edit plate: Plate, hole: Int) {
+  spec counts = old @gesture is none and not old @ignores_next_click
+  claim if counts and old plate.has_hole(hole) { plate.hole == hole }
+  claim if not counts {
+    identical(self, Workbench { ..old self, ignores_next_click: false })
+      and identical(plate, old plate)
+  }
+
+  claim @is_one_undo_from(plate, old self, old plate)
+  claim plate == old plate or (@gesture is none and @nudged is none)
+
+  // A drag ends before its own click, so one that comes during a drag is a stray finger's.
+  is_ignored = @ignores_next_click or @gesture is not none
+  @ignores_next_click = false
+  if not is_ignored { @remount(edit plate, hole) }
+}
+
 pub fn Workbench.start_over(edit self, edit plate: Plate) {
   claim @is_one_undo_from(plate, old self, old plate)
   claim plate == old plate or (@gesture is none and @nudged is none)
@@ -281,9 +314,15 @@ fn Workbench.put_on_bench(edit self, edit plate: Plate, next: Plate) {
 }
 
 // However far a drag has got, Escape shows the plate as it was, and nothing comes of moving on and
-// letting go.
-pub proof fn escape_changes_nothing(bench: Workbench, plate: Plate, id: Int, place: Point) {
-  spec after = escaped_and_let_go(bench, plate, id, place)
+// letting go, even on a hole.
+pub proof fn escape_changes_nothing(
+  bench: Workbench,
+  plate: Plate,
+  id: Int,
+  place: Point,
+  hole: Int,
+) {
+  spec after = escaped_and_let_go(bench, plate, id, place, hole)
   claim identical(after.1, plate) and identical(after.0.shown(plate), plate)
   claim after.0.took_no_step(bench)
 }
@@ -293,10 +332,12 @@ spec fn escaped_and_let_go(
   plate: Plate,
   id: Int,
   place: Point,
+  hole: Int,
 ) -> (Workbench, Plate) {
   var later = copy bench, kept = copy plate
   later.put_down()
   later.drag(id, place, false)
   later.release(edit kept, id)
+  later.click_hole(edit kept, hole)
   (later, kept)
 }

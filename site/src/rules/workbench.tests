@@ -18,6 +18,7 @@ type Deed =
   | remove_snip
   | nudge
   | remount
+  | click_hole
   | start_over
   | undo
   | redo
@@ -43,6 +44,7 @@ fn perform(deed: Deed, edit bench: Workbench, edit plate: Plate, edit rng: rando
       bench.press_hole(plate, [hint], 2, hint.from)
       bench.drag(2, hint.to, false)
       bench.release(edit plate, 2)
+      bench.click_hole(edit plate, 0)
       bench.cancel(2)
     }
     :escape => bench.put_down()
@@ -51,6 +53,7 @@ fn perform(deed: Deed, edit bench: Workbench, edit plate: Plate, edit rng: rando
     :remove_snip => bench.remove_snip(edit plate)
     :nudge => bench.nudge(edit plate, point(0.0, F64(rng.between(-1, 1))))
     :remount => bench.remount(edit plate, rng.below(5))
+    :click_hole => bench.click_hole(edit plate, rng.below(5))
     :start_over => bench.start_over(edit plate)
     :undo => bench.undo(edit plate)
     :redo => bench.redo(edit plate)
@@ -73,8 +76,8 @@ test "over a long session, Undo and Redo walk along a plain list of the plates" 
           nudging = none
         }
       }
-      :release | :add_snip | :trace_hint | :remove_snip | :nudge | :remount | :start_over
-          if plate != plates[at] => {
+      :release | :add_snip | :trace_hint | :remove_snip | :nudge | :remount | :click_hole
+            | :start_over if plate != plates[at] => {
         if deed != :nudge or nudging != bench.selected { at += 1 }
         plates.truncate(at)
         plates.push(plate)

@@ -1,18 +1,11 @@
 // The holes in the blank, and the spindle that goes through one of them.
-import ../rules/point { point }
 import ../shelf
 import ../workshop
 import ./drawing { translate }
 
-// A hole follows the pointer that pressed it, so a mouse clicks it even at the end of a long drag.
+// A click with no count, such as a screen reader's, can't be the end of a drag.
 fn click(hole: Int, event: PointerEvent) {
-  // A drag ends before its own click, so this one is a stray finger's.
-  if workshop.gesture is not none { return }
-
-  from_middle = point(event.x, event.y) - point(event.width, event.height) / 2.0
-  is_by_mouse = event.click_count > 0 and not event.touch
-  if is_by_mouse and from_middle.length() > event.width / 2.0 { return }
-  workshop.remount(hole)
+  if event.click_count == 0 { workshop.remount(hole) } else { workshop.click_hole(hole) }
 }
 
 pub view Holes(on.press: PointerEvent) {

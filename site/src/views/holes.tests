@@ -189,6 +189,13 @@ test "a press that has been 12 mm away never mounts, whatever happens on the way
   expect is_mounted_on(tab, 1)
 }
 
+test "a click that no pointer made mounts the plate, even after a drag" {
+  tab = linnet_on_hole_2(:mouse)
+  Hand.mouse.drag(tab, (-20.0, 0.0), (-20.0, -70.0))
+  tab.fire_event("Mount on hole 4", "click")
+  expect is_mounted_on(tab, 4)
+}
+
 test "a click that slips off its hole still mounts, as long as it stays within 12 mm" {
   set_time_limit(120s)
   tab = linnet_on_hole_2(:mouse)
