@@ -56,7 +56,7 @@ pub fn Gesture.new(
 ) -> Gesture {
   claim identical(result.before, plate) and identical(result.draft, plate)
   claim result.can_trace == not (with_shift and handle is not none)
-  claim not result.has_strayed
+  claim result.holds_a_handle() == (handle is not none) and not result.has_strayed
 
   Gesture {
     before: plate,
@@ -85,8 +85,16 @@ spec fn Gesture.traces_a_hint(self) -> Bool {
   }
 }
 
+// It's the same drag after one more move, and it doesn't forget having been 12 mm away.
+pub spec fn Gesture.follows_on_from(self, earlier: Gesture, place: Point) -> Bool {
+  identical(@before, earlier.before)
+    and identical(@start, earlier.start)
+    and @origin == earlier.origin
+    and @has_strayed == (earlier.has_strayed or (place - @start).length() >= 12.0)
+}
+
 pub fn Gesture.move_to(edit self, place: Point, is_fine: Bool = false) {
-  claim @has_strayed == (old @has_strayed or (place - old @start).length() >= shortest)
+  claim @follows_on_from(old self, place)
   claim @is_tracing == @traces_a_hint()
 
   // A trace adds one snip, unless it's refused, and never moves or removes another.

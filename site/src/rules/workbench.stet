@@ -103,7 +103,12 @@ pub fn Workbench.press_hole(edit self, plate: Plate, scribes: [Snip], id: Int, p
   claim if old @gesture is not none and id != old @pointer {
     identical(self, old self)
   } else {
-    @pointer == id and @gesture is some(held) and identical(held.before, plate)
+    @pointer == id
+      and @gesture is some(held)
+      and identical(held.before, plate)
+      and identical(held.start, place)
+      and not held.holds_a_handle()
+      and not held.has_strayed
   }
 
   if @gesture is not none and id != @pointer { return }
@@ -114,6 +119,9 @@ pub fn Workbench.press_hole(edit self, plate: Plate, scribes: [Snip], id: Int, p
 pub fn Workbench.drag(edit self, id: Int, place: Point, is_fine: Bool) {
   claim @took_no_step(old self) and @pointer == old @pointer
   claim if old @gesture is none or id != @pointer { identical(self, old self) }
+  claim if id == @pointer and old @gesture is some(held) {
+    @gesture is some(moved) and moved.follows_on_from(held, place) and @refusal == moved.refusal
+  }
 
   if id == @pointer and edit @gesture is some(gesture) {
     gesture.move_to(place, is_fine: is_fine)
@@ -340,4 +348,42 @@ spec fn escaped_and_let_go(
   later.release(edit kept, id)
   later.click_hole(edit kept, hole)
   (later, kept)
+}
+
+// This is the end of any press that holds no handle, such as one on a hole, however it has gone so
+// far.
+pub proof fn a_press_never_cuts_and_remounts(
+  bench: Workbench,
+  held: Gesture,
+  place: Point,
+  is_fine: Bool,
+  hole: Int,
+  later: Workbench,
+  plate: Plate,
+) {
+  require identical(bench.gesture, some(held)) and not held.holds_a_handle()
+  require identical(let_go_and_clicked(bench, place, is_fine, hole), some((later, plate)))
+
+  spec before = held.before
+  claim plate.hole == before.hole or identical(plate.snips, before.snips)
+  claim if held.has_strayed or (place - held.start).length() >= 12.0 { plate.hole == before.hole }
+
+  // Every other snip is left as it was, and one Undo takes back whatever was done.
+  claim only_adds_a_snip(before, plate)
+  claim later.is_one_undo_from(plate, bench, before)
+}
+
+// Only claims use this. It isn't a spec function, since a drag isn't proved to return.
+fn let_go_and_clicked(
+  bench: Workbench,
+  place: Point,
+  is_fine: Bool,
+  hole: Int,
+) -> (Workbench, Plate)? {
+  held = try bench.gesture
+  var later = copy bench, plate = copy held.before
+  later.drag(bench.pointer, place, is_fine)
+  later.release(edit plate, bench.pointer)
+  later.click_hole(edit plate, hole)
+  (later, plate)
 }
