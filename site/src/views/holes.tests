@@ -1,6 +1,8 @@
 import json
 import test_tabs { BrowserTab, css, open_tab }
-import ../helpers { Hand, corners, drag, graphed_area, is_mounted_on, note, snip_count, tags }
+import ../helpers {
+  Hand, corners, drag, graphed_area, is_mounted_on, note, number, snip_count, tags,
+}
 import ../rules/model { Model }
 import ../rules/progress { Job, Progress }
 
@@ -201,4 +203,32 @@ test "a click that slips off its hole still mounts, as long as it stays within 1
   tab = linnet_on_hole_2(:mouse)
   Hand.mouse.drag(tab, (4.0, 0.0), (4.0, -11.0))
   expect snip_count(tab) == 0 and is_mounted_on(tab, 3)
+}
+
+test "a finger cuts from anywhere along the straight edge, except by the spindle" {
+  set_time_limit(120s)
+  tab = linnet_on_hole_2(:finger)
+  for step in -9..=9 {
+    x = F64(step) * 6.0
+    Hand.finger.drag(tab, (x, 4.0), (x, -70.0))
+    if (x + 20.0).abs() < 8.0 {
+      expect note(tab).starts_with("That’s too near the spindle.")
+    } else {
+      expect number(tab, ".span", "x1").is_near(x, 0.1)
+      tab.click("Undo")
+    }
+
+    expect snip_count(tab) == 0 and is_mounted_on(tab, 2)
+  }
+}
+
+test "a snip's number over a hole is picked up, and a click on another hole leaves it selected" {
+  set_time_limit(120s)
+  hand = each(Hand.all)
+  tab = linnet_on_hole_2(hand)
+  hand.drag(tab, (-40.0, -18.0), (-40.0, 18.0))
+  hand.drag(tab, first_hole, (-60.0, 0.0))
+  expect snip_count(tab) == 1 and number(tab, ".span", "x1").is_near(-60.0, 0.1)
+  hand.drag(tab, (20.0, 0.0), (20.0, -2.0))
+  expect is_mounted_on(tab, 4) and tab.texts(css(".held")) == ["1"]
 }
