@@ -232,3 +232,12 @@ test "a snip's number over a hole is picked up, and a click on another hole leav
   hand.drag(tab, (20.0, 0.0), (20.0, -2.0))
   expect is_mounted_on(tab, 4) and tab.texts(css(".held")) == ["1"]
 }
+
+// Chromium sends this touch to the hole, whose bore is under the finger too.
+test "a finger that's on a snip's end picks it up, even if it's nearer the middle of a hole" {
+  set_time_limit(120s)
+  tab = linnet_on_hole_2(:finger)
+  Hand.finger.drag(tab, (-36.0, 3.0), across)
+  Hand.finger.drag(tab, (-39.0, 3.0), (-60.0, 3.0))
+  expect snip_count(tab) == 1 and number(tab, ".span", "x1").is_near(-57.0, 0.1)
+}
