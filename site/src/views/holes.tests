@@ -4,6 +4,7 @@ import ../helpers {
   Hand, corners, drag, graphed_area, is_mounted_on, note, number, snip_count, tags,
 }
 import ../rules/model { Model }
+import ../rules/point { point, polar }
 import ../rules/progress { Job, Progress }
 
 with test_tabs
@@ -240,4 +241,34 @@ test "a finger that's on a snip's end picks it up, even if it's nearer the middl
   Hand.finger.drag(tab, (-36.0, 3.0), across)
   Hand.finger.drag(tab, (-39.0, 3.0), (-60.0, 3.0))
   expect snip_count(tab) == 1 and number(tab, ".span", "x1").is_near(-57.0, 0.1)
+}
+
+test "round a hole, a press picks a snip's end or number up wherever that's drawn" {
+  set_time_limit(240s)
+  (hand, is_number) = (each(Hand.all), each(false, true))
+  tab = linnet_on_hole_2(hand)
+  radius = (if is_number { 3.8 } else { 2.8 }) * (if hand == :finger { 1.6 } else { 1.0 })
+  for degrees in 0..360 by 90 {
+    middle = point(-40.0, 0.0) + polar(5.0, F64(degrees + 45))
+    start = if is_number { middle.y + 15.0 } else { middle.y }
+    hand.drag(tab, (middle.x, start), (middle.x, start - 30.0))
+    for toward in 0..360 by 60 {
+      place = middle + polar(radius - 0.5, F64(toward))
+      hand.press(tab, (place.x, place.y))
+      expect tab.count(css(".stroke")) == 0 and tab.count(css(".held")) == 1
+      hand.let_go(tab)
+    }
+
+    tab.click("Remove")
+  }
+}
+
+test "a drag from a hole that's beside a snip's end, and not on it, leaves that snip as it was" {
+  set_time_limit(120s)
+  hand = each(Hand.all)
+  tab = linnet_on_hole_2(hand)
+  hand.drag(tab, (-47.0, 0.0), (-47.0, -70.0))
+  hand.drag(tab, first_hole, across)
+  expect snip_count(tab) == 2 and tags(tab) == snipped_tags
+  expect number(tab, ".snip:not(.selected) .span", "x1").is_near(-47.0, 0.1)
 }
