@@ -12,7 +12,7 @@ import ./cue { Cue }
 import ./drawing { Line, Shape, translate }
 import ./holes { Holes }
 import ./scribes { Scribes }
-import ./snips { Snips }
+import ./snips { Snips, is_on_a_handle }
 
 const left = -122.0
 const top = -122.0
@@ -30,7 +30,9 @@ fn press(event: PointerEvent) {
 }
 
 fn press_hole(event: PointerEvent) {
-  if event.button != 0 { return }
+  // A browser may give a hole a touch that's really on a handle above it. That one is the mat's.
+  if event.button != 0 or is_on_a_handle(event) { return }
+  event.stop_propagation()
 
   // This event's own x and y are measured from the hole.
   mat = page.rect("#bench") else panic("the holes are on the mat")

@@ -19,10 +19,7 @@ pub view Holes(on.press: PointerEvent) {
       tabindex="0"
       aria-label="Mount on hole {i + 1}"
       aria-pressed={is_mounted}
-      on.pointerdown={
-        event.stop_propagation()
-        on.press(event)
-      }
+      on.pointerdown={on.press(event)}
       on.pointermove={}
       on.click={click(i, event)}
       on.keydown.enter={workshop.remount(i)}

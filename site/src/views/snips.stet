@@ -1,12 +1,29 @@
 // The snips on the mat, with their handles.
+import page
 import ../rules/gesture { Gesture }
 import ../rules/handle { Handle, grips_shown }
+import ../rules/point { point }
 import ../rules/snip { Snip, onto_bench }
 import ../workshop
 import ./drawing { Line, translate }
 
 // A trace lets go of any handle that it began on.
 live selected = if workshop.gesture?.is_tracing == true { none } else { workshop.selected }
+
+fn id_of(handle: Handle) -> HtmlName { "snip-{handle.snip}-{handle.grip.name}" }
+
+// This goes by how the handles are drawn, which is larger on a phone.
+pub fn is_on_a_handle(event: PointerEvent) -> Bool {
+  for snip in 0..workshop.draft.snips.size {
+    for grip in grips_shown(snip, @selected) {
+      box = page.rect(page.id_selector(id_of(Handle { snip, grip }))) else continue
+      middle = point(box.x, box.y) + point(box.width, box.height) / 2.0
+      if (point(event.client_x, event.client_y) - middle).length() <= box.width / 2.0 { return true }
+    }
+  }
+
+  false
+}
 
 pub view Snips() {
   for i, snip in workshop.draft.snips key i { <Cut index={i} snip={snip}/> }
@@ -21,6 +38,7 @@ view Cut(index: Int, snip: Snip) {
     <Line class="span" from={snip.from} to={snip.to}/>
     for grip in grips_shown(index, @selected) {
       <g
+        id={id_of(Handle { snip: index, grip })}
         class="handle {grip.name}"
         class.held={@selected == Handle { snip: index, grip }}
         transform={translate(grip.place_on(snip))}
