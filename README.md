@@ -12,21 +12,6 @@ only been tried in Chromium.
     stet test --thorough --scripts    # runs the tests, some of them in Chromium
     stet release                      # writes the site to site/dist
 
-## Open questions for the owner
-
-1. **Should Fresh blank ask first?** It doesn't, and then only Undo has the old plate. Picking
-   another radio or dial, or reloading, loses it for good. It could ask, or Undo could be saved for
-   each radio.
-2. **Should a mended plate be kept?** Another dial throws it away without asking, and only the tick
-   stays. It could ask, or each dial could keep its own plate.
-3. **Is a dial mended if a station is heard again past its mark?** It is today. A plate can bring
-   the overlap back down, as one more snip can on the Linnet's dial 14, where the station at 157°
-   comes back at 179°. Counting that as unmended would undo some saved wins.
-4. **Should a run of nudges that ends where it began be an Undo step?** It is, so that Undo seems to
-   do nothing. Dropping it needs a tolerance, since Up and then Down can miss by a rounding error.
-5. **Should saves outlast a killed browser?** The last minute's may be lost. Stet's `:unsent`
-   storage keeps them, but the saves that players already have would need moving there.
-
 ## How to play
 
 - **Snip** by dragging a line across the plate. The graph bends as you drag, and you want its curve
@@ -101,6 +86,18 @@ missed one for its radio, its next change is dropped, and it shows the newer wor
   no work.
 - Not covered: the browser has no lock, so of two saves within a few milliseconds, one may be lost.
 
+**One press on a hole cuts or remounts, or does neither, but never both.** A snip that begins there
+leaves every other snip as it was, and one Undo takes it back.
+- Proved: both of those, for a press that's let go and then gets the browser's click. It doesn't
+  remount if the pointer has ever been 12 mm from where it went down, or after Escape.
+- Proved: a line of 12 mm or more that's drawn from a hole or the bare mat offers a new snip, or
+  else a reason why not. The click after a press that stayed within 12 mm and changed nothing mounts
+  the plate, unless the hole has been snipped off.
+- Only tested: which hole or handle a press lands on, that the snip begins at the very point that
+  was pressed and is the one that the bare mat would give, and that the browser's click comes
+  straight after its own press and reaches the workbench. So is that a press that's canceled in
+  another way, as by another tab's save, doesn't remount.
+
 **Tracing a hint never moves or removes another snip, and one Undo takes it back.**
 - Proved: while a drag traces a hint, the plate that it offers has every earlier snip unchanged, and
   exactly one more unless that's refused.
@@ -113,21 +110,22 @@ missed one for its radio, its next change is dropped, and it shows the newer wor
 **Letting go keeps the plate that was shown, Escape changes nothing, and one Undo takes one change
 back.** The handlers pass their work to a `Workbench`, and the proofs are about that.
 - Proved: when the pointer that began a drag lets go, the plate becomes the one that was offered for
-  drawing. A second finger can't take over, move, finish or cancel a drag.
+  drawing. A second finger can't take over, move, finish or cancel a drag, even by tapping a hole.
 - Proved: Escape ends a drag, and leaves the plate, Undo and Redo as they were, even if the pointer
   then moves and lets go.
 - Proved: a drag, an added or removed snip, a remount or a fresh blank is exactly one step if it
   changes the plate, and none if it doesn't. One Undo brings back the plate before it. A run of
-  nudges to one handle is one step, and Undo and Redo reverse each other.
+  nudges to one handle is one step, wherever it ends, and Undo and Redo reverse each other.
 - Checked by the compiler: the shelf takes a changed plate only from the function that runs the
   workbench, and otherwise saves a radio's work only for a hint or another dial. Canceling a drag
   saves no plate.
 - Only tested: that each key, button and pointer event reaches the workbench and makes the change
   that it should, that the shelf saves what comes back, and that a drag, a selection or Undo never
-  outlives its plate, as when another tab changes it. So is that a stray finger's tap on a hole is
-  ignored during a drag, and that the knob and the needle follow only the pointer that took hold.
+  outlives its plate, as when another tab changes it. So is that the knob and the needle follow
+  only the pointer that took hold.
 
-**Another dial never throws an unfinished plate away without asking.**
+**Another dial never throws an unfinished plate away without asking.** It doesn't ask about a mended
+one.
 - Proved, for every handler: the next dial follows on only from work that was found to be uncut or
   mended, or that was found unfinished and got a yes.
 - Only tested: finding that, and that the question is withdrawn if another tab changes the work.
@@ -145,16 +143,20 @@ No claim covers what's drawn, the knob or the browser's storage. Page tests read
   moved or removed afterward, which gives the metal back.
 - A station comes in where the sweep from 0° first reaches its overlap, at the whole degree whose
   overlap is nearer, or the later one in a tie. If a plate brings the overlap back down, as the
-  Starling's blank does on a few dials, the station can be heard again there, but only its first
-  place counts.
+  Starling's blank does on a few dials, the station can be heard again there. It has one printed
+  mark and only its first place counts, so that doesn't stop the dial from being mended.
 - A station fades over at least 100 mm² either side of its overlap, so the knob can't step over it.
 - A hint's line runs on past its dashes, as a snip's does. A traced snip's ends are the drag's, or
   the hint's own if the drag's would be off the bench or under 12 mm apart once they're on the line.
 - The holes are treated as points, and take nothing from the area.
 - Any plate that puts the stations on their marks will do. It needn't be the maker's.
 - A radio keeps its tick once any of its dials has been mended, with or without hints.
+- Fresh blank doesn't ask, since one Undo takes it back.
 - Undo lasts until you change the radio or the dial, reload, or work on the same radio in another
   tab. It keeps 1,000 steps.
+- A killed browser may lose its last minute of saves.
+- The browser decides what's a tap. A finger that slides too far for one, but less than 12 mm,
+  neither cuts nor remounts.
 
 ## The code
 
