@@ -18,7 +18,9 @@ pub fn is_on_a_handle(event: PointerEvent) -> Bool {
     for grip in grips_shown(snip, @selected) {
       box = page.rect(page.id_selector(id_of(Handle { snip, grip }))) else continue
       middle = point(box.x, box.y) + point(box.width, box.height) / 2.0
-      if (point(event.client_x, event.client_y) - middle).length() <= box.width / 2.0 { return true }
+      if (point(event.client_x, event.client_y) - middle).length() <= box.width / 2.0 {
+        return true
+      }
     }
   }
 
