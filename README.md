@@ -35,7 +35,18 @@ only been tried in Chromium.
   drag from an end or a number moves that snip, and so does one that begins there with Shift held.
   The T key traces the first shown hint that has no snip.
 
-There are six radios, each with 50 dials. Your work on each radio is saved in the browser.
+There are six radios, each with 50 dials. Each dial keeps its own plate, hole and hints in the
+browser, so leaving one throws nothing away. Hints are never given back.
+
+- **A record** is a dial's best mend. Any change that's kept and leaves the dial mended offers that
+  plate, with the hints taken on the dial so far. Fewer hints is better, and then fewer snips, and
+  only a better record replaces the old one. **Restore best** puts its plate back, as one Undo step.
+- **Logbook** shows the radio's 50 dials, each untouched, begun or mended, and opens the one that
+  you pick. Begun means no record, but a hint or a plate that isn't the blank on its starting hole.
+- **Another dial** and **Next dial** go to the next dial that has no record, going round after 50,
+  or to the next number if the other 49 all have one.
+- **The address** names the dial that's out, as in `?radio=curlew&dial=17`, so you can send it to a
+  friend. Each tab has its own. An address that names no dial opens where you left off.
 
 ## The rules that it keeps
 
@@ -78,7 +89,7 @@ number, so the dials, blanks, holes and fixed plates mustn't change.
   measurements. Page tests load a save that's written out, and each of the 300 makers' plates.
 
 **No tab saves over work that it hasn't seen.** A frozen tab misses other tabs' saves. If it has
-missed one for its radio, its next change is dropped, and it shows the newer work.
+missed one for its dial, its next change is dropped, and it shows the newer work.
 - Proved: a change is kept if the radio's saved work is what the change began from, and otherwise
   that work stays as it was. No other radio's work is touched.
 - Checked by the compiler: only the shelf's save, and picking a radio, write to the storage.
@@ -124,11 +135,15 @@ back.** The handlers pass their work to a `Workbench`, and the proofs are about 
   outlives its plate, as when another tab changes it. So is that the knob and the needle follow
   only the pointer that took hold.
 
-**Another dial never throws an unfinished plate away without asking.** It doesn't ask about a mended
-one.
-- Proved, for every handler: the next dial follows on only from work that was found to be uncut or
-  mended, or that was found unfinished and got a yes.
-- Only tested: finding that, and that the question is withdrawn if another tab changes the work.
+**A record is true and lasts.** Its plate mends that very dial, and nothing that's done on the page,
+in any tab, loses it or makes it worse.
+
+**Nothing that's done on one dial changes another's plate, hints or record,** and opening a dial
+changes none at all.
+
+**A save from before the logbook still opens.** Each radio's plate, hole and hints become those of
+the dial that it was on, and a plate that mends that dial becomes its record. A radio keeps its
+tick, which counts for nothing in the logbook.
 
 **From a blank on the maker's hole, tracing every hint from end to end mends the dial.**
 - Only tested: on all 300 dials, in every order and both directions. Page tests trace each radio's
@@ -152,8 +167,11 @@ No claim covers what's drawn, the knob or the browser's storage. Page tests read
 - Any plate that puts the stations on their marks will do. It needn't be the maker's.
 - A radio keeps its tick once any of its dials has been mended, with or without hints.
 - Fresh blank doesn't ask, since one Undo takes it back.
-- Undo lasts until you change the radio or the dial, reload, or work on the same radio in another
-  tab. It keeps 1,000 steps.
+- Undo lasts until you change the radio or the dial, reload, or work on the same dial in another
+  tab. It keeps 1,000 steps. Picking the dial that's already out doesn't clear it.
+- Where you left off is the dial that was last opened or worked on, in any tab. A radio reopens
+  where this tab left it, or if it hasn't had that radio out since it loaded, where any tab did.
+- Opening the logbook cancels a drag.
 - A killed browser may lose its last minute of saves.
 - The browser decides what's a tap. A finger that slides too far for one, but less than 12 mm,
   neither cuts nor remounts.
