@@ -14,6 +14,8 @@ import ./tuning { Stray, landing }
 pub const dials_a_model = 50
 pub type Serial = Int where 1 <= it <= dials_a_model
 
+pub data DialId { model: Model, serial: Serial }
+
 // The uncut blank brings every station in by this degree.
 const bunched_within = 60
 
@@ -23,10 +25,12 @@ const least_gap = 20
 const max_attempts = 500
 
 pub type Dial {
+  pub readonly id: DialId,
   pub readonly maker: Plate,
   pub readonly stations: List<Station>,
   pub readonly stray: Stray,
 }
+  claim @maker.model == @id.model
   claim @stations.size == @maker.model.station_count
   // The dial can be mended, since its maker's plate does it.
   claim is_mended(@stations, curve_of(@maker))
@@ -71,7 +75,7 @@ fn are_bunched(stations: [Station], curve: Curve) -> Bool {
 
 // The same model and serial number always give the same dial.
 pub fn Dial.new(model: Model, serial: Serial) -> Dial {
-  claim result.maker.model == model
+  claim result.maker.model == model and result.id == DialId { model, serial }
 
   var rng = random.stream(Int(model), serial)
   inherited = curve_of(Plate(model))
@@ -85,7 +89,8 @@ pub fn Dial.new(model: Model, serial: Serial) -> Dial {
       and are_bunched(stations, inherited)
     if is_sound and is_fair(stations, curve) {
       // This puts the far end of the dial at 533 kHz, as on a real medium-wave set.
-      return Dial { maker, stations, stray: max(curve[full_turn] / 8, 1) }
+      stray = max(curve[full_turn] / 8, 1)
+      return Dial { id: DialId { model, serial }, maker, stations, stray }
     }
   }
 

@@ -1,0 +1,53 @@
+// What the logbook keeps for one dial: the work on it, and its best mend.
+import ./dial { Dial }
+import ./model { Model }
+import ./overlap { curve_of }
+import ./plate { Plate }
+import ./snip { Snip }
+import ./station { is_mended }
+
+pub data SavedPlate { hole: Int, snips: List<Snip> = [] }
+
+pub fn SavedPlate.of(plate: Plate) -> SavedPlate {
+  claim identical(result.restored(plate.model), plate)
+
+  SavedPlate { hole: plate.hole, snips: plate.snips }
+}
+
+// Saved text can be changed by hand, so a plate that breaks the rules gives way to a blank.
+pub fn SavedPlate.restored(self, model: Model) -> Plate {
+  claim result.model == model
+
+  Plate.restore(model, @hole, @snips) else Plate(model)
+}
+
+// A plate that mended a dial, and the hints that had been taken there by then.
+pub data Record { plate: SavedPlate, hints: u8 }
+
+pub fn Record.beats(self, other: Record) -> Bool {
+  claim result
+    == (@hints < other.hints
+      or (@hints == other.hints and @plate.snips.size < other.plate.snips.size))
+
+  (@hints, @plate.snips.size) < (other.hints, other.plate.snips.size)
+}
+
+pub data Entry { plate: SavedPlate, hints: u8 = 0, record: Record? = none }
+
+pub fn Entry.untouched(model: Model) -> Entry { Entry { plate: SavedPlate.of(Plate(model)) } }
+
+// A plate that mends the dial is offered as its record.
+pub fn Entry.with_plate(self, dial: Dial, plate: Plate) -> Entry {
+  require plate.model == dial.id.model
+
+  claim identical(result.plate.restored(dial.id.model), plate) and result.hints == @hints
+  spec is_offered = is_mended(dial.stations, curve_of(plate))
+  spec offer = Record { plate: result.plate, hints: @hints }
+  spec is_better = if @record is some(best) { offer.beats(best) }
+  claim identical(result.record, if is_offered and is_better { some(offer) } else { @record })
+
+  mend = Record { plate: SavedPlate.of(plate), hints: @hints }
+  is_best =
+    (@record.map(best => mend.beats(best)) else true) and is_mended(dial.stations, curve_of(plate))
+  Entry { plate: mend.plate, hints: @hints, record: if is_best { mend } else { @record } }
+}
