@@ -1,0 +1,98 @@
+// The work on every dial, which is kept between visits. A dial itself isn't, since its serial
+// number makes it again.
+import json { Json }
+import ./dial { Dial, DialId, Serial, dials_a_model }
+import ./entry { Entry, Record }
+import ./model { Model }
+import ./overlap { curve_of }
+import ./plate { Plate }
+import ./station { is_mended }
+
+pub type Logbook { entries: Map<DialId, Entry> = Map() }
+  // Whatever is done, every dial's record is at least as good afterward, and it keeps its hints.
+  claim every method {
+    every id: DialId { loses_nothing((old self).entry(id), @entry(id)) }
+  }
+
+Logbook is Json
+
+spec fn loses_nothing(before: Entry, after: Entry) -> Bool {
+  after.hints >= before.hints
+    and if before.record is some(was) {
+      after.record is some(now)
+        and (identical(now, was)
+          or now.hints < was.hints
+          or (now.hints == was.hints and now.plate.snips.size < was.plate.snips.size))
+    }
+}
+
+pub fn Logbook.new() -> Logbook { Logbook {} }
+
+pub fn Logbook.entry(self, id: DialId) -> Entry { @entries.get(id) else Entry.untouched(id.model) }
+
+// `seen` is the work on the dial as the tab knew it. A frozen tab misses other tabs' saves, and if
+// it has missed one there, its change is dropped.
+pub fn Logbook.mount(edit self, dial: Dial, seen: Entry, plate: Plate) {
+  require plate.model == dial.id.model
+
+  spec before = (old self).entry(dial.id)
+  claim if before == seen { identical(@entry(dial.id), before.with_plate(dial, plate)) }
+  claim if before != seen { identical(self, old self) }
+  claim every id: DialId { id == dial.id or identical(@entry(id), (old self).entry(id)) }
+
+  // A new record is true.
+  claim identical(@entry(dial.id).record, before.record)
+    or (@entry(dial.id).record is some(record)
+      and record.hints == before.hints
+      and is_mended(dial.stations, curve_of(record.plate.restored(dial.id.model))))
+
+  entry = @entry(dial.id)
+  if entry == seen { @entries[dial.id] = entry.with_plate(dial, plate) }
+}
+
+pub fn Logbook.take_hint(edit self, id: DialId, seen: Entry) {
+  spec before = (old self).entry(id)
+  claim if before == seen {
+    @entry(id).hints == before.hints + 1
+      and identical(@entry(id), Entry { ..before, hints: @entry(id).hints })
+  }
+
+  claim if before != seen { identical(self, old self) }
+  claim every other: DialId {
+    other == id or identical(@entry(other), (old self).entry(other))
+  }
+
+  entry = @entry(id)
+  if entry == seen { @entries[id] = Entry { ..entry, hints: entry.hints + 1 } }
+}
+
+pub fn Logbook.has_record(self, model: Model, serial: Serial) -> Bool {
+  claim result == (@entry(DialId { model, serial }).record is not none)
+
+  @entries.get(DialId { model, serial })?.record is not none
+}
+
+// The next dial that has no record, going round after the last, or failing that the next number.
+pub fn Logbook.next_dial(self, from: DialId) -> DialId {
+  spec ahead = steps_between(from.serial, result.serial)
+  claim result.model == from.model and ahead > 0
+  claim if @has_record(from.model, result.serial) {
+    ahead == 1
+      and every serial in 1..=50 { serial == from.serial or @has_record(from.model, serial) }
+  }
+
+  claim every serial in 1..=50 {
+    if 0 < steps_between(from.serial, serial) < ahead { @has_record(from.model, serial) }
+  }
+
+  for steps in 1..dials_a_model {
+    serial = (from.serial - 1 + steps) % dials_a_model + 1
+    if not @has_record(from.model, serial) { return DialId { ..from, serial } }
+  }
+
+  DialId { ..from, serial: from.serial % dials_a_model + 1 }
+}
+
+spec fn steps_between(from: Int, to: Int) -> Int {
+  if to >= from { to - from } else { to + 50 - from }
+}
