@@ -2,13 +2,18 @@
 // number makes it again.
 import json { Json }
 import ./dial { Dial, DialId, Serial, dials_a_model }
-import ./entry { Entry, Record }
+import ./entry { Entry, SavedPlate }
 import ./model { Model }
 import ./overlap { curve_of }
 import ./plate { Plate }
+import ./progress { Progress }
 import ./station { is_mended }
 
-pub type Logbook { entries: Map<DialId, Entry> = Map() }
+pub type Logbook {
+  entries: Map<DialId, Entry> = Map(),
+  // The radios that were mended before there was a logbook, perhaps with a plate that's long gone.
+  earlier_ticks: Set<Model> = Set(),
+}
   // Whatever is done, every dial's record is at least as good afterward, and it keeps its hints.
   claim every method {
     every id: DialId { loses_nothing((old self).entry(id), @entry(id)) }
@@ -27,6 +32,19 @@ spec fn loses_nothing(before: Entry, after: Entry) -> Bool {
 }
 
 pub fn Logbook.new() -> Logbook { Logbook {} }
+
+// Each radio's work becomes that of the dial that it was on.
+pub fn Logbook.from_earlier(progress: Progress) -> Logbook {
+  var entries = Map<DialId, Entry>(), earlier_ticks = Set<Model>()
+  for model, job in progress.jobs {
+    dial = Dial(model, job.serial)
+    plate = SavedPlate { hole: job.hole, snips: job.snips }.restored(model)
+    entries[dial.id] = Entry { ..Entry.untouched(model), hints: job.hints }.with_plate(dial, plate)
+    if job.was_mended { earlier_ticks.add(model) }
+  }
+
+  Logbook { entries, earlier_ticks }
+}
 
 pub fn Logbook.entry(self, id: DialId) -> Entry { @entries.get(id) else Entry.untouched(id.model) }
 
@@ -70,6 +88,11 @@ pub fn Logbook.has_record(self, model: Model, serial: Serial) -> Bool {
   claim result == (@entry(DialId { model, serial }).record is not none)
 
   @entries.get(DialId { model, serial })?.record is not none
+}
+
+pub fn Logbook.has_tick(self, model: Model) -> Bool {
+  @earlier_ticks.has(model)
+    or @entries.any((id, entry) => id.model == model and entry.record is not none)
 }
 
 // The next dial that has no record, going round after the last, or failing that the next number.
