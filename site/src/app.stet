@@ -1,9 +1,7 @@
 // A game in which the player trims a radio's moving plate until every station is on its mark.
-import widgets/dialog
 import widgets/tabs
 import widgets/tooltips { Tooltips }
 import ./keys
-import ./rules/progress { Job }
 import ./shelf
 import ./views/bench { Bench }
 import ./views/cabinet { Cabinet }
@@ -17,14 +15,8 @@ import ./workshop
 
 // No handler can change the plate behind the workbench's back, where Undo wouldn't know of it.
 claim never uses shelf.mount except [workshop.work_on_plate]
-claim never uses shelf.save except [shelf.mount, shelf.take_hint, shelf.change_dial]
-claim never uses Storage.set except [shelf.save, shelf.take_down]
-
-// An unfinished plate is never thrown away without asking, and a yes is only good for that plate.
-claim before Job.next(job, _) {
-  Job.is_unfinished(job, _) returned false
-    or (Job.is_unfinished(job, _) returned true and dialog.confirm returned true)
-}
+claim never uses shelf.save except [shelf.mount, shelf.take_hint, shelf.copy_earlier_save]
+claim never uses Storage.set except [shelf.save, shelf.mark_place]
 
 view Page() {
   <div class="workshop dark" on.keydown={keys.hear(event)}>
@@ -48,7 +40,6 @@ view Page() {
         </section>
       </tabs.Panel>
     </main>
-    <dialog.ConfirmDialog/>
     <Tooltips/>
   </div>
 }

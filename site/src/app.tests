@@ -1,5 +1,5 @@
 import test_tabs { BrowserTab, css, open_blank_tab, open_tab, wait }
-import ./helpers { degree_at, drag, hold, newest_hint, note, number }
+import ./helpers { degree_at, drag, hold, newest_hint, note, number, visit_dial }
 import ./rules/dial { Dial }
 import ./rules/model { Model }
 
@@ -147,8 +147,8 @@ const strokes = [
 // Makes the drag in a new game, and returns the readings before it moves and after it's let go.
 fn Stroke.readings(self, tab: BrowserTab, stray: Stray?) -> List<Text> {
   (surface, readings) = (css(@surface), css(".tag, #reading"))
-  tab.store(:local, "progress", `{"latest":"linnet"}`)
-  tab.visit("/")
+  tab.store(:local, "logbook", none)
+  visit_dial(tab, :linnet, 1)
   tab.point_at(surface, @from.0, @from.1)
   tab.pointer_down()
   if stray is some(how) {

@@ -1,6 +1,11 @@
 // Ways for the page tests to work the page and read it back.
+import json
 import test_tabs { BrowserTab, css, open_blank_tab }
+import ./rules/dial { Dial }
+import ./rules/logbook { Logbook }
+import ./rules/model { Model }
 import ./rules/outline { Outline }
+import ./rules/plate { Plate }
 import ./rules/point { point }
 
 pub fn number(tab: BrowserTab, selector: Str, attribute: Str) -> F64 {
@@ -122,4 +127,39 @@ pub fn tune_to(tab: BrowserTab, degree: Int) {
   tab.press_in("Tuning knob", "home")
   for _ in 0..degree / 10 { tab.press("shift+right") }
   for _ in 0..degree % 10 { tab.press("right") }
+}
+
+pub fn dial_name(tab: BrowserTab) -> Text { tab.texts(css(".nameplate p")).join(" ") }
+
+pub fn stored_logbook(tab: BrowserTab) -> Logbook {
+  text = tab.stored(:local, "logbook") else return Logbook()
+  json.try_decode<Logbook>(text) else panic("{text} can't be read")
+}
+
+// Saves work on a dial as another tab would. A tab that's frozen, or waiting behind the Back
+// button, doesn't hear of it.
+pub fn save_elsewhere(
+  tab: BrowserTab,
+  dial: Dial,
+  plate: Plate,
+  more_hints: Int = 0,
+  is_heard: Bool = true,
+) {
+  var logbook = stored_logbook(tab)
+  for _ in 0..more_hints { logbook.take_hint(dial.id, logbook.entry(dial.id)) }
+  logbook.mount(dial, logbook.entry(dial.id), plate)
+  tab.store(:local, "logbook", json.encode(logbook), is_heard: is_heard)
+}
+
+pub fn blank_on(model: Model, hole: Int) -> Plate {
+  Plate.restore(model, hole, []) else panic("there's no hole {hole}")
+}
+
+pub fn visit_dial(tab: BrowserTab, model: Model, serial: Int) {
+  tab.store(
+    :local,
+    "bookmarks",
+    `{"latest":"` + model.name + `","serials":[["` + model.name + `",` + "{serial}]]}",
+  )
+  tab.visit("/")
 }

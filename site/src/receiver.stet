@@ -39,14 +39,14 @@ pub fn toggle_sweep() {
 }
 
 task switch_on {
-  restart on shelf.model, shelf.serial
+  restart on shelf.id
 
   turn_to(opening_angle())
 }
 
 // A radio that has been mended shows off.
 task celebrate {
-  restart on shelf.model, shelf.is_mended
+  restart on shelf.id, shelf.is_mended
 
   if shelf.is_mended { sweep() } else { sweep.stop() }
 }

@@ -1,79 +1,104 @@
-// Which radio is being mended, and the saved work on each.
+// Which dial is out, and the saved work on each.
 import storage
-import widgets/dialog
-import ./rules/dial { Dial }
+import ./rules/bookmarks { Bookmarks }
+import ./rules/dial { Dial, DialId }
+import ./rules/logbook { Logbook }
 import ./rules/model { Model }
 import ./rules/overlap { curve_of }
 import ./rules/plate { Plate }
-import ./rules/progress { Job, Progress }
+import ./rules/progress { Progress }
 import ./rules/station
 import ./workshop
 
-live saved = storage.slot("progress", Progress {}, on.outside_change: hear_other_tab())
+// The logbook has its own key, so that a tab which still runs the earlier page can't save over it.
+live earlier = storage.slot("progress", Progress {}, on.outside_change: hear_other_tab())
 
-// Each tab has its own radio out.
-pub var model = @saved.value.latest
+live saved =
+  storage.slot("logbook", Logbook.from_earlier(@earlier.value), on.outside_change: hear_other_tab())
 
-live job = @saved.value.job(@model)
+// Only the loss of work is worth a notice.
+live bookmarks =
+  storage.slot("bookmarks", Bookmarks.from_earlier(@earlier.value), shows_notice: false)
 
-// The job as this tab last saved it or heard of it, which tells whether another tab changed it.
-var known_job = @job
-tested claim @known_job == @job
+// Each tab has its own dial out, and remembers where it left each radio.
+pub var id = @bookmarks.value.left_off()
+var left_at = Map<Model, DialId>()
 
-pub live serial = @job.serial
-pub live dial = Dial(@model, @serial)
-pub live plate = @job.plate(@model)
+pub live logbook = @saved.value
+live entry = @logbook.entry(@id)
+
+// The entry as this tab last saved it or heard of it, which tells whether another tab changed it.
+var known_entry = @entry
+tested claim @known_entry == @entry
+
+pub live model = @id.model
+pub live dial = Dial(@model, @id.serial)
+pub live plate = @entry.plate.restored(@model)
 pub live curve = curve_of(@plate)
 pub live is_mended = station.is_mended(@dial.stations, @curve)
 
 // Each hint shows one more of the maker's snips.
-pub live scribes = @dial.maker.snips.first_items(Int(@job.hints)).list()
+pub live scribes = @dial.maker.snips.first_items(Int(@entry.hints)).list()
 pub live has_more_hints = @scribes.size < @dial.maker.snips.size
 
-pub fn take_hint() {
-  if @has_more_hints { save(@job, Job { ..@job, hints: @job.hints + 1 }) }
+// An earlier save is copied at once, since the earlier page could still throw its plates away.
+task copy_earlier_save {
+  if @earlier.found is not none and @saved.found is none and not @saved.is_unreadable {
+    save((_) => {})
+  }
+
+  mark_place()
 }
 
-pub fn was_mended(radio: Model) -> Bool { @saved.value.job(radio).was_mended }
-
-pub fn take_down(radio: Model) {
-  if radio == @model { return }
-  workshop.clear_bench()
-  @model = radio
-  @known_job = @job
-  @saved.change(it => it.latest = radio)
+pub fn take_hint() {
+  (here, seen) = (@id, @entry)
+  if @has_more_hints { save(book => book.take_hint(here, seen)) }
 }
 
 pub fn mount(next: Plate) {
-  save(@job, @job.with_plate(next))
-  if @is_mended and not @job.was_mended { save(@job, Job { ..@job, was_mended: true }) }
+  (here, seen) = (@dial, @entry)
+  save(book => book.mount(here, seen, next))
 }
 
-pub action change_dial() {
-  skip if running
+pub fn take_down(radio: Model) {
+  if radio == @model { return }
+  @bookmarks.read_again()
+  open(@left_at.get(radio) else @bookmarks.value.dial_of(radio))
+}
 
-  workshop.drop_gesture()
-  detail = "You’ll get new stations and a fresh blank, and this plate will be thrown away."
-  asked_about = @job
-  if asked_about.is_unfinished(@model)
-      and not await dialog.confirm("Give up on this dial?", detail: detail, accept: "Give up") {
-    return
-  }
+pub fn change_dial() {
+  catch_up()
+  open(@logbook.next_dial(@id))
+}
 
+pub fn open(next: DialId) {
+  claim never uses save
+
+  if next == @id { return }
+  catch_up()
   workshop.clear_bench()
-  save(asked_about, asked_about.next(@model))
+  @left_at[@model] = @id
+  @id = next
+  @known_entry = @entry
+  mark_place()
 }
 
-// Undo would erase what the other tab has done, and an open question was about the old plate.
+// A tab that has been frozen may have missed other tabs' saves.
+pub fn catch_up() { @saved.read_again() }
+
+// Undo would erase what the other tab has done.
 fn hear_other_tab() {
-  if @job == @known_job { return }
-  @known_job = @job
+  if @entry == @known_entry { return }
+  @known_entry = @entry
   workshop.clear_bench()
-  change_dial.stop()
 }
 
-fn save(seen: Job, changed: Job) {
-  radio = @model
-  @saved.change(it => it.save(radio, seen, changed))
-  @known_job = @job
+fn save(change: pure fn(edit Logbook)) {
+  @saved.change(change)
+  @known_entry = @entry
+}
+
+fn mark_place() {
+  here = @id
+  @bookmarks.change(it => it.mark(here))
 }

@@ -1,63 +1,48 @@
-import json
 import random
 import test_tabs { BrowserTab, css, open_tab }
+import ./helpers { dial_name, save_elsewhere, stored_logbook }
 import ./rules/point { point }
 import ./rules/snip { Snip }
 
 with test_tabs
 
 const level = Snip { from: point(-50.0, -30.0), to: point(50.0, -30.0) }
+const first_linnet = DialId { model: :linnet, serial: 1 }
 
-// The player mended the Linnet's first dial in another tab, and has begun on its second.
-const newer_job = Job { serial: 2, hole: 2, snips: [level], was_mended: true }
-
-// A tab that's frozen, or waiting behind the Back button, doesn't hear of a save.
-fn save_elsewhere(tab: BrowserTab, radio: Model, work: Job, is_heard: Bool) {
-  var progress = stored_progress(tab)
-  progress.jobs[radio] = work
-  tab.store(:local, "progress", json.encode(progress), is_heard: is_heard)
+// The player has begun on the Linnet's first dial in another tab.
+fn newer_plate() -> Plate {
+  Plate.restore(:linnet, 2, [level]) else panic("it can be cut")
 }
 
-fn stored_progress(tab: BrowserTab) -> Progress {
-  text = tab.stored(:local, "progress") else panic("nothing has been saved")
-  json.try_decode<Progress>(text) else panic("{text} can't be read")
+fn stored_plate(tab: BrowserTab, id: DialId) -> Plate {
+  stored_logbook(tab).entry(id).plate.restored(id.model)
 }
 
 test "a tab that missed a save shows that work, and doesn't save over it" {
   tab = open_tab("/")
   tab.click("Linnet")
-  save_elsewhere(tab, :linnet, newer_job, false)
-  tab.click(each("Hint", "Add a snip", "Mount on hole 1", "Another dial"))
-  expect stored_progress(tab).job(:linnet) == newer_job
-  expect tab.is_visible("The Linnet of 1927, dial 2") and tab.count(css(".snip")) == 1
+  save_elsewhere(tab, Dial(:linnet, 1), newer_plate(), is_heard: false)
+  newer = stored_logbook(tab)
+  tab.click(each("Hint", "Add a snip", "Mount on hole 1"))
+  expect stored_logbook(tab) == newer
+  expect tab.is_visible("The Linnet of 1927, dial 1") and tab.count(css(".snip")) == 1
   expect tab.is_disabled("Undo") and tab.is_disabled("Remove")
 
   // Now that it has caught up, it saves as usual.
   tab.click("Add a snip")
-  expect stored_progress(tab).job(:linnet).snips.size == 2
+  expect stored_plate(tab, first_linnet).snips.size == 2
 }
 
-test "Give up is withdrawn if another tab replaces the plate that it asked about" {
-  (first, second) = (open_tab("/"), open_tab("/"))
-  first.click("Add a snip")
-  first.click("Another dial")
-  expect first.is_visible("Give up")
-  second.click("Another dial")
-  second.click("Give up")
-  second.click("Add a snip")
-  expect first.count(css("dialog")) == 0
-  expect second.is_visible("The Wren of 1924, dial 2") and second.count(css(".snip")) == 1
-}
-
-test "Give up spares a plate that was saved while it asked, even if this tab missed that" {
+test "a tab that missed a save catches up as it changes dial, and saves over nothing" {
   tab = open_tab("/")
   tab.click("Linnet")
-  tab.click("Add a snip")
+  save_elsewhere(tab, Dial(:linnet, 1), newer_plate(), is_heard: false)
+  save_elsewhere(tab, Dial(:linnet, 2), Dial(:linnet, 2).maker, is_heard: false)
+  save_elsewhere(tab, Dial(:linnet, 3), newer_plate(), is_heard: false)
+  newer = stored_logbook(tab)
   tab.click("Another dial")
-  save_elsewhere(tab, :linnet, newer_job, false)
-  tab.click("Give up")
-  expect stored_progress(tab).job(:linnet) == newer_job
-  expect tab.is_visible("The Linnet of 1927, dial 2") and tab.count(css(".snip")) == 1
+  expect dial_name(tab) == "The Linnet of 1927, dial 3" and tab.count(css(".snip")) == 1
+  expect stored_logbook(tab) == newer
 }
 
 test "a plate that's behind a fresh blank outlasts another tab's look at another radio" {
@@ -69,17 +54,16 @@ test "a plate that's behind a fresh blank outlasts another tab's look at another
   expect first.count(css(".snip")) == 1
 }
 
-test "a save for another radio, heard or missed, leaves this tab's Undo and its question alone" {
+test "a save for another dial, heard or missed, leaves this tab's Undo alone" {
   tab = open_tab("/")
   tab.click("Add a snip")
-  tab.click("Another dial")
-  save_elsewhere(tab, :linnet, newer_job, each(true, false))
-  tab.click("Cancel")
+  other = each(Dial(:linnet, 1), Dial(:wren, 2))
+  save_elsewhere(tab, other, other.maker, is_heard: each(true, false))
   tab.click("Add a snip")
-  expect tab.count(css(".snip")) == 2 and stored_progress(tab).job(:linnet) == newer_job
+  expect tab.count(css(".snip")) == 2 and stored_plate(tab, other.id) == other.maker
   tab.click("Undo")
   tab.click("Undo")
-  expect stored_progress(tab).job(:wren).snips.is_empty()
+  expect stored_plate(tab, DialId { model: :wren, serial: 1 }).snips.is_empty()
 }
 
 type Deed = add_snip | fresh_blank | undo | swap_radio

@@ -19,7 +19,7 @@ pub type Logbook {
     every id: DialId { loses_nothing((old self).entry(id), @entry(id)) }
   }
 
-Logbook is Json
+pub Logbook is Json
 
 spec fn loses_nothing(before: Entry, after: Entry) -> Bool {
   after.hints >= before.hints

@@ -1,11 +1,11 @@
-import json
 import test_tabs { BrowserTab, css, open_tab }
 import ../helpers {
-  Hand, corners, drag, graphed_area, is_mounted_on, note, number, snip_count, tags,
+  Hand, blank_on, corners, drag, graphed_area, is_mounted_on, note, number, save_elsewhere,
+  snip_count, tags,
 }
+import ../rules/dial { Dial }
 import ../rules/model { Model }
 import ../rules/point { point, polar }
-import ../rules/progress { Job, Progress }
 
 with test_tabs
 
@@ -162,11 +162,7 @@ fn interrupt(tab: BrowserTab, interruption: Interruption) {
       tab.finger_down(css("#bench"), 90.0, -90.0, finger: 2)
       tab.finger_up(finger: 2)
     }
-    :other_tab => {
-      var progress = Progress { latest: :linnet }
-      progress.jobs[:linnet] = Job { hole: 1, hints: u8(tab.count(css("line.scribe")) + 1) }
-      tab.store(:local, "progress", json.encode(progress))
-    }
+    :other_tab => save_elsewhere(tab, Dial(:linnet, 1), blank_on(:linnet, 1), more_hints: 1)
   }
 }
 

@@ -14,7 +14,7 @@ pub view Picker() {
   >
     view label(model) {
       {model.title}
-      if shelf.was_mended(model) {
+      if shelf.logbook.has_tick(model) {
         <Icon name={icons.check}/>
         <span class="sr-only">" (mended)"</span>
       }
@@ -24,7 +24,7 @@ pub view Picker() {
 
 pub view Nameplate() {
   <div class="nameplate">
-    <p>"The {shelf.model.title} of {shelf.model.year}, dial {shelf.serial}"</p>
+    <p>"The {shelf.model.title} of {shelf.model.year}, dial {shelf.id.serial}"</p>
     <button class="ghost small" on.click={shelf.change_dial()}>"Another dial"</button>
   </div>
 }

@@ -1,9 +1,7 @@
-import json
 import test_tabs { BrowserTab, css, open_blank_tab, open_tab }
-import ../helpers { area_of, hold, note }
+import ../helpers { area_of, dial_name, hold, note, save_elsewhere, visit_dial }
 import ../rules/dial { Dial, dials_a_model }
 import ../rules/model { Model }
-import ../rules/progress { Job, Progress }
 
 with test_tabs
 
@@ -33,17 +31,19 @@ test "a reload brings back the same radio, dial and plate" {
   expect names(tab) == stations and area_of(tab, ".plate") == area and snips(tab) == 1
 }
 
-test "another dial asks before it throws an unfinished plate away" {
+test "another dial asks nothing and clears Undo, and each radio reopens where it was left" {
   tab = open_tab("/")
   first_stations = names(tab)
   tab.click("Add a snip")
   tab.click("Another dial")
-  tab.press("delete")
-  tab.click("Cancel")
-  expect snips(tab) == 1 and names(tab) == first_stations
-  tab.click("Another dial")
-  tab.click("Give up")
+  expect tab.count(css("dialog")) == 0
   expect snips(tab) == 0 and names(tab) != first_stations and tab.is_disabled("Undo")
+  tab.click("Linnet")
+  if each(true, false) { tab.reload() }
+  tab.click("Wren")
+  expect dial_name(tab) == "The Wren of 1924, dial 2"
+  visit_dial(tab, :wren, 1)
+  expect snips(tab) == 1 and names(tab) == first_stations
 }
 
 test "two tabs share their work, and neither can undo or nudge what the other has removed" {
@@ -73,7 +73,12 @@ test "the game goes on when nothing can be saved" {
 
 test "saved text that can't be read gives a new game" {
   tab = open_blank_tab()
-  tab.store(:local, "progress", `{"latest":"wren","jobs":[["wren",{"serial":0,"hole":0}]]}`)
+  (key, text) = each(
+    ("progress", `{"latest":"wren","jobs":[["wren",{"serial":0,"hole":0}]]}`),
+    ("logbook", `{"entries":[[{"model":"wren","serial":0},{"plate":{"hole":0}}]]}`),
+    ("bookmarks", `{"latest":"wren","serials":[["wren",51]]}`),
+  )
+  tab.store(:local, key, text)
   tab.visit("/")
   expect tab.is_visible("The Wren of 1924, dial 1")
 }
@@ -95,6 +100,20 @@ test "a plate that an earlier visit saved still mends its dial" {
   expect note(tab).starts_with("Mended! Every station is on its mark, with 4 snips and 1 hint.")
 }
 
+test "an earlier save is taken in once, whatever a tab that runs the earlier page saves next" {
+  tab = open_blank_tab()
+  tab.store(:local, "progress", saved_nightjar)
+  tab.visit("/")
+  tab.store(:local, "progress", `{"jobs":[["nightjar",{"serial":18,"hole":4}]]}`)
+  tab.visit("/")
+  expect dial_name(tab) == "The Nightjar of 1938, dial 17" and note(tab).starts_with("Mended!")
+
+  tab.click("Fresh blank")
+  tab.store(:local, "progress", saved_nightjar)
+  tab.visit("/")
+  expect dial_name(tab) == "The Nightjar of 1938, dial 17" and snips(tab) == 0
+}
+
 // The rules' tests run as native code, but a player's dials are made by the page's JavaScript.
 test "the page makes the same 300 dials as the rules' tests do" {
   set_time_limit(240s)
@@ -103,11 +122,11 @@ test "the page makes the same 300 dials as the rules' tests do" {
   tab.click(model.title)
   for serial in 1..=dials_a_model {
     dial = Dial(model, serial)
-    var progress = Progress { latest: model }
-    progress.jobs[model] = Job { serial, hole: dial.maker.hole, snips: dial.maker.snips }
-    tab.store(:local, "progress", json.encode(progress))
+    tab.store(:local, "logbook", none)
+    save_elsewhere(tab, dial, dial.maker)
     expect tab.texts(css(".stations li"))
       == dial.stations.map(it => "{it.broadcast.title} marked at {it.mark}° On its mark")
+    tab.click("Another dial")
   }
 }
 

@@ -1,12 +1,11 @@
-import json
 import test_tabs { BrowserTab, css, open_tab }
 import ../helpers {
-  Hand, corners, drag, is_mounted_on, newest_hint, note, number, plate_height, snip_count, tags,
+  Hand, blank_on, corners, dial_name, drag, is_mounted_on, newest_hint, note, number, plate_height,
+  save_elsewhere, snip_count, tags, visit_dial,
 }
 import ../rules/dial { Dial, dials_a_model }
 import ../rules/model { Model }
 import ../rules/point { point }
-import ../rules/progress { Job, Progress }
 import ../rules/snip { Snip }
 
 with test_tabs
@@ -116,20 +115,23 @@ test "a trace that would be the thirteenth snip is refused, and changes nothing"
   for _ in 0..11 { tab.press("a") }
   drag(tab, (-90.0, -110.0), b)
   tab.click("Hint")
-  before = tab.stored(:local, "progress")
+  before = tab.stored(:local, "logbook")
   outline = corners(tab, ".plate")
   expect snip_count(tab) == 12 and before is not none
   Hand.mouse.drag(tab, b, a)
   expect note(tab) == "A plate takes 12 snips at most. Move one, or remove one."
-  expect corners(tab, ".plate") == outline and tab.stored(:local, "progress") == before
+  expect corners(tab, ".plate") == outline and tab.stored(:local, "logbook") == before
 }
 
 // A blank on the maker's hole, with every hint showing.
 fn set_out_dial(tab: BrowserTab, model: Model, serial: Int) {
-  var progress = Progress { latest: model }
-  hole = Dial(model, serial).maker.hole
-  progress.jobs[model] = Job { serial, hole, hints: u8(model.maker_snips) }
-  tab.store(:local, "progress", json.encode(progress))
+  dial = Dial(model, serial)
+  if dial_name(tab) != "The {model.title} of {model.year}, dial {serial}" {
+    visit_dial(tab, model, serial)
+  }
+
+  hints_left = model.maker_snips - tab.count(css("line.scribe"))
+  save_elsewhere(tab, dial, blank_on(model, dial.maker.hole), more_hints: hints_left)
 }
 
 test "on every dial, a hint that ends near a hole can be traced from there" {

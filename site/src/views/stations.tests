@@ -1,5 +1,5 @@
 import test_tabs { BrowserTab, css, open_tab, wait }
-import ../helpers { drag, note, number }
+import ../helpers { drag, note, number, visit_dial }
 
 with test_tabs
 
@@ -19,8 +19,7 @@ test "each card says how its station sits, and tunes to it" {
 
 test "a narrow station that falls midway between two degrees is still heard from its card" {
   tab = open_tab("/")
-  tab.click("Linnet")
-  tab.store(:local, "progress", `{"jobs":[["linnet",{"serial":15,"hole":4}]]}`)
+  visit_dial(tab, :linnet, 15)
   tab.click(css(".station-fathom button"))
   expect angle(tab) == 2.0 and tab.count(css(".caption.station-fathom")) == 1
 }

@@ -101,12 +101,12 @@ test "Escape leaves the save, Undo and Redo as they were" {
   tab = with_a_level_snip()
   tab.click("Add a snip")
   tab.click("Undo")
-  saved = tab.stored(:local, "progress")
+  saved = tab.stored(:local, "logbook")
   hold(tab, each((0.0, -30.0), (-80.0, -15.0)), (20.0, -20.0))
   expect tab.count(css(".curve-before")) == 1
   tab.press("escape")
   tab.pointer_up()
-  expect tab.stored(:local, "progress") == saved and tab.is_enabled("Redo")
+  expect tab.stored(:local, "logbook") == saved and tab.is_enabled("Redo")
   tab.click("Undo")
   expect plate_height(tab) == 100.0 and tab.is_disabled("Undo")
 }
