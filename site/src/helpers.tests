@@ -156,10 +156,5 @@ pub fn blank_on(model: Model, hole: Int) -> Plate {
 }
 
 pub fn visit_dial(tab: BrowserTab, model: Model, serial: Int) {
-  tab.store(
-    :local,
-    "bookmarks",
-    `{"latest":"` + model.name + `","serials":[["` + model.name + `",` + "{serial}]]}",
-  )
-  tab.visit("/")
+  tab.visit("/?radio={model.name}&dial={serial}")
 }

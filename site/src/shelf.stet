@@ -1,5 +1,6 @@
 // Which dial is out, and the saved work on each.
 import storage
+import ./address
 import ./rules/bookmarks { Bookmarks }
 import ./rules/dial { Dial, DialId }
 import ./rules/logbook { Logbook }
@@ -21,7 +22,7 @@ live bookmarks =
   storage.slot("bookmarks", Bookmarks.from_earlier(@earlier.value), shows_notice: false)
 
 // Each tab has its own dial out, and remembers where it left each radio.
-pub var id = @bookmarks.value.left_off()
+pub var id = address.linked_dial() else @bookmarks.value.left_off()
 var left_at = Map<Model, DialId>()
 
 pub live logbook = @saved.value
@@ -46,8 +47,13 @@ task copy_earlier_save {
   if @earlier.found is not none and @saved.found is none and not @saved.is_unreadable {
     save((_) => {})
   }
+}
+
+task follow_the_dial {
+  restart on @id, address.linked_dial()
 
   mark_place()
+  address.show(@id)
 }
 
 pub fn take_hint() {
@@ -80,7 +86,6 @@ pub fn open(next: DialId) {
   @left_at[@model] = @id
   @id = next
   @known_entry = @entry
-  mark_place()
 }
 
 // A tab that has been frozen may have missed other tabs' saves.
@@ -96,6 +101,7 @@ fn hear_other_tab() {
 fn save(change: pure fn(edit Logbook)) {
   @saved.change(change)
   @known_entry = @entry
+  mark_place()
 }
 
 fn mark_place() {
