@@ -158,3 +158,16 @@ pub fn blank_on(model: Model, hole: Int) -> Plate {
 pub fn visit_dial(tab: BrowserTab, model: Model, serial: Int) {
   tab.visit("/?radio={model.name}&dial={serial}")
 }
+
+// On the Wren's first dial, A and B mend it, and C does no harm.
+pub type Cut = a | b | c
+
+pub table Cut.ends(self) -> ((F64, F64), (F64, F64)) {
+  :a => ((-42.0, 0.0), (-11.0, -66.0))
+  :b => ((98.0, -21.0), (-11.0, -66.0))
+  :c => ((70.0, 10.0), (110.0, -10.0))
+}
+
+pub fn cut(tab: BrowserTab, cuts: [Cut]) {
+  for it in cuts { drag(tab, it.ends().0, it.ends().1) }
+}

@@ -37,6 +37,7 @@ pub live dial = Dial(@model, @id.serial)
 pub live plate = @entry.plate.restored(@model)
 pub live curve = curve_of(@plate)
 pub live is_mended = station.is_mended(@dial.stations, @curve)
+pub live best_plate = @entry.record?.plate.restored(@model)
 
 // Each hint shows one more of the maker's snips.
 pub live scribes = @dial.maker.snips.first_items(Int(@entry.hints)).list()

@@ -93,6 +93,11 @@ pub fn start_over() { work_on_plate(Workbench.start_over) }
 pub fn undo() { work_on_plate(Workbench.undo) }
 pub fn redo() { work_on_plate(Workbench.redo) }
 
+pub fn restore_best() {
+  best = shelf.best_plate else return
+  work_on_plate((bench, plate) => bench.restore(edit plate, best))
+}
+
 pub fn deepen(millimeters: F64) {
   handle = @selected else return
   nudge(shelf.plate.snips[handle.snip].inward() * millimeters)

@@ -266,6 +266,15 @@ pub fn Workbench.start_over(edit self, edit plate: Plate) {
   @change_to(edit plate, blank)
 }
 
+pub fn Workbench.restore(edit self, edit plate: Plate, best: Plate) {
+  claim identical(plate, best)
+  claim @is_one_undo_from(plate, old self, old plate)
+  claim plate == old plate or (@gesture is none and @nudged is none)
+
+  @selected = none
+  @change_to(edit plate, best)
+}
+
 pub fn Workbench.undo(edit self, edit plate: Plate) {
   claim identical(plate, (old self).undone(old plate))
   claim if old @history.can_undo() { identical(@redone(plate), old plate) }

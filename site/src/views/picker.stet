@@ -3,6 +3,7 @@ import icons { Icon }
 import widgets/tabs { Tabs }
 import ../rules/model { Model }
 import ../shelf
+import ../workshop
 
 pub view Picker() {
   <Tabs
@@ -26,5 +27,8 @@ pub view Nameplate() {
   <div class="nameplate">
     <p>"The {shelf.model.title} of {shelf.model.year}, dial {shelf.id.serial}"</p>
     <button class="ghost small" on.click={shelf.change_dial()}>"Another dial"</button>
+    if shelf.best_plate is some(best) and best != shelf.plate {
+      <button class="small" on.click={workshop.restore_best()}>"Restore best"</button>
+    }
   </div>
 }

@@ -1,5 +1,7 @@
 import test_tabs { BrowserTab, css, open_blank_tab, open_tab }
-import ../helpers { area_of, dial_name, hold, note, save_elsewhere, visit_dial }
+import ../helpers {
+  area_of, corners, cut, dial_name, hold, is_mounted_on, note, save_elsewhere, visit_dial,
+}
 import ../rules/dial { Dial, dials_a_model }
 import ../rules/model { Model }
 
@@ -138,4 +140,29 @@ test "a drag is dropped when another tab changes the plate, so letting go can't 
   second.press("a")
   first.pointer_up()
   expect snips(first) == 2 and snips(second) == 2 and first.is_disabled("Undo")
+}
+
+test "Restore best is offered only for a plate that isn't the record's, and is one Undo step" {
+  tab = open_tab("/")
+  cut(tab, [:c, :a])
+  expect not tab.is_visible("Restore best")
+  cut(tab, [:b])
+  expect note(tab).starts_with("Mended!") and not tab.is_visible("Restore best")
+  best = corners(tab, ".plate")
+  tab.press("a")
+  tab.press("a")
+  tab.click("Restore best")
+  expect snips(tab) == 3 and corners(tab, ".plate") == best and not tab.is_visible("Restore best")
+  expect tab.is_disabled("Remove")
+  tab.click("Undo")
+  expect snips(tab) == 5 and tab.is_visible("Restore best")
+}
+
+test "Restore best brings back the record's hole" {
+  (tab, dial) = (open_tab("/?radio=linnet&dial=1"), Dial(:linnet, 1))
+  save_elsewhere(tab, dial, dial.maker)
+  tab.click("Fresh blank")
+  tab.reload()
+  tab.click("Restore best")
+  expect is_mounted_on(tab, dial.maker.hole + 1) and note(tab).starts_with("Mended!")
 }
