@@ -7,6 +7,7 @@ import ./views/bench { Bench }
 import ./views/cabinet { Cabinet }
 import ./views/graph { Graph }
 import ./views/help { Help }
+import ./views/logbook { LogbookDialog }
 import ./views/note { Note }
 import ./views/picker { Nameplate, Picker }
 import ./views/stations { Stations }
@@ -40,6 +41,7 @@ view Page() {
         </section>
       </tabs.Panel>
     </main>
+    <LogbookDialog/>
     <Tooltips/>
   </div>
 }

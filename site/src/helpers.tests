@@ -171,3 +171,22 @@ pub table Cut.ends(self) -> ((F64, F64), (F64, F64)) {
 pub fn cut(tab: BrowserTab, cuts: [Cut]) {
   for it in cuts { drag(tab, it.ends().0, it.ends().1) }
 }
+
+// The open logbook's total, and each dial that isn't untouched.
+pub fn read_open_logbook(tab: BrowserTab) -> List<Text> {
+  lines = tab.texts(css(".logbook li")).map(line => line.replace(" on the bench", ""))
+  if lines.size != 50 { panic("the logbook has {lines.size} dials") }
+  tab.texts(css("#total")) + lines.filter(line => not line.ends_with(" untouched"))
+}
+
+pub fn read_logbook(tab: BrowserTab) -> List<Text> {
+  tab.click("Logbook")
+  lines = read_open_logbook(tab)
+  tab.press("escape")
+  lines
+}
+
+pub fn pick_dial(tab: BrowserTab, serial: Int) {
+  tab.click("Logbook")
+  tab.click(css("#dial-{serial}"))
+}

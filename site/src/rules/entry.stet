@@ -36,6 +36,22 @@ pub data Entry { plate: SavedPlate, hints: u8 = 0, record: Record? = none }
 
 pub fn Entry.untouched(model: Model) -> Entry { Entry { plate: SavedPlate.of(Plate(model)) } }
 
+pub type Standing = untouched | begun | mended(snips: Int, hints: Int)
+
+pub fn Entry.standing(self, model: Model) -> Standing {
+  spec is_fresh = @hints == 0 and @plate.restored(model) == Plate(model)
+  claim match result {
+    :untouched => @record is none and is_fresh
+    :begun => @record is none and not is_fresh
+    :mended(snips, hints) => {
+      @record is some(best) and snips == best.plate.snips.size and hints == best.hints
+    }
+  }
+
+  if @record is some(best) { return :mended(best.plate.snips.size, best.hints) }
+  if @hints > 0 or @plate.restored(model) != Plate(model) { :begun } else { :untouched }
+}
+
 // A plate that mends the dial is offered as its record.
 pub fn Entry.with_plate(self, dial: Dial, plate: Plate) -> Entry {
   require plate.model == dial.id.model

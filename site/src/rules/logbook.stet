@@ -2,7 +2,7 @@
 // number makes it again.
 import json { Json }
 import ./dial { Dial, DialId, Serial, dials_a_model }
-import ./entry { Entry, SavedPlate }
+import ./entry { Entry, SavedPlate, Standing }
 import ./model { Model }
 import ./overlap { curve_of }
 import ./plate { Plate }
@@ -93,6 +93,16 @@ pub fn Logbook.has_record(self, model: Model, serial: Serial) -> Bool {
 pub fn Logbook.has_tick(self, model: Model) -> Bool {
   @earlier_ticks.has(model)
     or @entries.any((id, entry) => id.model == model and entry.record is not none)
+}
+
+// How each of a radio's dials stands, in order.
+pub fn Logbook.standings(self, model: Model) -> List<Standing> {
+  claim result.size == 50
+  claim every serial in 1..=50 {
+    result[serial - 1] == @entry(DialId { model, serial }).standing(model)
+  }
+
+  List.filled_by(dials_a_model, i => @entry(DialId { model, serial: i + 1 }).standing(model))
 }
 
 // The next dial that has no record, going round after the last, or failing that the next number.

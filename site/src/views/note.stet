@@ -4,6 +4,7 @@ import ../rules/model { Model }
 import ../rules/plate { Plate, Refusal, max_snips }
 import ../shelf
 import ../workshop
+import ./logbook { hint_count }
 
 fn explain(refusal: Refusal) -> Text {
   match refusal {
@@ -49,12 +50,7 @@ fn follow_hints() -> Text? {
 
 fn praise() -> Text {
   snips = shelf.plate.snips.size.with_noun("snip", "snips")
-  hints = if shelf.scribes.is_empty() {
-    "no hints"
-  } else {
-    shelf.scribes.size.with_noun("hint", "hints")
-  }
-
+  hints = hint_count(shelf.scribes.size)
   "Mended! Every station is on its mark, with {snips} and {hints}."
     + " The maker used {shelf.model.maker_snips} snips."
 }

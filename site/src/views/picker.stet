@@ -4,6 +4,7 @@ import widgets/tabs { Tabs }
 import ../rules/model { Model }
 import ../shelf
 import ../workshop
+import ./logbook
 
 pub view Picker() {
   <Tabs
@@ -26,6 +27,10 @@ pub view Picker() {
 pub view Nameplate() {
   <div class="nameplate">
     <p>"The {shelf.model.title} of {shelf.model.year}, dial {shelf.id.serial}"</p>
+    <button class="small" aria-haspopup="dialog" on.click={logbook.open()}>
+      <Icon name={icons.book_open}/>
+      "Logbook"
+    </button>
     <button class="ghost small" on.click={shelf.change_dial()}>"Another dial"</button>
     if shelf.best_plate is some(best) and best != shelf.plate {
       <button class="small" on.click={workshop.restore_best()}>"Restore best"</button>
