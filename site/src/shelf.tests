@@ -1,6 +1,6 @@
 import random
 import test_tabs { BrowserTab, css, open_tab }
-import ./helpers { dial_name, save_elsewhere, stored_logbook }
+import ./helpers { cut, dial_name, pick_dial, read_logbook, save_elsewhere, stored_logbook }
 import ./rules/point { point }
 import ./rules/snip { Snip }
 
@@ -31,6 +31,37 @@ test "a tab that missed a save shows that work, and doesn't save over it" {
   // Now that it has caught up, it saves as usual.
   tab.click("Add a snip")
   expect stored_plate(tab, first_linnet).snips.size == 2
+}
+
+test "a mend that's dropped earns no record and no tick" {
+  tab = open_tab("/")
+  cut(tab, [:a])
+  save_elsewhere(tab, Dial(:wren, 1), Plate(:wren), is_heard: false)
+  cut(tab, [:b])
+  expect read_logbook(tab) == ["0 of 50 mended, 0 without hints"]
+  expect tab.texts(css("[role=tab]"))[0] == "Wren"
+}
+
+test "a tab that missed a record can't lose it, even if the plate is as the tab left it" {
+  tab = open_tab("/")
+  cut(tab, [:c, :a])
+  wren = Dial(:wren, 1)
+  unfinished = stored_plate(tab, wren.id)
+  save_elsewhere(tab, wren, wren.maker, is_heard: false)
+  save_elsewhere(tab, wren, unfinished, is_heard: false)
+  cut(tab, [:b])
+  expect tab.count(css(".snip")) == 2 and tab.is_visible("Restore best")
+  expect read_logbook(tab) == ["1 of 50 mended, 1 without hints", "1 2 snips, no hints"]
+}
+
+test "Next dial passes over a dial that has a record" {
+  tab = open_tab("/?radio=albatross&dial=50")
+  for serial in [50, 1] {
+    save_elsewhere(tab, Dial(:albatross, serial), Dial(:albatross, serial).maker)
+  }
+
+  tab.click("Next dial")
+  expect dial_name(tab) == "The Albatross of 1947, dial 2"
 }
 
 test "a tab that missed a save catches up as it changes dial, and saves over nothing" {
@@ -66,45 +97,59 @@ test "a save for another dial, heard or missed, leaves this tab's Undo alone" {
   expect stored_plate(tab, DialId { model: :wren, serial: 1 }).snips.is_empty()
 }
 
-type Deed = add_snip | fresh_blank | undo | swap_radio
+type Deed = add_snip | fresh_blank | undo | swap_radio | swap_dial
 
 // A plain model of a tab. `earlier` has the number of snips at each step that it can undo.
-data Player { tab: BrowserTab, radio: Model = :wren, earlier: List<Int> = [] }
+data Player { tab: BrowserTab, id: DialId, earlier: List<Int> = [] }
 
-test "a tab keeps its Undo exactly until it leaves its radio, or the other tab changes that" {
+test "a tab keeps its Undo exactly until it leaves its dial, or the other tab changes that" {
   set_time_limit(120s)
-  var players = [Player { tab: open_tab("/") }, Player { tab: open_tab("/") }]
-  var snips = Map<Model, Int>(), rng = random.new(each(1, 2, 3, 4, 5, 58465306))
-  for _ in 0..24 {
+  start = DialId { model: :wren, serial: 1 }
+  var players = [Player { tab: open_tab("/"), id: start }, Player { tab: open_tab("/"), id: start }]
+  var left_by_tab = Map<(Int, Model), DialId>(), left_by_either = Map<Model, DialId>()
+  var snips = Map<DialId, Int>(), rng = random.new(each(1, 2, 3, 4, 5, 58465306))
+  for _ in 0..30 {
     turn = rng.below(2)
-    (tab, radio) = (players[turn].tab, players[turn].radio)
-    before = snips.get(radio) else 0
+    (tab, out) = (players[turn].tab, players[turn].id)
+    before = snips.get(out) else 0
     match Deed.all[rng.below(Deed.all.size)] {
       :add_snip => {
         tab.press("a")
         players[turn].earlier.push(before)
-        snips[radio] = before + 1
+        snips[out] = before + 1
       }
       :fresh_blank => {
         if before == 0 { continue }
         tab.click("Fresh blank")
         players[turn].earlier.push(before)
-        snips[radio] = 0
+        snips[out] = 0
       }
       :undo => {
         tab.press("ctrl+z")
-        snips[radio] = players[turn].earlier.pop() else before
+        snips[out] = players[turn].earlier.pop() else before
       }
       :swap_radio => {
-        players[turn] = Player { tab, radio: if radio == :wren { :linnet } else { :wren } }
-        tab.click(players[turn].radio.title)
+        radio: Model = if out.model == :wren { :linnet } else { :wren }
+        next = left_by_tab.get((turn, radio))
+          else left_by_either.get(radio)
+          else DialId { model: radio, serial: 1 }
+        left_by_tab[(turn, out.model)] = out
+        players[turn] = Player { tab, id: next }
+        tab.click(radio.title)
+      }
+      :swap_dial => {
+        players[turn] = Player { tab, id: DialId { ..out, serial: 3 - out.serial } }
+        pick_dial(tab, 3 - out.serial)
       }
     }
 
-    is_changed = (snips.get(radio) else 0) != before
-    if is_changed and players[1 - turn].radio == radio { players[1 - turn].earlier.clear() }
+    is_changed = (snips.get(out) else 0) != before
+    if is_changed and players[1 - turn].id == out { players[1 - turn].earlier.clear() }
+    now = players[turn].id
+    if is_changed or now != out { left_by_either[now.model] = now }
     for player in players {
-      expect player.tab.count(css(".snip")) == (snips.get(player.radio) else 0)
+      expect player.tab.address() == "/?radio={player.id.model.name}&dial={player.id.serial}"
+      expect player.tab.count(css(".snip")) == (snips.get(player.id) else 0)
       expect player.tab.is_disabled("Undo") == player.earlier.is_empty()
     }
   }
