@@ -126,6 +126,7 @@ test "the help opens and closes, and keys that are pressed in it leave the plate
   tab.click("How it works")
   tab.press("a")
   expect tab.has_text(css("dialog"), "Sweep the dial")
+  expect tab.has_text(css("dialog"), "The logbook lists this radio’s 50 dials")
   tab.click("Back to the bench")
   expect tab.count(css("dialog")) == 0 and tab.count(css(".snip")) == 0
   tab.press("a")

@@ -37,6 +37,16 @@ pub view Help() {
         </li>
       </ol>
       <p>"The radio is mended when every station comes in at exactly its printed degree."</p>
+      <p>
+        <b>"The logbook "</b>
+        "lists this radio’s 50 dials, and opens any of them. Each dial keeps its own plate and hints, "
+        "and its best mend: fewest hints first, and then fewest snips. Restore best puts that plate "
+        "back on the mat. Hints are never given back."
+      </p>
+      <p>
+        "Another dial goes to the next that you’ve never mended. To show a friend the dial that’s out, "
+        "send them this page’s address."
+      </p>
       <shortcuts.Sheet class="wide-only" commands={keys.commands}/>
       <footer>
         <button class="primary" on.click={@is_open = false}>"Back to the bench"</button>
