@@ -2,11 +2,11 @@
 // number makes it again.
 import json { Json }
 import ./dial { Dial, DialId, Serial, dials_a_model }
-import ./entry { Entry, SavedPlate, Standing }
+import ./entry { Entry, Record, SavedPlate, Standing }
 import ./model { Model }
 import ./overlap { curve_of }
 import ./plate { Plate }
-import ./progress { Progress }
+import ./progress { Job, Progress }
 import ./station { is_mended }
 
 pub type Logbook {
@@ -35,8 +35,30 @@ pub fn Logbook.new() -> Logbook { Logbook {} }
 
 // Each radio's work becomes that of the dial that it was on.
 pub fn Logbook.from_earlier(progress: Progress) -> Logbook {
+  claim every id: DialId {
+    if progress.jobs.get(id.model) is some(job) and job.serial == id.serial {
+      is_taken_from(result.entry(id), job, id)
+    } else {
+      identical(result.entry(id), Entry.untouched(id.model))
+    }
+  }
+
+  claim every model, job in progress.jobs {
+    if job.was_mended { result.has_tick(model) }
+  }
+
   var entries = Map<DialId, Entry>(), earlier_ticks = Set<Model>()
   for model, job in progress.jobs {
+    invariant every id: DialId {
+      if progress.jobs.get(id.model) is some(done)
+          and done.serial == id.serial
+          and not _rest.has(id.model) {
+        entries.get(id) is some(entry) and is_taken_from(entry, done, id)
+      } else {
+        not entries.has(id)
+      }
+    }
+
     dial = Dial(model, job.serial)
     plate = SavedPlate { hole: job.hole, snips: job.snips }.restored(model)
     entries[dial.id] = Entry { ..Entry.untouched(model), hints: job.hints }.with_plate(dial, plate)
@@ -44,6 +66,17 @@ pub fn Logbook.from_earlier(progress: Progress) -> Logbook {
   }
 
   Logbook { entries, earlier_ticks }
+}
+
+spec fn is_taken_from(entry: Entry, job: Job, id: DialId) -> Bool {
+  plate = SavedPlate { hole: job.hole, snips: job.snips }.restored(id.model)
+  mends = is_mended(Dial(id.model, id.serial).stations, curve_of(plate))
+  identical(entry.plate.restored(id.model), plate)
+    and entry.hints == job.hints
+    and identical(
+      entry.record,
+      if mends { Record { plate: entry.plate, hints: job.hints } } else { none },
+    )
 }
 
 pub fn Logbook.entry(self, id: DialId) -> Entry { @entries.get(id) else Entry.untouched(id.model) }
@@ -119,6 +152,10 @@ pub fn Logbook.next_dial(self, from: DialId) -> DialId {
   }
 
   for steps in 1..dials_a_model {
+    invariant every passed in 1..=50 {
+      if 0 < steps_between(from.serial, passed) < steps { @has_record(from.model, passed) }
+    }
+
     serial = (from.serial - 1 + steps) % dials_a_model + 1
     if not @has_record(from.model, serial) { return DialId { ..from, serial } }
   }

@@ -1,5 +1,4 @@
 import ./point { point }
-import ./progress { Job }
 import ./snip { Snip }
 
 fn wren(serial: Serial) -> DialId { DialId { model: :wren, serial } }
