@@ -1,6 +1,7 @@
 import test_tabs { BrowserTab, css, open_blank_tab, open_tab }
 import ../helpers {
-  area_of, corners, cut, dial_name, hold, is_mounted_on, note, save_elsewhere, visit_dial,
+  area_of, corners, cut, dial_name, hold, is_mounted_on, note, pick_dial, read_logbook,
+  save_elsewhere, visit_dial,
 }
 import ../rules/dial { Dial, dials_a_model }
 import ../rules/model { Model }
@@ -70,6 +71,12 @@ test "the game goes on when nothing can be saved" {
   tab.click("Add a snip")
   tab.click("Add a snip")
   tab.click("Deeper")
+  expect snips(tab) == 2
+
+  // The work lasts for the visit, though it was never saved.
+  tab.click("Another dial")
+  expect read_logbook(tab) == ["0 of 50 mended, 0 without hints", "1 begun"]
+  pick_dial(tab, 1)
   expect snips(tab) == 2
 }
 
