@@ -90,11 +90,11 @@ number, so the dials, blanks, holes and fixed plates mustn't change.
 
 **No tab saves over work that it hasn't seen.** A frozen tab misses other tabs' saves. If it has
 missed one for its dial, its next change is dropped, and it shows the newer work.
-- Proved: a change is kept if the radio's saved work is what the change began from, and otherwise
-  that work stays as it was. No other radio's work is touched.
-- Checked by the compiler: only the shelf's save, and picking a radio, write to the storage.
-- Only tested: that the shelf says truly what a change began from, and that picking a radio changes
-  no work.
+- Proved: a change is kept if the dial's saved plate, hints and record are what the change began
+  from, and otherwise the whole logbook stays as it was.
+- Checked by the compiler: only the shelf's save, and noting where you left off, write to the
+  storage.
+- Only tested: that the shelf says truly what a change began from.
 - Not covered: the browser has no lock, so of two saves within a few milliseconds, one may be lost.
 
 **One press on a hole cuts or remounts, or does neither, but never both.** A snip that begins there
@@ -128,8 +128,8 @@ back.** The handlers pass their work to a `Workbench`, and the proofs are about 
   changes the plate, and none if it doesn't. One Undo brings back the plate before it. A run of
   nudges to one handle is one step, wherever it ends, and Undo and Redo reverse each other.
 - Checked by the compiler: the shelf takes a changed plate only from the function that runs the
-  workbench, and otherwise saves a radio's work only for a hint or another dial. Canceling a drag
-  saves no plate.
+  workbench, and otherwise saves work only for a hint, or to take in an earlier save. Canceling a
+  drag saves no plate.
 - Only tested: that each key, button and pointer event reaches the workbench and makes the change
   that it should, that the shelf saves what comes back, and that a drag, a selection or Undo never
   outlives its plate, as when another tab changes it. So is that the knob and the needle follow
@@ -137,13 +137,31 @@ back.** The handlers pass their work to a `Workbench`, and the proofs are about 
 
 **A record is true and lasts.** Its plate mends that very dial, and nothing that's done on the page,
 in any tab, loses it or makes it worse.
+- Proved: a kept change to the plate becomes the record exactly when it mends that dial and beats
+  the old record, and it carries the hints that were taken so far. A dropped change earns none.
+- Proved: no change to the logbook takes a record away, replaces it with one that isn't better, or
+  gives a hint back.
+- Proved: whether a dial is untouched, begun or mended, with its record's figures, and which dial
+  comes next. Restoring a plate is one Undo step.
+- Only tested: that the shelf saves nothing but those changes, that a record comes back from storage
+  as it was, that Restore best is given the record's plate, the total, and a radio's tick.
+- Not covered: a record isn't checked again as it's loaded, so one that's written into the storage
+  by hand is believed.
 
 **Nothing that's done on one dial changes another's plate, hints or record,** and opening a dial
 changes none at all.
+- Proved: a change to one dial's plate or hints leaves every other dial's entry as it was.
+- Checked by the compiler: opening a dial never calls the shelf's save.
+- Only tested: that the shelf names the dial that's out, that noting where you left off changes no
+  work, reading and writing the address, and that a tab keeps its dial and its Undo while another
+  works on a different dial.
 
 **A save from before the logbook still opens.** Each radio's plate, hole and hints become those of
 the dial that it was on, and a plate that mends that dial becomes its record. A radio keeps its
 tick, which counts for nothing in the logbook.
+- Proved: the logbook that's made from such a save has that work, those records and those ticks, and
+  every other dial is untouched.
+- Only tested: reading the save, that it's taken in just once, and which dial it opens on.
 
 **From a blank on the maker's hole, tracing every hint from end to end mends the dial.**
 - Only tested: on all 300 dials, in every order and both directions. Page tests trace each radio's
@@ -171,20 +189,25 @@ No claim covers what's drawn, the knob or the browser's storage. Page tests read
   tab. It keeps 1,000 steps. Picking the dial that's already out doesn't clear it.
 - Where you left off is the dial that was last opened or worked on, in any tab. A radio reopens
   where this tab left it, or if it hasn't had that radio out since it loaded, where any tab did.
-- Opening the logbook cancels a drag.
+- Opening the logbook cancels a drag. In it, Tab, the arrow keys, Home and End move among the dials.
+- Restore best is beside the dial's name, and isn't shown unless it's offered.
+- An earlier save is copied once, and left where it was. Work that's done after that, in a tab which
+  still runs the earlier page, isn't taken in, and can't harm the logbook.
 - A killed browser may lose its last minute of saves.
 - The browser decides what's a tap. A finger that slides too far for one, but less than 12 mm,
   neither cuts nor remounts.
 
 ## The code
 
-- site/src/rules has the geometry, the tuning, the dials and the workbench, with their claims. It
-  has no state.
-- site/src/shelf.stet has the saved work, workshop.stet joins the workbench to it, and receiver.stet
-  has the knob. The claims about every handler are in app.stet.
+- site/src/rules has the geometry, the tuning, the dials, the workbench and the logbook, with their
+  claims. It has no state.
+- site/src/shelf.stet has the saved work and the dial that's out, which address.stet names.
+  workshop.stet joins the workbench to it, and receiver.stet has the knob. The claims about every
+  handler are in app.stet.
 - site/src/views draws them.
 
 It uses Stet's look, icons, tabs, dialog, tooltips, shortcuts and extra/undo. It leaves out toasts,
 since a refusal has to come and go during a drag, and extra/zoomable and extra/gestures, since a drag
 on the mat is a snip and not a pan. The stations are a few buttons in the dial's order, so they
-aren't an extra/data_table.
+aren't an extra/data_table. Nor is the logbook, which is a grid of buttons with nothing to sort or
+filter. Its arrow keys go both across and down, where widgets/list_keys has one axis.
