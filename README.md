@@ -42,7 +42,14 @@ browser, so leaving one throws nothing away. Hints are never given back.
   plate, with the hints taken on the dial so far. Fewer hints is better, and then fewer snips, and
   only a better record replaces the old one. **Restore best** puts its plate back, as one Undo step.
 - **Logbook** shows the radio's 50 dials, each untouched, begun or mended, and opens the one that
-  you pick. Begun means no record, but a hint or a plate that isn't the blank on its starting hole.
+  you pick, with the mat in view. Begun means no record, but a hint or a plate that isn't the blank
+  on its starting hole.
+- **Save a copy**, in the logbook, downloads `tuning-plate-logbook.json`, with the plates, holes,
+  hints, records and ticks of all six radios.
+- **Load a copy** takes such a file's work in. Each dial that's begun or mended there gets the
+  copy's plate and hole, and keeps the more hints and the better record of the two. Other dials are
+  left alone, and no tick is lost. It asks first if a different plate would replace one that you've
+  snipped or remounted. The same dial stays out, and Undo is cleared only if its work has changed.
 - **Another dial** and **Next dial** go to the next dial that has no record, going round after 50,
   or to the next number if the other 49 all have one.
 - **The address** names the dial that's out, as in `?radio=curlew&dial=17`, so you can send it to a
@@ -185,14 +192,21 @@ No claim covers what's drawn, the knob or the browser's storage. Page tests read
 - Any plate that puts the stations on their marks will do. It needn't be the maker's.
 - A radio keeps its tick once any of its dials has been mended, with or without hints.
 - Fresh blank doesn't ask, since one Undo takes it back.
-- Undo lasts until you change the radio or the dial, reload, or work on the same dial in another
-  tab. It keeps 1,000 steps. Picking the dial that's already out doesn't clear it.
+- Undo lasts until you change the radio or the dial, reload, load a copy that changes its work, or
+  work on the same dial in another tab. It keeps 1,000 steps. Picking the dial that's already out
+  doesn't clear it.
 - Where you left off is the dial that was last opened or worked on, in any tab. A radio reopens
   where this tab left it, or if it hasn't had that radio out since it loaded, where any tab did.
 - Opening the logbook cancels a drag. In it, Tab, the arrow keys, Home and End move among the dials.
 - Restore best is beside the dial's name, and isn't shown unless it's offered.
 - An earlier save is copied once, and left where it was. Work that's done after that, in a tab which
   still runs the earlier page, isn't taken in, and can't harm the logbook.
+- If a copy's record is only as good as the one that's here, the one that's here stays.
+- A file is refused whole if it holds work that the game couldn't have saved: a plate that can't be
+  cut, a record that doesn't mend its dial, more hints than a dial has, or a record with more hints
+  than were taken.
+- If another tab snips or remounts a plate while "Replace the plates?" is showing, and the copy
+  would replace that too, agreeing loads nothing yet, and it asks again with the new count.
 - A killed browser may lose its last minute of saves.
 - The browser decides what's a tap. A finger that slides too far for one, but less than 12 mm,
   neither cuts nor remounts.
