@@ -3,6 +3,7 @@
   background: radial-gradient(120% 110% at 45% 25%, #1f4a40, #122e29);
   box-shadow: inset 0 0 0 1px #ffffff1a, 0 10px 30px #0007;
   overflow: hidden;
+  scroll-margin-block: 8px;
 }
 
 svg { touch-action: none; cursor: crosshair; }

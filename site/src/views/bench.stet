@@ -44,7 +44,7 @@ pub view Bench() {
   live is_untouched =
     shelf.plate == Plate(:wren) and shelf.scribes.is_empty() and workshop.gesture is none
 
-  <div class="mat">
+  <div id="mat" class="mat">
     <svg
       id="bench"
       viewBox="{left} {top} {width} {height}"

@@ -20,6 +20,9 @@ pub fn open() {
 fn pick(serial: Serial) {
   shelf.open(DialId { model: shelf.model, serial })
   @is_open = false
+
+  // On a phone, the logbook's button is at the foot of the page.
+  Window.scroll_into_view("mat")
 }
 
 fn move_focus(from: Serial, event: KeyEvent) {

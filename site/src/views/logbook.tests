@@ -1,7 +1,7 @@
 import test_tabs { BrowserTab, css, open_tab }
 import ../helpers {
-  blank_on, corners, dial_name, hold, pick_dial, read_logbook, read_open_logbook, save_elsewhere,
-  snip_count,
+  Hand, blank_on, corners, dial_name, hold, pick_dial, read_logbook, read_open_logbook,
+  save_elsewhere, snip_count,
 }
 import ../rules/dial { Dial }
 import ../rules/model { Model }
@@ -146,4 +146,21 @@ test "the logbook fits a phone, and opens with the dial that's out in sight" {
     expect box.x >= 0.0 and box.x + box.width <= 360.0
     expect box.y >= 0.0 and box.y + box.height <= 640.0
   }
+}
+
+fn is_in_view(tab: BrowserTab, selector: Str) -> Bool {
+  box = tab.bounding_box(css(selector))
+  box.x >= 0.0 and box.x + box.width <= 360.0 and box.y >= 0.0 and box.y + box.height <= 700.0
+}
+
+test "on a phone, picking a dial brings the whole mat into view, and closing the logbook doesn't" {
+  tab = Hand.finger.open_game()
+  tab.scroll_by(css("h1"), 0.0, 3000.0)
+  tab.tap("Logbook")
+  tab.tap("Close")
+  expect is_in_view(tab, ".nameplate") and not is_in_view(tab, "#bench")
+  serial = each(47, 1)
+  tab.tap("Logbook")
+  tab.tap(css("#dial-{serial}"))
+  expect dial_name(tab) == "The Wren of 1924, dial {serial}" and is_in_view(tab, "#bench")
 }
