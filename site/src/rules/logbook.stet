@@ -10,9 +10,9 @@ import ./progress { Job, Progress }
 import ./station { is_mended }
 
 pub type Logbook {
-  entries: Map<DialId, Entry> = Map(),
+  pub readonly entries: Map<DialId, Entry> = Map(),
   // The radios that were mended before there was a logbook, perhaps with a plate that's long gone.
-  earlier_ticks: Set<Model> = Set(),
+  pub readonly earlier_ticks: Set<Model> = Set(),
 }
   // Whatever is done, every dial's record is at least as good afterward, and it keeps its hints.
   claim every method {
