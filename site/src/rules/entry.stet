@@ -67,3 +67,15 @@ pub fn Entry.with_plate(self, dial: Dial, plate: Plate) -> Entry {
     (@record.map(best => mend.beats(best)) else true) and is_mended(dial.stations, curve_of(plate))
   Entry { plate: mend.plate, hints: @hints, record: if is_best { mend } else { @record } }
 }
+
+// The work on a dial once a copy's is taken in. Hints aren't given back, and only a better record
+// replaces the old one.
+pub fn Entry.with_copy(self, copied: Entry) -> Entry {
+  record = match (@record, copied.record) {
+    (some(ours), some(theirs)) if theirs.beats(ours) => copied.record
+    (some(_), _) => @record
+    (none, _) => copied.record
+  }
+
+  Entry { plate: copied.plate, hints: max(@hints, copied.hints), record }
+}

@@ -38,3 +38,22 @@ test "a mend that's only as good leaves the first record standing" {
 test "a plate that mends another dial earns no record" {
   expect Entry.untouched(:wren).with_plate(Dial(:wren, 2), Dial(:wren, 1).maker).record is none
 }
+
+test "a copy brings its plate, but its hints only if they're more, and its record only if better" {
+  dial = Dial(:wren, 1)
+  best = Record { plate: SavedPlate.of(mended_with(dial, 3)), hints: 1 }
+  ours = Entry { plate: best.plate, hints: 1, record: best }
+  (hints, snips, is_better) =
+    each((0, 12, true), (1, 2, true), (1, 3, false), (1, 4, false), (2, 2, false))
+  other = SavedPlate { hole: 0, snips: mended_with(dial, snips).snips.reversed() }
+  plate = SavedPlate { hole: 0, snips: [level] }
+  copied = Entry { plate, hints: u8(hints), record: Record { plate: other, hints: u8(hints) } }
+  expect ours.with_copy(copied) == Entry {
+    plate,
+    hints: if hints == 2 { 2 } else { 1 },
+    record: if is_better { copied.record } else { ours.record },
+  }
+
+  expect ours.with_copy(Entry { plate }) == Entry { ..ours, plate }
+  expect Entry.untouched(:wren).with_copy(copied) == copied
+}

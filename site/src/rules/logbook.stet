@@ -3,6 +3,7 @@
 import json { Json }
 import ./dial { Dial, DialId, Serial, dials_a_model }
 import ./entry { Entry, Record, SavedPlate, Standing }
+import ./logbook_copy { LogbookCopy }
 import ./model { Model }
 import ./overlap { curve_of }
 import ./plate { Plate }
@@ -115,6 +116,28 @@ pub fn Logbook.take_hint(edit self, id: DialId, seen: Entry) {
 
   entry = @entry(id)
   if entry == seen { @entries[id] = Entry { ..entry, hints: entry.hints + 1 } }
+}
+
+// The snipped or remounted plates that loading a copy would put a different plate in place of.
+fn Logbook.plates_at_stake(self, spare: LogbookCopy) -> Map<DialId, Plate> {
+  var plates = Map<DialId, Plate>()
+  for id, copied in spare.entries {
+    plate = @entry(id).plate.restored(id.model)
+    if plate != Plate(id.model) and plate != copied.plate.restored(id.model) { plates[id] = plate }
+  }
+
+  plates
+}
+
+pub data AtStake { plates: Map<DialId, Plate> }
+
+// `given_up` has the plates that the player has agreed to lose. If any other is at stake, even one
+// that another tab has cut since they agreed, this fails with all that they must be asked about.
+pub fn Logbook.load(edit self, spare: LogbookCopy, given_up: Map<DialId, Plate>) {
+  plates = @plates_at_stake(spare)
+  if plates.any((id, plate) => given_up.get(id) != plate) { fail AtStake { plates } }
+  for id, copied in spare.entries { @entries[id] = @entry(id).with_copy(copied) }
+  for model in spare.earlier_ticks { @earlier_ticks.add(model) }
 }
 
 pub fn Logbook.has_record(self, model: Model, serial: Serial) -> Bool {

@@ -1,3 +1,4 @@
+import ./logbook_copy { write_copy }
 import ./point { point }
 import ./snip { Snip }
 
@@ -73,4 +74,54 @@ test "an earlier save's work goes to the dial that each radio was on" {
   expect logbook.entry(wren(1)) == Entry.untouched(:wren)
   expect logbook.entry(curlew.id) == Entry.untouched(:curlew)
   expect Model.all.filter(model => logbook.has_tick(model)) == [:wren, :linnet]
+}
+
+fn linnet(serial: Serial) -> DialId { DialId { model: :linnet, serial } }
+
+fn put_on_hole(edit logbook: Logbook, serial: Serial, hole: Int) {
+  plate = Plate.restore(:linnet, hole, []) else panic("there's no hole {hole}")
+  logbook.mount(Dial(:linnet, serial), logbook.entry(linnet(serial)), plate)
+}
+
+fn copy_of(logbook: Logbook) -> LogbookCopy {
+  LogbookCopy.read(write_copy(logbook)) else panic("a copy can be read")
+}
+
+test "a plate is at stake only if it's been worked on, and the copy would bring a different one" {
+  var here = Logbook(), there = Logbook()
+
+  // The blank starts on hole 4, and a hint makes a dial begun.
+  for i, (ours, theirs) in [(0, 1), (0, 0), (4, 1), (0, 4), (0, 4)] {
+    put_on_hole(edit here, i + 1, ours)
+    put_on_hole(edit there, i + 1, theirs)
+  }
+
+  here.take_hint(linnet(3), here.entry(linnet(3)))
+  there.take_hint(linnet(5), there.entry(linnet(5)))
+  at_stake = here.plates_at_stake(copy_of(there))
+  expect at_stake.keys() == [linnet(1), linnet(5)]
+  here.load(copy_of(there), at_stake)
+  expect [1, 2, 3, 4, 5].map(serial => here.entry(linnet(serial)).plate.hole) == [1, 0, 1, 0, 4]
+}
+
+test "a load changes nothing if a plate has been put at stake since the player agreed" {
+  var here = Logbook(), there = Logbook()
+  for serial in 1..=3 { put_on_hole(edit there, serial, 0) }
+  put_on_hole(edit here, 2, 1)
+  given_up = here.plates_at_stake(copy_of(there))
+  put_on_hole(edit here, each(2, 3), 2)
+  before = copy here
+  expect here.load(copy_of(there), given_up) fails AtStake { .. }
+  expect here == before
+}
+
+test "a load adds the copy's ticks to those that are here" {
+  var ours = Progress {}, theirs = Progress {}
+  ours.jobs[:wren] = Job { hole: 0, was_mended: true }
+  theirs.jobs[:curlew] = Job { hole: 4, was_mended: true }
+  var here = Logbook.from_earlier(ours), there = Logbook.from_earlier(theirs)
+  mend(edit here, linnet(1))
+  mend(edit there, DialId { model: :albatross, serial: 50 })
+  here.load(copy_of(there), Map())
+  expect Model.all.filter(model => here.has_tick(model)) == [:wren, :linnet, :curlew, :albatross]
 }
