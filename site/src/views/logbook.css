@@ -7,7 +7,7 @@
   max-width: none;
   max-height: calc(100dvh - 2rem);
   padding: 0;
-  scroll-padding-block: 5.5rem 1rem;
+  scroll-padding-block: 5.5rem 6.5rem;
   overscroll-behavior: contain;
   border: 7px solid #5b3319;
   border-radius: 14px;

@@ -5,6 +5,7 @@ import ../rules/dial { DialId, Serial, dials_a_model }
 import ../rules/entry { Standing }
 import ../shelf
 import ../workshop
+import ./copies { Copies }
 
 // logbook.css has the same number.
 const columns = 5
@@ -75,6 +76,7 @@ view Book() {
         <li><Line serial={i + 1} standing={standing}/></li>
       }
     </ol>
+    <Copies/>
   </Dialog>
 }
 

@@ -78,10 +78,10 @@ test "no key changes the plate while the logbook is open, and closing it changes
   before = corners(tab, ".plate")
   tab.click("Logbook")
 
-  // Tab leaves the last dial, and then nothing has the focus.
+  // Tab leaves the last button, and then nothing has the focus.
   match each("dial", "heading", "nothing") {
     "heading" => tab.click(css(".logbook h2"))
-    "nothing" => tab.press("tab")
+    "nothing" => tab.press_in("Save a copy", "tab")
     else => {}
   }
 
