@@ -1,4 +1,5 @@
 // A game in which the player trims a radio's moving plate until every station is on its mark.
+import widgets/dialog { ConfirmDialog }
 import widgets/tabs
 import widgets/tooltips { Tooltips }
 import ./keys
@@ -16,7 +17,14 @@ import ./workshop
 
 // No handler can change the plate behind the workbench's back, where Undo wouldn't know of it.
 claim never uses shelf.mount except [workshop.work_on_plate]
-claim never uses shelf.save except [shelf.mount, shelf.take_hint, shelf.copy_earlier_save]
+
+claim never uses shelf.save except [
+  shelf.mount,
+  shelf.take_hint,
+  shelf.load,
+  shelf.copy_earlier_save,
+]
+
 claim never uses Storage.set except [shelf.save, shelf.mark_place]
 
 view Page() {
@@ -42,6 +50,7 @@ view Page() {
       </tabs.Panel>
     </main>
     <LogbookDialog/>
+    <ConfirmDialog/>
     <Tooltips/>
   </div>
 }

@@ -1,6 +1,6 @@
 // Ways for the page tests to work the page and read it back.
 import json
-import test_tabs { BrowserTab, css, open_blank_tab }
+import test_tabs { BrowserTab, becomes_true, css, open_blank_tab }
 import ./rules/dial { Dial }
 import ./rules/logbook { Logbook }
 import ./rules/model { Model }
@@ -189,4 +189,27 @@ pub fn read_logbook(tab: BrowserTab) -> List<Text> {
 pub fn pick_dial(tab: BrowserTab, serial: Int) {
   tab.click("Logbook")
   tab.click(css("#dial-{serial}"))
+}
+
+// What the open logbook says of the last copy that was loaded.
+pub fn load_message(tab: BrowserTab) -> Text { tab.texts(css(".logbook [role=status]")).join("") }
+
+pub fn question(tab: BrowserTab) -> Text? { tab.texts(css("dialog.confirm h2")).first() }
+
+// Chooses a file in the open logbook, and waits for a message or a question.
+pub fn load_copy(tab: BrowserTab, contents: [u8]) {
+  tab.add_file("copy.json", "application/json", contents)
+  tab.type(css("input[type=file]"), "copy.json")
+  wait_for_answer(tab)
+}
+
+pub fn agree_to_replace(tab: BrowserTab) {
+  tab.click("Replace")
+  wait_for_answer(tab)
+}
+
+fn wait_for_answer(tab: BrowserTab) {
+  if not becomes_true(20s, () => load_message(tab) != "" or question(tab) is not none) {
+    panic("the logbook said nothing")
+  }
 }

@@ -4,6 +4,7 @@ import ./address
 import ./rules/bookmarks { Bookmarks }
 import ./rules/dial { Dial, DialId }
 import ./rules/logbook { Logbook }
+import ./rules/logbook_copy { LogbookCopy }
 import ./rules/model { Model }
 import ./rules/overlap { curve_of }
 import ./rules/plate { Plate }
@@ -67,6 +68,14 @@ pub fn mount(next: Plate) {
   save(book => book.mount(here, seen, next))
 }
 
+// It fails, and saves nothing, if it would replace a plate that hasn't been given up.
+pub fn load(spare: LogbookCopy, given_up: Map<DialId, Plate>) {
+  catch_up()
+  before = @entry
+  save(book => book.load(spare, given_up))
+  if @entry != before { workshop.clear_bench() }
+}
+
 pub fn take_down(radio: Model) {
   if radio == @model { return }
   @bookmarks.read_again()
@@ -99,7 +108,7 @@ fn hear_other_tab() {
   workshop.clear_bench()
 }
 
-fn save(change: pure fn(edit Logbook)) {
+fn save<E>(change: pure fn(edit Logbook) fails E) {
   @saved.change(change)
   @known_entry = @entry
   mark_place()

@@ -1,6 +1,11 @@
 // The foot of the logbook, which saves a copy of it and loads one.
 import icons { Icon }
-import ../rules/logbook_copy { write_copy }
+import uploads { FileButton }
+import widgets/dialog
+import ../rules/dial { DialId }
+import ../rules/logbook { AtStake }
+import ../rules/logbook_copy { LogbookCopy, write_copy }
+import ../rules/plate { Plate }
 import ../shelf
 
 fn save_copy() {
@@ -9,8 +14,67 @@ fn save_copy() {
   Files.download(Files.from_bytes("tuning-plate-logbook.json", "application/json", text))
 }
 
+fn read_copy(file: File) -> LogbookCopy? { LogbookCopy.read(try await Files.read_text(file)) }
+
+// Returns false if the player cancels. It asks again only if another tab has put a new plate at
+// stake while the question was showing.
+fn ask_and_load(spare: LogbookCopy) -> Bool {
+  var given_up = Map<DialId, Plate>()
+  loop {
+    shelf.load(spare, given_up) catch AtStake(at_stake) {
+      if not await dialog.confirm(
+        question_about(at_stake.plates.size),
+        accept: "Replace",
+        is_destructive: true,
+      ) {
+        return false
+      }
+
+      given_up = at_stake.plates
+      continue
+    }
+
+    return true
+  }
+}
+
+fn question_about(dials: Int) -> Text {
+  if dials == 1 { "Replace the plate on 1 dial?" } else { "Replace the plates on {dials} dials?" }
+}
+
 pub view Copies() {
+  var message = ""
+
+  // A screen reader only announces a change that it sees. The pause lets it see the line empty,
+  // once any question has gone, so that it even repeats a message.
+  fn say(words: Text) {
+    await sleep(100ms)
+    @message = words
+  }
+
+  action load_copy(file: File) {
+    restart if running
+
+    @message = ""
+    spare = await read_copy(file) else {
+      await say("That isn't a copy of a logbook.")
+      return
+    }
+
+    if await ask_and_load(spare) {
+      await say("Loaded {spare.entries.size.with_noun("dial", "dials")}")
+    }
+  }
+
   <div class="copies">
     <button on.click={save_copy()}><Icon name={icons.download}/>"Save a copy"</button>
+    <FileButton
+      accept=".json,application/json"
+      multiple={false}
+      on.files={for file in value { load_copy(file) }}
+    >
+      <Icon name={icons.upload}/>"Load a copy"
+    </FileButton>
+    <p role="status">{@message}</p>
   </div>
 }

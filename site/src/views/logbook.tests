@@ -81,7 +81,7 @@ test "no key changes the plate while the logbook is open, and closing it changes
   // Tab leaves the last button, and then nothing has the focus.
   match each("dial", "heading", "nothing") {
     "heading" => tab.click(css(".logbook h2"))
-    "nothing" => tab.press_in("Save a copy", "tab")
+    "nothing" => tab.press_in("Load a copy", "tab")
     else => {}
   }
 
