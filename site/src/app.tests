@@ -127,6 +127,8 @@ test "the help opens and closes, and keys that are pressed in it leave the plate
   tab.press("a")
   expect tab.has_text(css("dialog"), "Sweep the dial")
   expect tab.has_text(css("dialog"), "The logbook lists this radio’s 50 dials")
+  expect tab.has_text(css("dialog"), "Save a copy, in the logbook, downloads")
+  expect tab.has_text(css("dialog"), "Load a copy takes that work in")
   tab.click("Back to the bench")
   expect tab.count(css("dialog")) == 0 and tab.count(css(".snip")) == 0
   tab.press("a")

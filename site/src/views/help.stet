@@ -44,6 +44,13 @@ pub view Help() {
         "back on the mat. Hints are never given back."
       </p>
       <p>
+        <b>"Save a copy"</b>
+        ", in the logbook, downloads your work on all six radios as one file. "
+        <b>"Load a copy "</b>
+        "takes that work in, here or on another device. It asks before it replaces a plate of yours, "
+        "and each dial keeps the better of its two records."
+      </p>
+      <p>
         "Another dial goes to the next that you’ve never mended. To show a friend the dial that’s out, "
         "send them this page’s address."
       </p>
