@@ -27,6 +27,9 @@ claim never uses shelf.save except [
 
 claim never uses Storage.set except [shelf.save, shelf.mark_place]
 
+// No plate is given up for a copy's until the player has said yes.
+claim before shelf.load(_, given_up) { given_up.is_empty() or dialog.confirm returned true }
+
 view Page() {
   <div class="workshop dark" on.keydown={keys.hear(event)}>
     <header>

@@ -71,6 +71,10 @@ pub fn Entry.with_plate(self, dial: Dial, plate: Plate) -> Entry {
 // The work on a dial once a copy's is taken in. Hints aren't given back, and only a better record
 // replaces the old one.
 pub fn Entry.with_copy(self, copied: Entry) -> Entry {
+  claim identical(result.plate, copied.plate) and result.hints == max(@hints, copied.hints)
+  spec is_better = copied.record is some(theirs) and if @record is some(ours) { theirs.beats(ours) }
+  claim identical(result.record, if is_better { copied.record } else { @record })
+
   record = match (@record, copied.record) {
     (some(ours), some(theirs)) if theirs.beats(ours) => copied.record
     (some(_), _) => @record

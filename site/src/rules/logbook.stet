@@ -119,9 +119,27 @@ pub fn Logbook.take_hint(edit self, id: DialId, seen: Entry) {
 }
 
 // The snipped or remounted plates that loading a copy would put a different plate in place of.
-fn Logbook.plates_at_stake(self, spare: LogbookCopy) -> Map<DialId, Plate> {
+pub fn Logbook.plates_at_stake(self, spare: LogbookCopy) -> Map<DialId, Plate> {
+  claim every id: DialId {
+    identical(
+      result.get(id),
+      if is_at_stake(self, spare, id) { some(@entry(id).plate.restored(id.model)) } else { none },
+    )
+  }
+
   var plates = Map<DialId, Plate>()
   for id, copied in spare.entries {
+    invariant every done: DialId {
+      identical(
+        plates.get(done),
+        if is_at_stake(self, spare, done) and not _rest.has(done) {
+          some(@entry(done).plate.restored(done.model))
+        } else {
+          none
+        },
+      )
+    }
+
     plate = @entry(id).plate.restored(id.model)
     if plate != Plate(id.model) and plate != copied.plate.restored(id.model) { plates[id] = plate }
   }
@@ -129,15 +147,73 @@ fn Logbook.plates_at_stake(self, spare: LogbookCopy) -> Map<DialId, Plate> {
   plates
 }
 
-pub data AtStake { plates: Map<DialId, Plate> }
+spec fn is_at_stake(logbook: Logbook, spare: LogbookCopy, id: DialId) -> Bool {
+  plate = logbook.entry(id).plate.restored(id.model)
+  (not plate.snips.is_empty() or plate.hole != Plate(id.model).hole)
+    and spare.entries.get(id) is some(copied)
+    and copied.plate.restored(id.model) != plate
+}
+
+pub data NotGivenUp {}
 
 // `given_up` has the plates that the player has agreed to lose. If any other is at stake, even one
-// that another tab has cut since they agreed, this fails with all that they must be asked about.
+// that another tab has cut since they agreed, this fails.
 pub fn Logbook.load(edit self, spare: LogbookCopy, given_up: Map<DialId, Plate>) {
-  plates = @plates_at_stake(spare)
-  if plates.any((id, plate) => given_up.get(id) != plate) { fail AtStake { plates } }
-  for id, copied in spare.entries { @entries[id] = @entry(id).with_copy(copied) }
+  claim fails == any id: DialId {
+    is_at_stake(old self, spare, id)
+      and given_up.get(id) != (old self).entry(id).plate.restored(id.model)
+  }
+
+  claim if fails { identical(self, old self) }
+  claim if succeeds {
+    every id: DialId { identical(@entry(id), loaded_entry(old self, spare, id)) }
+  }
+
+  claim if succeeds {
+    every model: Model {
+      @earlier_ticks.has(model) == (old @earlier_ticks.has(model) or spare.earlier_ticks.has(model))
+    }
+  }
+
+  // Whatever the copy holds, no work on a plate is lost unasked, and a new record is true.
+  claim every id: DialId {
+    plate = (old self).entry(id).plate.restored(id.model)
+    @entry(id).plate.restored(id.model) == plate
+      or plate == Plate(id.model)
+      or given_up.get(id) == plate
+  }
+
+  claim every id: DialId {
+    identical(@entry(id).record, (old self).entry(id).record)
+      or (@entry(id).record is some(record)
+        and is_mended(
+          Dial(id.model, id.serial).stations,
+          curve_of(record.plate.restored(id.model)),
+        ))
+  }
+
+  if @plates_at_stake(spare).any((id, plate) => given_up.get(id) != plate) { fail NotGivenUp {} }
+  for id, copied in spare.entries {
+    invariant every other: DialId {
+      identical(
+        @entry(other),
+        if _rest.has(other) {
+          (old self).entry(other)
+        } else {
+          loaded_entry(old self, spare, other)
+        },
+      )
+    }
+
+    @entries[id] = @entry(id).with_copy(copied)
+  }
+
   for model in spare.earlier_ticks { @earlier_ticks.add(model) }
+}
+
+spec fn loaded_entry(before: Logbook, spare: LogbookCopy, id: DialId) -> Entry {
+  copied = spare.entries.get(id) else return before.entry(id)
+  before.entry(id).with_copy(copied)
 }
 
 pub fn Logbook.has_record(self, model: Model, serial: Serial) -> Bool {

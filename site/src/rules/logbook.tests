@@ -111,7 +111,7 @@ test "a load changes nothing if a plate has been put at stake since the player a
   given_up = here.plates_at_stake(copy_of(there))
   put_on_hole(edit here, each(2, 3), 2)
   before = copy here
-  expect here.load(copy_of(there), given_up) fails AtStake { .. }
+  expect here.load(copy_of(there), given_up) fails NotGivenUp {}
   expect here == before
 }
 

@@ -2,13 +2,13 @@
 import icons { Icon }
 import uploads { FileButton }
 import widgets/dialog
-import ../rules/dial { DialId }
-import ../rules/logbook { AtStake }
+import ../rules/logbook { NotGivenUp }
 import ../rules/logbook_copy { LogbookCopy, write_copy }
-import ../rules/plate { Plate }
 import ../shelf
 
 fn save_copy() {
+  claim never uses Storage.set
+
   shelf.catch_up()
   text = write_copy(shelf.logbook)
   Files.download(Files.from_bytes("tuning-plate-logbook.json", "application/json", text))
@@ -19,27 +19,18 @@ fn read_copy(file: File) -> LogbookCopy? { LogbookCopy.read(try await Files.read
 // Returns false if the player cancels. It asks again only if another tab has put a new plate at
 // stake while the question was showing.
 fn ask_and_load(spare: LogbookCopy) -> Bool {
-  var given_up = Map<DialId, Plate>()
   loop {
-    shelf.load(spare, given_up) catch AtStake(at_stake) {
-      if not await dialog.confirm(
-        question_about(at_stake.plates.size),
-        accept: "Replace",
-        is_destructive: true,
-      ) {
-        return false
-      }
-
-      given_up = at_stake.plates
-      continue
-    }
-
+    shelf.catch_up()
+    plates = shelf.logbook.plates_at_stake(spare)
+    if not plates.is_empty() and not await agrees_to_replace(plates.size) { return false }
+    shelf.load(spare, plates) catch NotGivenUp(_) { continue }
     return true
   }
 }
 
-fn question_about(dials: Int) -> Text {
-  if dials == 1 { "Replace the plate on 1 dial?" } else { "Replace the plates on {dials} dials?" }
+fn agrees_to_replace(dials: Int) -> Bool {
+  plates = if dials == 1 { "plate on 1 dial" } else { "plates on {dials} dials" }
+  await dialog.confirm("Replace the {plates}?", accept: "Replace", is_destructive: true)
 }
 
 pub view Copies() {

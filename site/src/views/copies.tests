@@ -3,7 +3,7 @@ import ../helpers {
   Hand, agree_to_replace, blank_on, is_mounted_on, load_copy, load_message, question,
   read_open_logbook, save_elsewhere, snip_count, stored_logbook,
 }
-import ../rules/dial { Dial }
+import ../rules/dial { Dial, DialId }
 import ../rules/logbook { Logbook }
 
 with test_tabs
@@ -170,4 +170,16 @@ test "a message comes again after an empty line, so that a screen reader repeats
   expect load_message(tab) == ""
   wait(1s)
   expect load_message(tab) == "That isn't a copy of a logbook."
+}
+
+test "a copy that can't be stored is loaded for the visit, and asks about unstored plates too" {
+  tab = open_tab("/?radio=linnet&dial=1")
+  tab.set_storage_full(true)
+  tab.click("Mount on hole 3")
+  tab.click("Logbook")
+  load_copy(tab, remounted_copy(2))
+  expect question(tab) == "Replace the plate on 1 dial?"
+  agree_to_replace(tab)
+  expect read_open_logbook(tab) == ["0 of 50 mended, 0 without hints", "1 begun", "2 begun"]
+  expect tab.has_text(css("body"), "Your changes couldn't be saved")
 }
