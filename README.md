@@ -47,9 +47,10 @@ browser, so leaving one throws nothing away. Hints are never given back.
 - **Save a copy**, in the logbook, downloads `tuning-plate-logbook.json`, with the plates, holes,
   hints, records and ticks of all six radios.
 - **Load a copy** takes such a file's work in. Each dial that's begun or mended there gets the
-  copy's plate and hole, and keeps the more hints and the better record of the two. Other dials are
-  left alone, and no tick is lost. It asks first if a different plate would replace one that you've
-  snipped or remounted. The same dial stays out, and Undo is cleared only if its work has changed.
+  copy's plate and hole. It keeps the higher count of hints and the better of the two records. Other
+  dials are left alone, and no tick is lost. It asks first if a different plate would replace one
+  that you've snipped or remounted. The same dial stays out, and Undo is cleared only if its work
+  has changed.
 - **Another dial** and **Next dial** go to the next dial that has no record, going round after 50,
   or to the next number if the other 49 all have one.
 - **The address** names the dial that's out, as in `?radio=curlew&dial=17`, so you can send it to a
@@ -135,8 +136,8 @@ back.** The handlers pass their work to a `Workbench`, and the proofs are about 
   changes the plate, and none if it doesn't. One Undo brings back the plate before it. A run of
   nudges to one handle is one step, wherever it ends, and Undo and Redo reverse each other.
 - Checked by the compiler: the shelf takes a changed plate only from the function that runs the
-  workbench, and otherwise saves work only for a hint, or to take in an earlier save. Canceling a
-  drag saves no plate.
+  workbench, and otherwise saves work only for a hint, to load a copy, or to take in an earlier
+  save. Canceling a drag saves no plate.
 - Only tested: that each key, button and pointer event reaches the workbench and makes the change
   that it should, that the shelf saves what comes back, and that a drag, a selection or Undo never
   outlives its plate, as when another tab changes it. So is that the knob and the needle follow
@@ -147,13 +148,33 @@ in any tab, loses it or makes it worse.
 - Proved: a kept change to the plate becomes the record exactly when it mends that dial and beats
   the old record, and it carries the hints that were taken so far. A dropped change earns none.
 - Proved: no change to the logbook takes a record away, replaces it with one that isn't better, or
-  gives a hint back.
+  gives a hint back. That includes loading a copy, and a record that comes from one mends its dial.
 - Proved: whether a dial is untouched, begun or mended, with its record's figures, and which dial
   comes next. Restoring a plate is one Undo step.
 - Only tested: that the shelf saves nothing but those changes, that a record comes back from storage
   as it was, that Restore best is given the record's plate, the total, and a radio's tick.
-- Not covered: a record isn't checked again as it's loaded, so one that's written into the storage
-  by hand is believed.
+- Not covered: a record isn't checked again as it's read from the storage, so one that's written
+  there by hand is believed.
+
+**A copy that's loaded into a new game gives every dial exactly the plate, hole, hints and record
+that it had, and every radio its tick.**
+- Proved: the text that's saved is accepted, and loading it unasked does just that, for any logbook
+  whose work is possible. That means plates that can be cut, records that mend their dials, and
+  hints that were there to take. A file with impossible work is refused.
+- Proved: a change of plate, a hint that the dial has, and a load all keep a dial's work possible.
+- Only tested: the download, reading the chosen file, that the shelf stores what results, that it
+  gives no more hints than a dial has, and that an earlier save's work is possible.
+- Not covered: if impossible work is written into the storage by hand, its copy is refused.
+
+**A load replaces no snipped or remounted plate unasked. Saving a copy changes nothing, and neither
+does a load that's refused or canceled.**
+- Proved: a load gives each begun or mended dial of the copy its plate, the higher count of hints
+  and the better record, and leaves every other dial as it was.
+- Proved: which plates are at stake, and that a load changes nothing unless each of those very
+  plates has been given up. The page gives none up until a question has had a yes.
+- Checked by the compiler: saving a copy never writes to the storage.
+- Only tested: that the yes was for those plates, the counts in the question and the message, that
+  a refused or canceled load leaves the storage and Undo alone, and when a load clears Undo.
 
 **Nothing that's done on one dial changes another's plate, hints or record,** and opening a dial
 changes none at all.
@@ -213,15 +234,16 @@ No claim covers what's drawn, the knob or the browser's storage. Page tests read
 
 ## The code
 
-- site/src/rules has the geometry, the tuning, the dials, the workbench and the logbook, with their
-  claims. It has no state.
+- site/src/rules has the geometry, the tuning, the dials, the workbench, the logbook and its copy,
+  with their claims. It has no state.
 - site/src/shelf.stet has the saved work and the dial that's out, which address.stet names.
   workshop.stet joins the workbench to it, and receiver.stet has the knob. The claims about every
   handler are in app.stet.
 - site/src/views draws them.
 
-It uses Stet's look, icons, tabs, dialog, tooltips, shortcuts and extra/undo. It leaves out toasts,
-since a refusal has to come and go during a drag, and extra/zoomable and extra/gestures, since a drag
-on the mat is a snip and not a pan. The stations are a few buttons in the dial's order, so they
-aren't an extra/data_table. Nor is the logbook, which is a grid of buttons with nothing to sort or
-filter. Its arrow keys go both across and down, where widgets/list_keys has one axis.
+It uses Stet's look, icons, tabs, dialog, tooltips, shortcuts, extra/undo and the file button from
+uploads. It leaves out toasts, since a refusal has to come and go during a drag, and the logbook
+itself has to say what was loaded. It leaves out extra/zoomable and extra/gestures, since a drag on
+the mat is a snip and not a pan. The stations are a few buttons in the dial's order, so they aren't
+an extra/data_table. Nor is the logbook, which is a grid of buttons with nothing to sort or filter.
+Its arrow keys go both across and down, where widgets/list_keys has one axis.
