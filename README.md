@@ -58,6 +58,17 @@ browser, so leaving one throws nothing away. Hints are never given back.
 
 ## The rules that it keeps
 
+The proofs are about the rules' code, chiefly the *workbench*, which turns presses and keys into
+changes to the plate, and the *logbook*, which holds every dial's work. Two gaps apply throughout.
+- **The page around the rules is only tested:** that each key, button and pointer event reaches the
+  right rule and makes the change that it should, what's drawn, the knob, and that the page stores
+  just what the rules give it and reads that back.
+- **The browser's storage can lose work, even a record.** If two tabs save within a few
+  milliseconds, even on different dials, one save may be lost. A saved logbook that can't be read
+  gives a new game, with no notice. If the storage is full, the page says so once, and new work is
+  held only in that tab until there's room. If another tab saves first, this one saves nothing more
+  until it's reloaded, which loses that work (REVIEWS.md, bug 1).
+
 **Tuning depends only on the area that the two outlines really share.** The plate is clipped against
 the fixed plate at each whole degree, and the code that tunes is given only those areas.
 - Proved: the frequency is 1600 kHz / √(1 + overlap / stray), rounded down, where the stray is the
@@ -66,8 +77,8 @@ the fixed plate at each whole degree, and the code that tunes is given only thos
   up thin rows, on generated plates. They're computed in floating point, and rounded to 0.01 mm².
 
 **The broadcast that's heard is the clearest one.**
-- Proved: no station is clearer than the one that's picked, its clarity is its own, and there's only
-  static exactly when no station gets through. Clarity never falls as the overlap nears a station's.
+- Proved: no station is clearer than the one that's picked, its clarity is its own, and a station is
+  picked whenever any gets through. Clarity never falls as the overlap nears a station's.
 - Proved: a station gets through at the degree where it comes in, as long as the overlap starts at
   nothing and no degree adds over 195 mm². That plates keep to those two conditions is only tested.
 - Only tested: that it's also the clearest there, on all 300 dials, with the blank and the maker's
@@ -79,7 +90,7 @@ the fixed plate at each whole degree, and the code that tunes is given only thos
   at its own mark, and a card's degrees early or late are the real difference.
 - Checked each time a dial is made: the printed marks are at least 20° apart, and the maker's
   overlap climbs by at least 8 mm² from the degree before each to the degree after. It's proved that
-  no dial gets past those checks, by claims that have their own copies of the figures.
+  a dial which fails either check is never used.
 
 **Every dial is generated from a plate that can be cut from the supplied blank.** A plate is kept as
 a blank, a hole and a list of snips, for the maker as for the player.
@@ -87,7 +98,7 @@ a blank, a hole and a list of snips, for the maker as for the player.
   the test for clearing the spindle. That test's geometry, and the outline that the snips leave, are
   only tested.
 - Checked each time a dial is made: the maker's plate mends it, and the uncut blank brings every
-  station in early and by 60°. It's proved that no dial gets past that check, 60° included.
+  station in early, within 60°. It's proved that a dial which fails that check is never used.
 - Only tested: that the search finds a dial at all. A test makes all 300 and cuts each maker's plate
   again, and a page test mends each radio's first dial with the pointer.
 
@@ -100,87 +111,86 @@ number, so the dials, blanks, holes and fixed plates mustn't change.
 missed one for its dial, its next change is dropped, and it shows the newer work.
 - Proved: a change is kept if the dial's saved plate, hints and record are what the change began
   from, and otherwise the whole logbook stays as it was.
-- Checked by the compiler: only the shelf's save, and noting where you left off, write to the
-  storage.
-- Only tested: that the shelf says truly what a change began from.
-- Not covered: the browser has no lock, so of two saves within a few milliseconds, one may be lost.
+- Checked by the compiler: the page writes to the storage only to save the logbook, and to note
+  where you left off.
+- Only tested: that the page says truly what a change began from.
 
 **One press on a hole cuts or remounts, or does neither, but never both.** A snip that begins there
 leaves every other snip as it was, and one Undo takes it back.
-- Proved: both of those, for a press that's let go and then gets the browser's click. It doesn't
-  remount if the pointer has ever been 12 mm from where it went down, or after Escape.
+- Proved: both of those, for a press that picks up no snip's end or number. It doesn't remount if
+  the pointer has ever been 12 mm from where it went down, or after Escape.
 - Proved: a line of 12 mm or more that's drawn from a hole or the bare mat offers a new snip, or
-  else a reason why not. The click after a press that stayed within 12 mm and changed nothing mounts
-  the plate, unless the hole has been snipped off.
-- Only tested: which hole or handle a press lands on, that the snip begins at the very point that
-  was pressed and is the one that the bare mat would give, and that the browser's click comes
-  straight after its own press and reaches the workbench. So is that a press that's canceled in
-  another way, as by another tab's save, doesn't remount.
+  else a reason why not. With Shift held, the line is only an eighth as long as the drag.
+- Proved: a click on a hole mounts the plate, if the press stayed within 12 mm and changed nothing,
+  and the hole hasn't been snipped off.
+- Only tested: what a press lands on, that a good snip isn't refused, and that it begins at the very
+  point that was pressed, as it would from the bare mat.
+- Only tested: that the browser's click comes straight after its own press, and that a press that's
+  canceled in another way, as by another tab's save, doesn't remount.
+- Not covered: a tap on a snip's end or number beside a hole can also remount the plate (REVIEWS.md,
+  bug 2).
 
 **Tracing a hint never moves or removes another snip, and one Undo takes it back.**
 - Proved: while a drag traces a hint, the plate that it offers has every earlier snip unchanged, and
   exactly one more unless that's refused.
 - Proved: any other drag at most adds one snip if it began on the mat or a hole, and moves only its
-  own snip if it began on a handle.
+  own snip if it began on an end or a number.
 - Proved: the T key at most adds one snip, and leaves the others and the hole as they were.
-- Only tested: measuring a drag against a hint, finding the handle under the pointer, noticing
-  Shift, and that the new snip is allowed and lies on the hint's line.
+- Only tested: measuring a drag against a hint, finding the end or number under the pointer,
+  noticing Shift, and that the new snip is allowed and lies on the hint's line.
 
 **Letting go keeps the plate that was shown, Escape changes nothing, and one Undo takes one change
-back.** The handlers pass their work to a `Workbench`, and the proofs are about that.
-- Proved: when the pointer that began a drag lets go, the plate becomes the one that was offered for
-  drawing. A second finger can't take over, move, finish or cancel a drag, even by tapping a hole.
+back.**
+- Proved: when the pointer that began a drag lets go, the plate becomes the one that the drag
+  offered. A second finger on the mat can't take over, move, finish or cancel a drag, even by
+  tapping a hole.
 - Proved: Escape ends a drag, and leaves the plate, Undo and Redo as they were, even if the pointer
   then moves and lets go.
 - Proved: a drag, an added or removed snip, a remount or a fresh blank is exactly one step if it
   changes the plate, and none if it doesn't. One Undo brings back the plate before it. A run of
-  nudges to one handle is one step, wherever it ends, and Undo and Redo reverse each other.
-- Checked by the compiler: the shelf takes a changed plate only from the function that runs the
-  workbench, and otherwise saves work only for a hint, to load a copy, or to take in an earlier
-  save. Canceling a drag saves no plate.
-- Only tested: that each key, button and pointer event reaches the workbench and makes the change
-  that it should, that the shelf saves what comes back, and that a drag, a selection or Undo never
-  outlives its plate, as when another tab changes it. So is that the knob and the needle follow
-  only the pointer that took hold.
+  nudges to one end or number is one step, wherever it ends, and Undo and Redo reverse each other.
+- Checked by the compiler: the page saves work only for a change at the workbench, for a hint, to
+  load a copy, or to take in an earlier save. Canceling a drag saves no plate.
+- Only tested: that a drag, the selection and Undo are dropped when you change dial or another tab
+  changes the plate, and that the knob and the needle follow only the pointer that took hold.
 
 **A record is true and lasts.** Its plate mends that very dial, and nothing that's done on the page,
-in any tab, loses it or makes it worse.
+in any tab, loses it or makes it worse, apart from the storage's gaps above.
 - Proved: a kept change to the plate becomes the record exactly when it mends that dial and beats
   the old record, and it carries the hints that were taken so far. A dropped change earns none.
 - Proved: no change to the logbook takes a record away, replaces it with one that isn't better, or
   gives a hint back. That includes loading a copy, and a record that comes from one mends its dial.
 - Proved: whether a dial is untouched, begun or mended, with its record's figures, and which dial
   comes next. Restoring a plate is one Undo step.
-- Only tested: that the shelf saves nothing but those changes, that a record comes back from storage
-  as it was, that Restore best is given the record's plate, the total, and a radio's tick.
-- Not covered: a record isn't checked again as it's read from the storage, so one that's written
-  there by hand is believed.
+- Only tested: that Restore best is given the record's plate, the logbook's total, and a radio's
+  tick.
+- Not covered: a false record that's written into the storage by hand is believed. A copy of that
+  logbook saves, but is refused on loading.
 
 **A copy that's loaded into a new game gives every dial exactly the plate, hole, hints and record
 that it had, and every radio its tick.**
-- Proved: the text that's saved is accepted, and loading it unasked does just that, for any logbook
-  whose work is possible. That means plates that can be cut, records that mend their dials, and
-  hints that were there to take. A file with impossible work is refused.
+- Proved: the saved text is accepted and does that, with no question asked, for any logbook whose
+  work is possible. That means plates that can be cut, records that mend their dials, and hints
+  that were there to take. A file with impossible work is refused.
 - Proved: a change of plate, a hint that the dial has, and a load all keep a dial's work possible.
-- Only tested: the download, reading the chosen file, that the shelf stores what results, that it
-  gives no more hints than a dial has, and that an earlier save's work is possible.
-- Not covered: if impossible work is written into the storage by hand, its copy is refused.
+- Only tested: that the copy has other tabs' newest work, the download, reading the chosen file,
+  that Hint gives no more hints than a dial has, and that an earlier save's work is possible.
 
 **A load replaces no snipped or remounted plate unasked. Saving a copy changes nothing, and neither
 does a load that's refused or canceled.**
 - Proved: a load gives each begun or mended dial of the copy its plate, the higher count of hints
   and the better record, and leaves every other dial as it was.
-- Proved: which plates are at stake, and that a load changes nothing unless each of those very
-  plates has been given up. The page gives none up until a question has had a yes.
+- Proved: a load finds every snipped or remounted plate that it would replace, and changes nothing
+  unless each has been given up. The page gives none up until a question has had a yes.
 - Checked by the compiler: saving a copy never writes to the storage.
 - Only tested: that the yes was for those plates, the counts in the question and the message, that
   a refused or canceled load leaves the storage and Undo alone, and when a load clears Undo.
 
 **Nothing that's done on one dial changes another's plate, hints or record,** and opening a dial
 changes none at all.
-- Proved: a change to one dial's plate or hints leaves every other dial's entry as it was.
-- Checked by the compiler: opening a dial never calls the shelf's save.
-- Only tested: that the shelf names the dial that's out, that noting where you left off changes no
+- Proved: a change to one dial's plate or hints leaves every other dial's work as it was.
+- Checked by the compiler: opening a dial never saves the logbook.
+- Only tested: that a change goes to the dial that's out, that noting where you left off changes no
   work, reading and writing the address, and that a tab keeps its dial and its Undo while another
   works on a different dial.
 
@@ -195,8 +205,6 @@ tick, which counts for nothing in the logbook.
 - Only tested: on all 300 dials, in every order and both directions. Page tests trace each radio's
   first dial, and every hint that ends near a hole, by mouse and by touch. They also mend each
   first dial by keys alone.
-
-No claim covers what's drawn, the knob or the browser's storage. Page tests read those back.
 
 ## Where the brief was silent
 
