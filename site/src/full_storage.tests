@@ -1,10 +1,11 @@
 // Work that's done while the browser's storage is full.
+import random
 import test_tabs { BrowserTab, css, open_tab }
 import ./helpers {
-  cut, dial_name, load_copy, load_message, pick_dial, read_logbook, read_open_logbook, snip_count,
-  tags,
+  Cut, cut, dial_name, load_copy, load_message, pick_dial, read_logbook, read_open_logbook,
+  snip_count, stored_logbook, tags,
 }
-import ./rules/dial { Dial }
+import ./rules/dial { Dial, DialId, Serial }
 import ./rules/logbook { Logbook }
 import ./rules/logbook_copy { LogbookCopy, write_copy }
 
@@ -94,4 +95,101 @@ test "where you left off is saved again once there's room, even if another tab s
   expect dial_name(first) == "The Starling of 1931, dial 1"
   first.click("Wren")
   expect dial_name(first) == "The Wren of 1924, dial 7"
+}
+
+// A plain model of the work on one of the Wren's dials. `best` has a record's hints and snips.
+data Work { cuts: List<Cut> = [], hints: Int = 0, best: (Int, Int)? = none }
+
+fn better(first: (Int, Int)?, second: (Int, Int)?) -> (Int, Int)? {
+  [first, second].filter_map(it => it).min()
+}
+
+data Player { tab: BrowserTab, serial: Serial = 1, held: Map<Int, Work> = Map() }
+
+data Game { players: List<Player>, saved: Map<Int, Work> = Map(), is_full: Bool = false }
+
+fn Game.seen_by(self, turn: Int, serial: Int) -> Work {
+  @players[turn].held.get(serial) else @saved.get(serial) else Work {}
+}
+
+// Returns whether the change earned a record.
+fn Game.change(edit self, turn: Int, take work: Work) -> Bool {
+  (serial, best) = (@players[turn].serial, work.best)
+  if serial == 1 and work.cuts.has(:a) and work.cuts.has(:b) {
+    work.best = better(best, (work.hints, work.cuts.size))
+  }
+
+  @players[turn].held[serial] = work
+  if not @is_full { @save_held_work(turn) }
+  work.best != best
+}
+
+fn Game.save_held_work(edit self, turn: Int) {
+  for serial, work in replace(edit @players[turn].held, Map()) {
+    if work == (@saved.get(serial) else Work {}) { continue }
+    @saved[serial] = work
+    if edit @players[1 - turn].held.get(serial) is some(other) {
+      other = Work {
+        ..work,
+        hints: max(work.hints, other.hints),
+        best: better(work.best, other.best),
+      }
+    }
+  }
+}
+
+fn Game.check(self) {
+  for turn, player in @players {
+    work = @seen_by(turn, player.serial)
+    expect snip_count(player.tab) == work.cuts.size and hints(player.tab) == work.hints
+    expect player.tab.texts(css("[role=tab]"))[0]
+      == if @seen_by(turn, 1).best is none { "Wren" } else { "Wren (mended)" }
+  }
+
+  stored = stored_logbook(@players[0].tab)
+  for serial in 1..=2 {
+    (entry, work) = (stored.entry(DialId { model: :wren, serial }), @saved.get(serial) else Work {})
+    expect entry.plate.snips.size == work.cuts.size and entry.hints == work.hints
+    expect entry.record.map(best => (Int(best.hints), best.plate.snips.size)) == work.best
+  }
+}
+
+// Makes a change that the dial allows, and returns what it leaves.
+fn work_on(tab: BrowserTab, work: Work, edit rng: random.Rng) -> Work {
+  is_mended = tab.count(css(".note.mended")) == 1
+  if work.hints < 2 and not is_mended and rng.chance(0.2) {
+    tab.press_in("Hint", "enter")
+    return Work { ..work, hints: work.hints + 1 }
+  }
+
+  if work.cuts.size == 3 or (work.cuts.size > 0 and rng.chance(0.15)) {
+    tab.press_in("Fresh blank", "enter")
+    return Work { ..work, cuts: [] }
+  }
+
+  next = rng.choice(Cut.all.filter(it => not work.cuts.has(it))) else panic("there are three")
+  cut(tab, [next])
+  Work { ..work, cuts: work.cuts + [next] }
+}
+
+test "however the storage fills and empties, two tabs lose no work, and no record unannounced" {
+  set_time_limit(240s)
+  var game = Game { players: [Player { tab: open_tab("/") }, Player { tab: open_tab("/") }] }
+  var rng = random.new(each(1..=6))
+  for _ in 0..30 {
+    if rng.chance(0.3) { game.is_full = not game.is_full }
+    turn = rng.below(2)
+    tab = game.players[turn].tab
+    tab.set_storage_full(game.is_full)
+    if rng.chance(0.2) {
+      game.players[turn].serial = 3 - game.players[turn].serial
+      pick_dial(tab, game.players[turn].serial)
+    }
+
+    work = work_on(tab, game.seen_by(turn, game.players[turn].serial), edit rng)
+    is_record = game.change(turn, work)
+    game.check()
+    if is_record or not game.is_full { expect shows_notice(tab) == game.is_full }
+    if game.is_full and shows_notice(tab) and rng.chance(0.7) { tab.click("Dismiss") }
+  }
 }
