@@ -53,6 +53,11 @@ browser, so leaving one throws nothing away. Hints are never given back.
   has changed.
 - **Another dial** and **Next dial** go to the next dial that has no record, going round after 50,
   or to the next number if the other 49 all have one.
+- **If the storage is full,** a notice says so, and the tab holds your work. Once there's room, its
+  next change saves all of that, and keeps what other tabs saved meanwhile. Until then, its logbook
+  and Save a copy have both. Where both changed one dial, the saved plate stays, with the better
+  record and the higher count of hints. A dismissed notice returns whenever a new record or a load
+  can't be saved.
 - **The address** names the dial that's out, as in `?radio=curlew&dial=17`, so you can send it to a
   friend. Each tab has its own. An address that names no dial opens where you left off.
 
@@ -65,9 +70,8 @@ changes to the plate, and the *logbook*, which holds every dial's work. Two gaps
   just what the rules give it and reads that back.
 - **The browser's storage can lose work, even a record.** If two tabs save within a few
   milliseconds, even on different dials, one save may be lost. A saved logbook that can't be read
-  gives a new game, with no notice. If the storage is full, the page says so once, and new work is
-  held only in that tab until there's room. If another tab saves first, this one saves nothing more
-  until it's reloaded, which loses that work (REVIEWS.md, bug 1).
+  gives a new game, with no notice. Work that a tab is holding for want of room is lost if that tab
+  is closed or reloaded.
 
 **Tuning depends only on the area that the two outlines really share.** The plate is clipped against
 the fixed plate at each whole degree, and the code that tunes is given only those areas.
@@ -111,9 +115,17 @@ number, so the dials, blanks, holes and fixed plates mustn't change.
 missed one for its dial, its next change is dropped, and it shows the newer work.
 - Proved: a change is kept if the dial's saved plate, hints and record are what the change began
   from, and otherwise the whole logbook stays as it was.
+- Proved: adding a tab's held work to the saved logbook replaces no plate on a dial whose saved work
+  has changed since that tab last looked. Each other dial that it holds gets the tab's plate.
 - Checked by the compiler: the page writes to the storage only to save the logbook, and to note
   where you left off.
-- Only tested: that the page says truly what a change began from.
+- Only tested: that the page says truly what a change began from, and what it last saw saved.
+
+**No record is lost to a full storage without a notice.**
+- Proved: when held work is added to the saved logbook, each dial gets the better of the two records
+  and the higher count of hints, and no tick is lost.
+- Only tested: the notice, and that the page holds, adds and saves the work when it should. Two tabs
+  are compared with a plain model, while the storage fills and empties at random.
 
 **One press on a hole cuts or remounts, or does neither, but never both.** A snip that begins there
 leaves every other snip as it was, and one Undo takes it back.
@@ -172,7 +184,8 @@ that it had, and every radio its tick.**
 - Proved: the saved text is accepted and does that, with no question asked, for any logbook whose
   work is possible. That means plates that can be cut, records that mend their dials, and hints
   that were there to take. A file with impossible work is refused.
-- Proved: a change of plate, a hint that the dial has, and a load all keep a dial's work possible.
+- Proved: a change of plate, a hint that the dial has, a load and adding held work all keep a dial's
+  work possible.
 - Only tested: that the copy has other tabs' newest work, the download, reading the chosen file,
   that Hint gives no more hints than a dial has, and that an earlier save's work is possible.
 
@@ -230,7 +243,10 @@ tick, which counts for nothing in the logbook.
 - Restore best is beside the dial's name, and isn't shown unless it's offered.
 - An earlier save is copied once, and left where it was. Work that's done after that, in a tab which
   still runs the earlier page, isn't taken in, and can't harm the logbook.
-- If a copy's record is only as good as the one that's here, the one that's here stays.
+- If a copy's record is only as good as the one that's here, the one that's here stays. So does a
+  saved record, against one that a tab was holding.
+- Opening a dial isn't a change, so it doesn't save held work. Taking a hint is one, so another
+  tab's hint is enough for that dial's saved plate to replace a held one.
 - A file is refused whole if it holds work that the game couldn't have saved: a plate that can't be
   cut, a record that doesn't mend its dial, more hints than a dial has, or a record with more hints
   than were taken.
@@ -249,9 +265,10 @@ tick, which counts for nothing in the logbook.
   handler are in app.stet.
 - site/src/views draws them.
 
-It uses Stet's look, icons, tabs, dialog, tooltips, shortcuts, extra/undo and the file button from
-uploads. It leaves out toasts, since a refusal has to come and go during a drag, and the logbook
-itself has to say what was loaded. It leaves out extra/zoomable and extra/gestures, since a drag on
-the mat is a snip and not a pan. The stations are a few buttons in the dial's order, so they aren't
-an extra/data_table. Nor is the logbook, which is a grid of buttons with nothing to sort or filter.
-Its arrow keys go both across and down, where widgets/list_keys has one axis.
+It uses Stet's look, icons, tabs, dialog, tooltips, shortcuts, toasts, extra/undo and the file
+button from uploads. Only a failed save gets a toast, since a refusal has to come and go during a
+drag, and the logbook itself has to say what was loaded. It leaves out extra/zoomable and
+extra/gestures, since a drag on the mat is a snip and not a pan. The stations are a few buttons in
+the dial's order, so they aren't an extra/data_table. Nor is the logbook, which is a grid of buttons
+with nothing to sort or filter. Its arrow keys go both across and down, where widgets/list_keys has
+one axis.

@@ -59,6 +59,10 @@ h1 { margin: 0; font-size: 1.7rem; font-style: italic; font-weight: 600; color: 
 
 .job > section { display: grid; grid-template-columns: minmax(0, 1fr); gap: 12px; }
 
+/* The only toast is the notice of a failed save, which has its own Dismiss. */
+.toasts { --toasts-inset: auto 1rem 1rem; width: fit-content; margin-inline: auto; color: var(--cream); }
+.toast kbd, .toast-dismiss { display: none; }
+
 /* In one column, the graph comes straight after the mat, so that both are in sight during a drag. */
 @media (max-width: 960px) {
   .workshop { max-width: 720px; padding: 8px 12px 20px; }

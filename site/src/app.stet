@@ -1,6 +1,7 @@
 // A game in which the player trims a radio's moving plate until every station is on its mark.
 import widgets/dialog { ConfirmDialog }
 import widgets/tabs
+import widgets/toasts { ToastList }
 import widgets/tooltips { Tooltips }
 import ./keys
 import ./shelf
@@ -54,6 +55,7 @@ view Page() {
     </main>
     <LogbookDialog/>
     <ConfirmDialog/>
+    <ToastList class="dark" role={if shelf.show_notice.running { "alert" } else { "region" }}/>
     <Tooltips/>
   </div>
 }

@@ -1,9 +1,9 @@
 // Work that's done while the browser's storage is full.
 import random
-import test_tabs { BrowserTab, css, open_tab }
+import test_tabs { BrowserTab, css, open_tab, role }
 import ./helpers {
   Cut, cut, dial_name, load_copy, load_message, pick_dial, read_logbook, read_open_logbook,
-  snip_count, stored_logbook, tags,
+  save_elsewhere, snip_count, stored_logbook, tags,
 }
 import ./rules/dial { Dial, DialId, Serial }
 import ./rules/logbook { Logbook }
@@ -80,6 +80,40 @@ test "a dismissed notice returns for each load that can't be saved, and can be d
     tab.click("Dismiss")
     expect not shows_notice(tab) and tab.is_visible("Save a copy")
   }
+}
+
+test "a dismissed notice stays away for other changes, until a save has worked" {
+  tab = holding_a_snip()
+  cut(tab, [:c])
+  tab.click("Hint")
+  expect not shows_notice(tab)
+  tab.set_storage_full(false)
+  tab.click("Undo")
+  tab.set_storage_full(true)
+  tab.click("Redo")
+  expect tab.texts(role(:alert)) == ["Your changes couldn't be saved on this device. Dismiss"]
+}
+
+test "a tab that holds work saves over none that it missed, and keeps its Undo on another dial" {
+  (tab, other) = (holding_a_snip(), Dial(:wren, each(1, 2)))
+  tab.set_storage_full(false)
+  save_elsewhere(tab, other, other.maker, is_heard: false)
+  cut(tab, [:c])
+  expect stored_logbook(tab).entry(other.id).plate.restored(:wren) == other.maker
+  expect snip_count(tab) == 2 and tab.is_enabled("Undo") == (other.id.serial == 2)
+}
+
+test "held work is saved even if the logbook has been erased or spoiled, whose text is kept" {
+  tab = open_tab("/")
+  tab.press("a")
+  tab.set_storage_full(true)
+  tab.press("a")
+  tab.set_storage_full(false)
+  text: Text? = each(none, some("spoiled"))
+  tab.store(:local, "logbook", text)
+  tab.press("a")
+  tab.reload()
+  expect snip_count(tab) == 3 and tab.stored(:local, "logbook.unread") == text
 }
 
 test "where you left off is saved again once there's room, even if another tab saved first" {

@@ -1,5 +1,7 @@
 // Which dial is out, and the saved work on each.
+import json { Json }
 import storage
+import widgets/toasts
 import ./address
 import ./rules/bookmarks { Bookmarks }
 import ./rules/dial { Dial, DialId }
@@ -12,21 +14,37 @@ import ./rules/progress { Progress }
 import ./rules/station
 import ./workshop
 
+const logbook_key = "logbook"
+const bookmarks_key = "bookmarks"
+
 // The logbook has its own key, so that a tab which still runs the earlier page can't save over it.
 live earlier = storage.slot("progress", Progress {}, on.outside_change: hear_other_tab())
 
-live saved =
-  storage.slot("logbook", Logbook.from_earlier(@earlier.value), on.outside_change: hear_other_tab())
+live saved = storage.slot(
+  logbook_key,
+  Logbook.from_earlier(@earlier.value),
+  shows_notice: false,
+  on.outside_change: hear_other_tab(),
+)
+
+// This tab's logbook while it can't be saved, and the saved one as the tab last saw it.
+data Held { logbook: Logbook, seen: Logbook }
+
+var held: Held? = none
+live other_tabs = storage.watch(logbook_key, on.outside_change: catch_up())
 
 // Only the loss of work is worth a notice.
 live bookmarks =
-  storage.slot("bookmarks", Bookmarks.from_earlier(@earlier.value), shows_notice: false)
+  storage.slot(bookmarks_key, Bookmarks.from_earlier(@earlier.value), shows_notice: false)
 
 // Each tab has its own dial out, and remembers where it left each radio.
 pub var id = address.linked_dial() else @bookmarks.value.left_off()
 var left_at = Map<Model, DialId>()
 
-pub live logbook = @saved.value
+// The bookmarks that are waiting for room in the storage.
+var unsaved_places = Map<Model, DialId>()
+
+pub live logbook = @held?.logbook else @saved.value
 live entry = @logbook.entry(@id)
 
 // The entry as this tab last saved it or heard of it, which tells whether another tab changed it.
@@ -74,12 +92,12 @@ pub fn load(spare: LogbookCopy, given_up: Map<DialId, Plate>) {
   before = @entry
   save(book => book.load(spare, given_up))
   if @entry != before { workshop.clear_bench() }
+  if @held is not none { show_notice() }
 }
 
 pub fn take_down(radio: Model) {
   if radio == @model { return }
-  @bookmarks.read_again()
-  open(@left_at.get(radio) else @bookmarks.value.dial_of(radio))
+  open(@left_at.get(radio) else newest_bookmarks().dial_of(radio))
 }
 
 pub fn change_dial() {
@@ -99,7 +117,19 @@ pub fn open(next: DialId) {
 }
 
 // A tab that has been frozen may have missed other tabs' saves.
-pub fn catch_up() { @saved.read_again() }
+pub fn catch_up() {
+  @saved.read_again()
+  if @held is some(work) and stored<Logbook>(logbook_key) is some(newest) {
+    var both = copy newest
+    both.add_held_work(work.logbook, work.seen)
+    @held = Held { logbook: both, seen: newest }
+    hear_other_tab()
+  }
+}
+
+// Once a slot has failed to save, it ignores what other tabs store, and only its `set` can save
+// after them. So the newest value has to be read from behind it.
+fn stored<T: Json + Owned>(key: Str) -> T? { json.try_decode<T>(try Storage.get(:local, key)) }
 
 // Undo would erase what the other tab has done.
 fn hear_other_tab() {
@@ -109,12 +139,38 @@ fn hear_other_tab() {
 }
 
 fn save<E>(change: pure fn(edit Logbook) fails E) {
-  @saved.change(change)
+  catch_up()
+  before = copy @logbook
+  var after = copy before
+  change(edit after)
+  @saved.set(after)
+  if @saved.has_failed {
+    has_new_record = after.entries.any((id, entry) => entry.record != before.entry(id).record)
+    if @held is none or has_new_record { show_notice() }
+    @held = Held { logbook: after, seen: @held?.seen else before }
+  } else {
+    show_notice.stop()
+    @held = none
+  }
+
   @known_entry = @entry
   mark_place()
 }
 
+// A slot's own notice never comes back once it's been dismissed.
+pub action show_notice() {
+  skip if running
+
+  words = "Your changes couldn't be saved on this device."
+  _ = await toasts.show_with_button(words, "Dismiss", duration: 0s)
+}
+
+fn newest_bookmarks() -> Bookmarks { stored<Bookmarks>(bookmarks_key) else @bookmarks.value }
+
 fn mark_place() {
-  here = @id
-  @bookmarks.change(it => it.mark(here))
+  var marks = newest_bookmarks()
+  for _, place in @unsaved_places { marks.mark(place) }
+  marks.mark(@id)
+  @bookmarks.set(marks)
+  if @bookmarks.has_failed { @unsaved_places[@model] = @id } else { @unsaved_places.clear() }
 }

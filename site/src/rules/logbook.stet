@@ -216,6 +216,52 @@ spec fn loaded_entry(before: Logbook, spare: LogbookCopy, id: DialId) -> Entry {
   before.entry(id).with_copy(copied)
 }
 
+// Adds the work that a tab couldn't save to the newest saved logbook. `held` is that tab's logbook,
+// and `seen` is what was saved when it last looked.
+pub fn Logbook.add_held_work(edit self, held: Logbook, seen: Logbook) {
+  claim every id: DialId {
+    identical(@entry(id), merged_entry(old self, held, seen, id))
+  }
+
+  claim every model: Model {
+    @earlier_ticks.has(model) == (old @earlier_ticks.has(model) or held.earlier_ticks.has(model))
+  }
+
+  // No plate that the tab hasn't seen is replaced.
+  claim every id, saved in old @entries {
+    saved == seen.entry(id) or identical(@entry(id).plate, saved.plate)
+  }
+
+  // The tab's hints stay taken, and each of its records stays, unless one as good was saved.
+  claim every id, work in held.entries {
+    @entry(id).hints >= work.hints
+      and if work.record is some(best) { @entry(id).record is some(kept) and not best.beats(kept) }
+  }
+
+  for id, work in held.entries {
+    invariant every other: DialId {
+      if _rest.has(other) {
+        identical(@entries.get(other), old @entries.get(other))
+      } else {
+        identical(@entry(other), merged_entry(old self, held, seen, other))
+      }
+    }
+
+    var entry = @entry(id).with_copy(work)
+    if @entries.get(id) is some(saved) and saved != seen.entry(id) { entry.plate = saved.plate }
+    @entries[id] = entry
+  }
+
+  for model in held.earlier_ticks { @earlier_ticks.add(model) }
+}
+
+spec fn merged_entry(saved: Logbook, held: Logbook, seen: Logbook, id: DialId) -> Entry {
+  before = saved.entry(id)
+  work = held.entries.get(id) else return before
+  is_unseen = saved.entries.has(id) and before != seen.entry(id)
+  Entry { ..before.with_copy(work), plate: if is_unseen { before.plate } else { work.plate } }
+}
+
 pub fn Logbook.has_record(self, model: Model, serial: Serial) -> Bool {
   claim result == (@entry(DialId { model, serial }).record is not none)
 

@@ -125,3 +125,27 @@ test "a load adds the copy's ticks to those that are here" {
   here.load(copy_of(there), Map())
   expect Model.all.filter(model => here.has_tick(model)) == [:wren, :linnet, :curlew, :albatross]
 }
+
+test "held work goes in where nothing new was saved, and elsewhere only its hints and records do" {
+  var seen = Logbook()
+  for serial in 1..=3 { put_on_hole(edit seen, serial, 3) }
+  var held = copy seen, saved = copy seen
+  mend(edit held, linnet(3))
+  for serial in [1, 3, 4] { put_on_hole(edit held, serial, 0) }
+  for serial in [2, 3, 5] { put_on_hole(edit saved, serial, 2) }
+  held.take_hint(linnet(3), held.entry(linnet(3)))
+  saved.add_held_work(held, seen)
+  expect [1, 2, 3, 4, 5].map(serial => saved.entry(linnet(serial)).plate.hole) == [0, 2, 2, 0, 2]
+  expect saved.entry(linnet(3)).hints == 1
+  expect saved.entry(linnet(3)).standing(:linnet) == :mended(2, 0)
+}
+
+test "a held record that's only as good as the saved one leaves that standing" {
+  dial = Dial(:wren, 1)
+  other = Plate.restore(:wren, 0, dial.maker.snips.reversed()) else panic("the order is free")
+  var held = Logbook(), saved = Logbook()
+  held.mount(dial, held.entry(dial.id), other)
+  mend(edit saved, dial.id)
+  saved.add_held_work(held, Logbook())
+  expect saved.entry(dial.id).record?.plate == SavedPlate.of(dial.maker)
+}

@@ -129,6 +129,7 @@ pub proof fn play_stays_possible(id: DialId, entry: Entry, plate: Plate, copied:
   }
 
   claim is_possible(entry.with_copy(copied), id)
+  claim is_possible(Entry { ..entry.with_copy(copied), plate: entry.plate }, id)
   claim if entry.hints < id.model.maker_snips {
     is_possible(Entry { ..entry, hints: entry.hints + 1 }, id)
   }
