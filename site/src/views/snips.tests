@@ -1,5 +1,5 @@
 import test_tabs { BrowserTab, css, open_tab }
-import ../helpers { corners, drag, hold, plate_height }
+import ../helpers { Cut, Hand, corners, drag, hold, plate_height, snip_count, tags }
 
 with test_tabs
 
@@ -47,4 +47,40 @@ test "a click on the mat puts a snip's ends away, and one on its middle brings t
   expect tab.count(css(".handle")) == 1
   tab.click(css(".handle"))
   expect tab.count(css(".handle")) == 3
+}
+
+const mended: List<Text> = ["K ✓", "B ✓", "W ✓"]
+const first_number = (-26.5, -33.0)
+
+fn mended_wren(hand: Hand) -> BrowserTab {
+  tab = hand.open_game()
+  for it in [Cut.a, Cut.b] { hand.drag(tab, it.ends().0, it.ends().1) }
+  tab
+}
+
+test "a tap that slips on a snip's number only selects it, and is no Undo step" {
+  set_time_limit(120s)
+  hand = each(Hand.all)
+  slips: List<F64> = if hand == :finger { [0.75, 5.0] } else { [0.75] }
+  tab = mended_wren(hand)
+  for slip in slips {
+    hand.drag(tab, first_number, (first_number.0 + slip, first_number.1))
+    expect tab.texts(css(".held")) == ["1"] and tags(tab) == mended
+  }
+
+  tab.click("Undo")
+  expect snip_count(tab) == 1 and tags(tab) == ["K ✓", "B −8°", "W −45°"]
+}
+
+test "once a press has become a drag, it can come back for a tiny move" {
+  set_time_limit(120s)
+  hand = each(Hand.all)
+  tab = mended_wren(hand)
+  hand.press(tab, first_number)
+  if hand == :finger { hand.move_to(tab, (-16.5, -33.0)) }
+  hand.move_to(tab, (-25.0, -33.0))
+  hand.let_go(tab)
+  expect tags(tab) == ["K +3°", "B +4°", "W +2°"]
+  tab.click("Undo")
+  expect tags(tab) == mended
 }
