@@ -1,5 +1,7 @@
 import test_tabs { BrowserTab, css, open_tab }
 import ../helpers { Cut, Hand, corners, drag, hold, plate_height, snip_count, tags }
+import ../rules/handle { Grip }
+import ../rules/point { polar }
 
 with test_tabs
 
@@ -83,4 +85,38 @@ test "once a press has become a drag, it can come back for a tiny move" {
   expect tags(tab) == ["K +3°", "B +4°", "W +2°"]
   tab.click("Undo")
   expect tags(tab) == mended
+}
+
+// The snip is near enough to a hint that any drag at all would slip it on.
+const near_a_hint = Snip { from: point(-44.0, 0.0), to: point(-13.0, -66.0) }
+
+test "an end or a number stays put within 8 pixels by finger or 3 by mouse, and moves beyond" {
+  set_time_limit(240s)
+  (hand, width) =
+    each((Hand.finger, 360), (Hand.finger, 700), (Hand.mouse, 360), (Hand.mouse, 1280))
+  tab = hand.open_game()
+  tab.resize(width, 800)
+  hand.drag(tab, (near_a_hint.from.x, near_a_hint.from.y), (near_a_hint.to.x, near_a_hint.to.y))
+  tab.click("Hint")
+  before = tab.stored(:local, "logbook")
+  pixel = 244.0 / tab.bounding_box(css("#bench")).width
+  limit = if hand == :finger { 8.0 } else { 3.0 }
+  for grip in Grip.all {
+    start = grip.place_on(near_a_hint)
+    for (pixels, turns) in [(limit, 4), (limit + 0.5, 1)] {
+      hand.press(tab, (start.x, start.y))
+      for turn in 0..turns {
+        place = start + polar(pixels * pixel, F64(turn * 90 + Int(grip) * 30))
+        hand.move_to(tab, (place.x, place.y))
+      }
+
+      hand.let_go(tab)
+      expect tab.name_of(css(".held")) == "Snip 1, {grip.label}"
+      expect (tab.stored(:local, "logbook") == before) == (pixels == limit)
+      if pixels > limit { tab.press("ctrl+z") }
+    }
+  }
+
+  tab.click("Undo")
+  expect snip_count(tab) == 0 and tab.is_disabled("Undo")
 }
