@@ -18,8 +18,10 @@ only been tried in Chromium.
   to pass through every ring. Work from the left, since only the metal before a station's line
   counts toward its mark. A drag can begin on any hole, and once it's 12 mm long it does what one
   from the bare mat does. A snip's end or number that's drawn over a hole is picked up instead.
-- **Adjust** a snip by its number or by either end. For the last degree, hold Shift as you drag, or
-  use the arrow keys, or Deeper and Shallower.
+- **Adjust** a snip by its number or by either end. A press there only selects it, until the pointer
+  has been more than 8 pixels from where it went down by finger, or 3 by anything else. From then on
+  it's a drag, measured from where it went down. For the last degree, hold Shift, which moves it
+  from the first pixel, or use the arrow keys, or Deeper and Shallower.
 - **Remount** the plate by clicking or tapping another hole, or with Enter or Space. Every radio but
   the first has five. The click can be unsteady, but once the pointer has been 12 mm from where it
   went down, or the press is canceled, that press never remounts the plate.
@@ -141,6 +143,11 @@ leaves every other snip as it was, and one Undo takes it back.
   canceled in another way, as by another tab's save, doesn't remount.
 - Not covered: a tap on a snip's end or number beside a hole can also remount the plate (REVIEWS.md,
   bug 2).
+
+**A tap on a snip changes neither the plate nor Undo.**
+- Proved: a press that picks up an end or a number offers the plate as it was, until the pointer has
+  been further away than its slack, or has moved with Shift held. Then it stays a drag.
+- Only tested: that the slack is 8 or 3 pixels, and how far a drag moves the snip.
 
 **Tracing a hint never moves or removes another snip, and one Undo takes it back.**
 - Proved: while a drag traces a hint, the plate that it offers has every earlier snip unchanged, and

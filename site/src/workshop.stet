@@ -26,8 +26,8 @@ pub live can_redo = @bench.history.can_redo()
 pub live draft = @bench.shown(shelf.plate)
 pub live curve = if @draft == shelf.plate { shelf.curve } else { curve_of(@draft) }
 
-pub fn press(id: Int, place: Point, radius: F64, with_shift: Bool) {
-  @bench.press(shelf.plate, shelf.scribes, id, place, radius, with_shift)
+pub fn press(id: Int, place: Point, radius: F64, slack: F64, with_shift: Bool) {
+  @bench.press(shelf.plate, shelf.scribes, id, place, radius, slack, with_shift)
 }
 
 pub fn press_hole(id: Int, place: Point) {

@@ -20,6 +20,9 @@ pub type Gesture {
   pub readonly start: Point,
   pub readonly end: Point,
   pointer: Point,
+  // A press on a handle is only a tap until the pointer has been more than `slack` from its start.
+  pub readonly is_a_tap: Bool,
+  pub readonly slack: F64,
   // The pointer has been a snip's length from where it went down, even if it has come back since.
   pub readonly has_strayed: Bool = false,
   // What the drag gives if it turns out not to be a trace, which isn't known until it ends.
@@ -34,6 +37,13 @@ pub type Gesture {
   claim match @origin {
     :mat => only_adds_a_snip(@before, @untraced)
     :handle(handle) => only_moves_snip(handle.snip, @before, @untraced)
+  }
+  // A tap changes nothing.
+  claim if @is_a_tap {
+    @origin != :mat
+      and not @is_tracing
+      and identical(@draft, @before)
+      and identical(@untraced, @before)
   }
 
 pub spec fn only_adds_a_snip(before: Plate, after: Plate) -> Bool {
@@ -53,10 +63,12 @@ pub fn Gesture.new(
   place: Point,
   scribes: [Snip] = [],
   with_shift: Bool = false,
+  slack: F64 = 0.0,
 ) -> Gesture {
   claim identical(result.before, plate) and identical(result.draft, plate)
   claim result.can_trace == not (with_shift and handle is not none)
   claim result.holds_a_handle() == (handle is not none) and not result.has_strayed
+  claim result.is_a_tap == (handle is not none) and identical(result.slack, slack)
 
   Gesture {
     before: plate,
@@ -66,6 +78,8 @@ pub fn Gesture.new(
     start: place,
     end: place,
     pointer: place,
+    is_a_tap: handle is not none,
+    slack,
     untraced: plate,
     draft: plate,
   }
@@ -80,21 +94,24 @@ fn Gesture.is_long_enough(self) -> Bool { Snip { from: @start, to: @end }.length
 // It's long enough for a snip, and begins and ends close to a hint that no snip lies along yet.
 spec fn Gesture.traces_a_hint(self) -> Bool {
   stroke = Snip { from: @start, to: @end }
-  @can_trace and stroke.length() >= shortest and any scribe in @scribes {
+  @can_trace and not @is_a_tap and stroke.length() >= shortest and any scribe in @scribes {
     stroke.is_close_to(scribe) and every snip in @before.snips { not snip.lies_along(scribe) }
   }
 }
 
-// It's the same drag after one more move, and it doesn't forget having been 12 mm away.
-pub spec fn Gesture.follows_on_from(self, earlier: Gesture, place: Point) -> Bool {
+// It's the same press after one more move, and it doesn't forget having been a drag, or 12 mm away.
+pub spec fn Gesture.follows_on_from(self, earlier: Gesture, place: Point, is_fine: Bool) -> Bool {
+  is_past_slack = (place - @start).length() > (if is_fine { 0.0 } else { @slack })
   identical(@before, earlier.before)
     and identical(@start, earlier.start)
     and @origin == earlier.origin
+    and identical(@slack, earlier.slack)
+    and @is_a_tap == (earlier.is_a_tap and not is_past_slack)
     and @has_strayed == (earlier.has_strayed or (place - @start).length() >= 12.0)
 }
 
 pub fn Gesture.move_to(edit self, place: Point, is_fine: Bool = false) {
-  claim @follows_on_from(old self, place)
+  claim @follows_on_from(old self, place, is_fine)
   claim @is_tracing == @traces_a_hint()
 
   // A trace adds one snip, unless it's refused, and never moves or removes another.
@@ -117,8 +134,11 @@ pub fn Gesture.move_to(edit self, place: Point, is_fine: Bool = false) {
 
   @end += (place - @pointer) * (if is_fine { fine_gearing } else { 1.0 })
   @pointer = place
-  if (place - @start).length() >= shortest { @has_strayed = true }
+  distance = (place - @start).length()
+  if distance >= shortest { @has_strayed = true }
+  if distance > (if is_fine { 0.0 } else { @slack }) { @is_a_tap = false }
   @refusal = none
+  if @is_a_tap { return }
   _ = {
     match @origin {
       :mat => @draw_snip()
@@ -134,6 +154,8 @@ pub fn Gesture.move_to(edit self, place: Point, is_fine: Bool = false) {
 }
 
 fn Gesture.traced_snip(self) -> Snip? {
+  proved require not @is_a_tap
+
   claim (result is not none) == @traces_a_hint()
 
   if not (@can_trace and @is_long_enough()) { return none }
@@ -147,6 +169,8 @@ fn Gesture.traced_snip(self) -> Snip? {
 }
 
 fn Gesture.trace(edit self, snip: Snip) {
+  proved require not @is_a_tap
+
   @draft = @before
   @refusal = none
   _ = @draft.cut(snip) catch refusal { @refusal = refusal }
@@ -154,7 +178,7 @@ fn Gesture.trace(edit self, snip: Snip) {
 
 // If the snip can't go there, it stays at the last place where it could.
 fn Gesture.move_snip(edit self, handle: Handle) {
-  proved require @origin == :handle(handle)
+  proved require @origin == :handle(handle) and not @is_a_tap
 
   moved = handle.grip.move(@before.snips[handle.snip], @end - @start)
   @untraced.recut(handle.snip, moved.drawn_to(@scribes))

@@ -184,3 +184,18 @@ test "a trace that runs off the bench, or would slip to under 12 mm, still cuts 
   gesture.move_to(each(point(130.0, -50.0), point(-48.25, -53.0)))
   expect gesture.draft.snips == [upright, level_hint]
 }
+
+test "a handle waits out its slack, unless the drag is fine, and then goes the whole way" {
+  plate = holding_a_level_snip().draft
+  var gesture = Gesture(plate, Handle { snip: 0, grip: :middle }, point(15.0, -50.0), slack: 4.0)
+  gesture.move_to(point(15.0, -50.0), is_fine: true)
+  if each(true, false) {
+    gesture.move_to(point(15.0, -49.0), is_fine: true)
+    expect gesture.draft.snips[0].from.y == -47.875
+  } else {
+    gesture.move_to(point(15.0, -46.0))
+    expect gesture.draft == plate
+    gesture.move_to(point(15.0, -45.0))
+    expect gesture.draft.snips[0].from.y == -43.0
+  }
+}

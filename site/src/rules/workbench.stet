@@ -73,7 +73,8 @@ pub fn Workbench.shown(self, plate: Plate) -> Plate {
   @gesture?.draft else plate
 }
 
-// Picks up a handle that's within `radius` of the place, or else begins a new snip there.
+// Picks up a handle that's within `radius` of the place, or else begins a new snip there. The
+// handle stays put until the pointer has been more than `slack` away.
 pub fn Workbench.press(
   edit self,
   plate: Plate,
@@ -81,20 +82,26 @@ pub fn Workbench.press(
   id: Int,
   place: Point,
   radius: F64,
+  slack: F64,
   with_shift: Bool,
 ) {
   claim @took_no_step(old self)
   claim if old @gesture is not none and id != old @pointer {
     identical(self, old self)
   } else {
-    @pointer == id and @gesture is some(held) and identical(held.before, plate)
+    @pointer == id
+      and @gesture is some(held)
+      and identical(held.before, plate)
+      and identical(held.slack, slack)
+      and held.is_a_tap == (@selected is not none)
   }
 
   if @gesture is not none and id != @pointer { return }
   @pointer = id
   @refusal = none
   @selected = handle_near(plate, @selected, place, radius)
-  @gesture = Gesture(plate, @selected, place, scribes: scribes, with_shift: with_shift)
+  @gesture =
+    Gesture(plate, @selected, place, scribes: scribes, with_shift: with_shift, slack: slack)
 }
 
 // Begins a new snip, even if a handle is near. It may only be a click, so the selection stays.
@@ -120,7 +127,9 @@ pub fn Workbench.drag(edit self, id: Int, place: Point, is_fine: Bool) {
   claim @took_no_step(old self) and @pointer == old @pointer
   claim if old @gesture is none or id != @pointer { identical(self, old self) }
   claim if id == @pointer and old @gesture is some(held) {
-    @gesture is some(moved) and moved.follows_on_from(held, place) and @refusal == moved.refusal
+    @gesture is some(moved)
+      and moved.follows_on_from(held, place, is_fine)
+      and @refusal == moved.refusal
   }
 
   if id == @pointer and edit @gesture is some(gesture) {

@@ -25,8 +25,11 @@ fn place_of(event: PointerEvent) -> Point {
 
 fn press(event: PointerEvent) {
   if event.button != 0 { return }
-  pixels = if event.touch { 22.0 } else { 14.0 }
-  workshop.press(event.id, place_of(event), pixels * width / event.width, event.shift)
+  (reach, slack) = if event.touch { (22.0, 8.0) } else { (14.0, 3.0) }
+  pixel = width / event.width
+
+  // The extra sliver stops rounding from making a drag of a slip that's exactly the slack.
+  workshop.press(event.id, place_of(event), reach * pixel, (slack + 0.001) * pixel, event.shift)
 }
 
 fn press_hole(event: PointerEvent) {

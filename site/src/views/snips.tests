@@ -1,5 +1,5 @@
 import test_tabs { BrowserTab, css, open_tab }
-import ../helpers { Cut, Hand, corners, drag, hold, plate_height, snip_count, tags }
+import ../helpers { Cut, Hand, corners, drag, hold, number, plate_height, snip_count, tags }
 import ../rules/handle { Grip }
 import ../rules/point { polar }
 
@@ -119,4 +119,12 @@ test "an end or a number stays put within 8 pixels by finger or 3 by mouse, and 
 
   tab.click("Undo")
   expect snip_count(tab) == 0 and tab.is_disabled("Undo")
+}
+
+test "with Shift held, a snip moves from the first pixel" {
+  tab = with_a_level_snip()
+  before = number(tab, ".span", "y1")
+  tab.key_down("shift")
+  drag(tab, (0.0, -30.0), (0.0, -30.4))
+  expect number(tab, ".span", "y1").is_near(before - 0.05, 0.001)
 }
