@@ -268,3 +268,23 @@ test "a drag from a hole that's beside a snip's end, and not on it, leaves that 
   expect snip_count(tab) == 2 and tags(tab) == snipped_tags
   expect number(tab, ".snip:not(.selected) .span", "x1").is_near(-47.0, 0.1)
 }
+
+test "a tap inside the rim of a snip's number or end selects it, and one clear of that mounts" {
+  set_time_limit(120s)
+  (from, to, handle, last_tag) = each(
+    ((-50.0, 18.0), (-50.0, -18.0), "Snip 1, middle", "D −82°"),
+    ((-49.0, 0.0), (-49.0, -60.0), "Snip 1, first end", "D −81°"),
+  )
+
+  tab = Hand.finger.open_game()
+  tab.click("Linnet")
+  Hand.finger.drag(tab, from, to)
+  Hand.finger.press(tab, (-45.0, 0.0))
+  Hand.finger.let_go(tab)
+  expect is_mounted_on(tab, 5) and tags(tab) == ["M −29°", "B −67°", last_tag]
+  expect tab.name_of(css(".held")) == handle
+  Hand.finger.press(tab, first_hole)
+  Hand.finger.let_go(tab)
+  expect is_mounted_on(tab, 1)
+  if from.0 == -50.0 { expect tags(tab) == ["M +55°", "B +15°", "D −3°"] }
+}
