@@ -391,6 +391,30 @@ pub proof fn a_press_never_cuts_and_remounts(
   claim later.is_one_undo_from(plate, bench, before)
 }
 
+// This is the end of any press that holds a handle, even if the browser then gives a hole its
+// click.
+pub proof fn a_press_on_a_snip_never_remounts(
+  bench: Workbench,
+  held: Gesture,
+  place: Point,
+  is_fine: Bool,
+  hole: Int,
+  later: Workbench,
+  plate: Plate,
+) {
+  require identical(bench.gesture, some(held)) and held.holds_a_handle()
+  require identical(let_go_and_clicked(bench, place, is_fine, hole), some((later, plate)))
+
+  claim plate.hole == held.before.hole
+
+  // A tap leaves the plate and Undo alone too, and the snip is still selected.
+  claim if held.is_a_tap and not is_fine and (place - held.start).length() <= held.slack {
+    plate == held.before
+      and identical(later.history, bench.history)
+      and later.selected == bench.selected
+  }
+}
+
 // Only claims use this. It isn't a spec function, since a drag isn't proved to return.
 fn let_go_and_clicked(
   bench: Workbench,
