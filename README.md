@@ -24,7 +24,8 @@ only been tried in Chromium.
   from the first pixel, or use the arrow keys, or Deeper and Shallower.
 - **Remount** the plate by clicking or tapping another hole, or with Enter or Space. Every radio but
   the first has five. The click can be unsteady, but once the pointer has been 12 mm from where it
-  went down, or the press is canceled, that press never remounts the plate.
+  went down, or the press is canceled, that press never remounts the plate. Nor does one that picks
+  up a snip, so tap the hole clear of the snip's circle.
 - **Listen** by turning the knob, dragging the needle, pressing Sweep or picking a station's card.
   The broadcasts are pictures and captions, and the page makes no sound.
 - **Hint** shows one of the snips that the dial's maker made, and the maker's hole. A snip that's
@@ -141,13 +142,13 @@ leaves every other snip as it was, and one Undo takes it back.
   point that was pressed, as it would from the bare mat.
 - Only tested: that the browser's click comes straight after its own press, and that a press that's
   canceled in another way, as by another tab's save, doesn't remount.
-- Not covered: a tap on a snip's end or number beside a hole can also remount the plate (REVIEWS.md,
-  bug 2).
 
-**A tap on a snip changes neither the plate nor Undo.**
-- Proved: a press that picks up an end or a number offers the plate as it was, until the pointer has
-  been further away than its slack, or has moved with Shift held. Then it stays a drag.
-- Only tested: that the slack is 8 or 3 pixels, and how far a drag moves the snip.
+**A tap on a snip changes neither the plate, its hole nor Undo.**
+- Proved: a press that picks up an end or a number is a tap, until the pointer has been further away
+  than its slack, or has moved with Shift held. Letting go of a tap changes none of those three.
+- Proved: such a press never remounts, tap or drag, even if the browser gives its click to a hole.
+- Only tested: what a press picks up, that the slack is 8 or 3 pixels, and how far a drag moves the
+  snip.
 
 **Tracing a hint never moves or removes another snip, and one Undo takes it back.**
 - Proved: while a drag traces a hint, the plate that it offers has every earlier snip unchanged, and
@@ -261,7 +262,7 @@ tick, which counts for nothing in the logbook.
   would replace that too, agreeing loads nothing yet, and it asks again with the new count.
 - A killed browser may lose its last minute of saves.
 - The browser decides what's a tap. A finger that slides too far for one, but less than 12 mm,
-  neither cuts nor remounts.
+  neither cuts nor remounts. One that's a pixel or two outside a snip's circle may go to the snip.
 
 ## The code
 

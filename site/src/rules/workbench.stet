@@ -14,7 +14,8 @@ pub type Workbench {
   pub readonly gesture: Gesture? = none,
   // The pointer that began the gesture. A second finger is ignored.
   pointer: Int = 0,
-  // The browser can send a hole a click even after a drag, a canceled press or a stray finger.
+  // The browser can send a hole a click even after a drag, a canceled press, a stray finger or a
+  // tap on a handle beside it.
   ignores_next_click: Bool = false,
   // Why the last thing that the player tried wasn't done.
   pub readonly refusal: Refusal? = none,
@@ -150,6 +151,7 @@ pub fn Workbench.release(edit self, edit plate: Plate, id: Int) {
   spec was_a_click = id == old @pointer
     and old @gesture is some(held)
     and not held.has_strayed
+    and not held.holds_a_handle()
     and held.draft == old plate
   claim @ignores_next_click == not was_a_click
   claim @is_one_undo_from(plate, old self, old plate)
@@ -159,7 +161,7 @@ pub fn Workbench.release(edit self, edit plate: Plate, id: Int) {
   if id != @pointer { return }
   finished = @gesture.take() else return
   if finished.draft == plate {
-    @ignores_next_click = finished.has_strayed
+    @ignores_next_click = finished.has_strayed or finished.holds_a_handle()
     return
   }
 
