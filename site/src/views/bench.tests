@@ -1,7 +1,9 @@
-import test_tabs { css, open_tab }
+import test_tabs { BrowserTab, css, open_tab }
 import ../helpers {
-  area_of, corners, drag, graphed_area, hold, note, number, plate_height, tune_to,
+  Hand, area_of, corners, drag, graphed_area, hold, note, number, plate_height, snip_count, tags,
+  tune_to,
 }
+import ../rules/handle { Grip }
 import ../rules/snip { Snip }
 
 with test_tabs
@@ -66,13 +68,37 @@ test "a station's line lies along the fixed plate's edge when the knob is at its
   tab.click("Linnet")
   tab.click("Mount on hole 2")
   tune_to(tab, 37)
-  ray = ".station-moth .ray"
-  edge = Snip {
-    from: point(number(tab, ray, "x1"), number(tab, ray, "y1")),
-    to: point(number(tab, ray, "x2"), number(tab, ray, "y2")),
-  }
+  edge = ends_of(tab, ".station-moth .ray")
 
   // The hatched metal touches the line at the hem and at the rim, and is all on its left.
   margins = corners(tab, "#bench polygon.shared").map(((x, y)) => edge.margin(point(x, y)))
   expect margins.count(margin => margin.abs() < 0.05) == 2 and margins.all(margin => margin < 0.05)
+}
+
+fn ends_of(tab: BrowserTab, line: Str) -> Snip {
+  Snip {
+    from: point(number(tab, line, "x1"), number(tab, line, "y1")),
+    to: point(number(tab, line, "x2"), number(tab, line, "y2")),
+  }
+}
+
+test "a drag that runs off the mat, or begins at its edge, cuts along its own line" {
+  set_time_limit(120s)
+  hand = each(Hand.all)
+  inner = (-11.0, -66.0)
+  tab = hand.open_game()
+  for (from, to) in [(inner, (-57.5, 33.0)), (inner, (-73.0, 66.0)), ((-53.75, 25.0), inner)] {
+    hand.hold(tab, from, to)
+    stroke = ends_of(tab, ".stroke")
+    hand.let_go(tab)
+    snip = ends_of(tab, ".span")
+    expect tags(tab) == ["K ✓", "B −8°", "W −45°"] and stroke.lies_along(snip)
+    for grip in [Grip.from, Grip.to] {
+      end = grip.place_on(snip)
+      hand.drag(tab, (end.x, end.y), (end.x, end.y))
+      expect tab.name_of(css(".held")) == "Snip 1, {grip.label}" and snip_count(tab) == 1
+    }
+
+    tab.click("Fresh blank")
+  }
 }
