@@ -1,3 +1,4 @@
+import random
 import ./dial { Dial, dials_a_model }
 import ./handle { handle_near }
 import ./model { Model }
@@ -198,4 +199,32 @@ test "a handle waits out its slack, unless the drag is fine, and then goes the w
     gesture.move_to(point(15.0, -45.0))
     expect gesture.draft.snips[0].from.y == -43.0
   }
+}
+
+// These keep a whole millimeter inside the bench's edges.
+fn is_well_on_bench(place: Point) -> Bool { place.x.abs() <= 115.0 and -115.0 <= place.y <= 19.0 }
+
+test "wherever a drag begins and ends, its snip is the part of it that's on the bench" (seed: u32) {
+  var rng = random.new(seed)
+  for _ in 0..20 {
+    from = point(F64(rng.between(-122, 122)), F64(rng.between(-122, 26)))
+    to = point(F64(rng.between(-400, 400)), F64(rng.between(-400, 300)))
+    (drag, gesture) = (Snip { from, to }, dragged(from, to))
+    passed =
+      List.filled_by(1001, i => from + (to - from) * (F64(i) / 1000.0)).filter(is_well_on_bench)
+    if gesture.draft.snips.first() is some(snip) {
+      expect snip.lies_along(drag) and is_between(snip.from, drag) and is_between(snip.to, drag)
+      expect passed.all(place => is_between(place, snip))
+    } else if passed.size > 1 and (passed[passed.size - 1] - passed[0]).length() >= 12.0 {
+      // So much of the drag was on the bench that only its line can be at fault.
+      line = Snip.along(from, to, gesture.before.spindle())
+      expect gesture.refusal
+        == if gesture.before.is_crossed_by(line) { :too_near_spindle } else { :misses_plate }
+      expect not (gesture.before.is_crossed_by(line) and line.spares(gesture.before.spindle()))
+    }
+  }
+}
+
+fn is_between(place: Point, ends: Snip) -> Bool {
+  ((place - ends.from).length() + (place - ends.to).length()).is_near(ends.length(), 1e-6)
 }
