@@ -18,6 +18,7 @@ only been tried in Chromium.
   to pass through every ring. Work from the left, since only the metal before a station's line
   counts toward its mark. A drag can begin on any hole, and once it's 12 mm long it does what one
   from the bare mat does. A snip's end or number that's drawn over a hole is picked up instead.
+  If you begin at the mat's edge or finish off it, the snip's ends are brought in along your line.
 - **Adjust** a snip by its number or by either end. A press there only selects it, until the pointer
   has been more than 8 pixels from where it went down by finger, or 3 by anything else. From then on
   it's a drag, measured from where it went down. For the last degree, hold Shift, which moves it
@@ -150,6 +151,10 @@ leaves every other snip as it was, and one Undo takes it back.
 - Only tested: what a press picks up, that the slack is 8 or 3 pixels, and how far a drag moves the
   snip.
 
+**A new snip that no hint guides lies along the line that was dragged.**
+- Only tested: on generated drags that end on or off the mat, and by mouse and finger on the page,
+  where the stroke that shows it does too.
+
 **Tracing a hint never moves or removes another snip, and one Undo takes it back.**
 - Proved: while a drag traces a hint, the plate that it offers has every earlier snip unchanged, and
   exactly one more unless that's refused.
@@ -236,6 +241,8 @@ tick, which counts for nothing in the logbook.
   Starling's blank does on a few dials, the station can be heard again there. It has one printed
   mark and only its first place counts, so that doesn't stop the dial from being mended.
 - A station fades over at least 100 mm² either side of its overlap, so the knob can't step over it.
+- The bench is the mat without its outer 6 mm, and a snip's ends lie on it. A new snip that no hint
+  guides is refused if less than 12 mm of the drag is on the bench.
 - A hint's line runs on past its dashes, as a snip's does. A traced snip's ends are the drag's, or
   the hint's own if the drag's would be off the bench or under 12 mm apart once they're on the line.
 - The holes are treated as points, and take nothing from the area.

@@ -4,7 +4,7 @@ import ./handle { Handle }
 import ./outline { Outline }
 import ./plate { Plate, Refusal }
 import ./point { Point }
-import ./snip { Snip, onto_bench, shortest }
+import ./snip { Snip, shortest }
 
 // A fine drag goes this much of the way that the pointer does.
 const fine_gearing = 0.125
@@ -18,7 +18,7 @@ pub type Gesture {
   origin: Origin,
   can_trace: Bool,
   pub readonly start: Point,
-  pub readonly end: Point,
+  end: Point,
   pointer: Point,
   // A press on a handle is only a tap until the pointer has been more than `slack` from its start.
   pub readonly is_a_tap: Bool,
@@ -89,7 +89,9 @@ pub fn Gesture.is_drawing(self) -> Bool { @origin == :mat or @is_tracing }
 
 pub fn Gesture.holds_a_handle(self) -> Bool { @origin is :handle(_) }
 
-fn Gesture.is_long_enough(self) -> Bool { Snip { from: @start, to: @end }.length() >= shortest }
+pub fn Gesture.stroke(self) -> Snip { Snip { from: @start, to: @end } }
+
+fn Gesture.is_long_enough(self) -> Bool { @stroke().length() >= shortest }
 
 // It's long enough for a snip, and begins and ends close to a hint that no snip lies along yet.
 spec fn Gesture.traces_a_hint(self) -> Bool {
@@ -159,7 +161,7 @@ fn Gesture.traced_snip(self) -> Snip? {
   claim (result is not none) == @traces_a_hint()
 
   if not (@can_trace and @is_long_enough()) { return none }
-  stroke = Snip { from: @start, to: @end }
+  stroke = @stroke()
   scribe = try stroke.scribe_near(@scribes.filter(line => not @before.is_cut_along(line)))
   prove not @before.is_cut_along(scribe) and any line in @scribes { identical(line, scribe) }
 
@@ -191,7 +193,8 @@ fn Gesture.draw_snip(edit self) {
 
   // Until the line has some length, this is only a tap.
   if not @is_long_enough() { return }
-  snip = Snip.along(onto_bench(@start), onto_bench(@end), @before.spindle())
+  line = @stroke().part_on_bench() else fail Refusal.misses_plate
+  snip = Snip.along(line.from, line.to, @before.spindle())
 
   // A hint can still be followed where another snip has already taken the metal away.
   guided = snip.drawn_to(@scribes)

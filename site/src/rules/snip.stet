@@ -75,6 +75,21 @@ pub fn Snip.is_workable(self) -> Bool {
   is_on_bench(@from) and is_on_bench(@to) and @length() >= shortest
 }
 
+// Brings each end in along the line, until it's on the bench. It's none if no part of the line is.
+pub fn Snip.part_on_bench(self) -> Snip? {
+  Snip { from: try first_on_bench(@from, @to), to: try first_on_bench(@to, @from) }
+}
+
+// The first place that's on the bench, on the way straight from `start` to `end`.
+fn first_on_bench(start: Point, end: Point) -> Point? {
+  (way, gap) = (end - start, onto_bench(start) - start)
+  share = max(if gap.x == 0.0 { 0.0 } else { gap.x / way.x }, if gap.y == 0.0 { 0.0 } else { gap.y / way.y })
+  place = start + way * share
+
+  // Rounding can leave it a hair outside the edge. If it's any further, the line passes by.
+  if 0.0 <= share <= 1.0 and (onto_bench(place) - place).length() < 1e-9 { onto_bench(place) } else { none }
+}
+
 fn is_on_bench(place: Point) -> Bool {
   bench_top_left.x <= place.x <= bench_bottom_right.x
     and bench_top_left.y <= place.y <= bench_bottom_right.y

@@ -3,7 +3,7 @@ import page
 import ../rules/gesture { Gesture }
 import ../rules/handle { Handle, grips_shown }
 import ../rules/point { point }
-import ../rules/snip { Snip, onto_bench }
+import ../rules/snip { Snip }
 import ../workshop
 import ./drawing { Line, translate }
 
@@ -57,10 +57,12 @@ view Cut(index: Int, snip: Snip) {
 }
 
 view Stroke(gesture: Gesture) {
+  live line = gesture.stroke().part_on_bench() else gesture.stroke()
+
   <Line
     class="stroke"
     class.refused={gesture.refusal is not none}
-    from={onto_bench(gesture.start)}
-    to={onto_bench(gesture.end)}
+    from={@line.from}
+    to={@line.to}
   />
 }
