@@ -1,4 +1,4 @@
-import test_tabs { BrowserTab, css, open_tab }
+import test_tabs { BoundingBox, BrowserTab, css, open_tab }
 import ../helpers {
   Hand, blank_on, corners, dial_name, hold, pick_dial, read_logbook, read_open_logbook,
   save_elsewhere, snip_count,
@@ -163,4 +163,34 @@ test "on a phone, picking a dial brings the whole mat into view, and closing the
   tab.tap("Logbook")
   tab.tap(css("#dial-{serial}"))
   expect dial_name(tab) == "The Wren of 1924, dial {serial}" and is_in_view(tab, "#bench")
+}
+
+// Picks a dial by finger from the foot of the page, and returns where the mat is then.
+fn mat_after_picking(tab: BrowserTab, width: Int, height: Int) -> BoundingBox {
+  tab.resize(width, height)
+  tab.tap("Logbook")
+  tab.tap(css("#dial-47"))
+  tab.bounding_box(css("#bench"))
+}
+
+fn fits_with_margins(mat: BoundingBox, width: Int, height: Int) -> Bool {
+  mat.x >= 40.0
+    and mat.x + mat.width <= F64(width) - 40.0
+    and mat.y >= 0.0
+    and mat.y + mat.height <= F64(height)
+}
+
+test "on a phone's side, picking a dial shows the whole mat, and a swipe beside it scrolls" {
+  set_time_limit(120s)
+  (width, height) = each((700, 360), (568, 320), (667, 375), (844, 390))
+  tab = Hand.finger.open_game()
+  mat = mat_after_picking(tab, width, height)
+  expect dial_name(tab) == "The Wren of 1924, dial 47" and fits_with_margins(mat, width, height)
+
+  // These places are measured from the top of the page, which has scrolled out of sight.
+  top = -tab.bounding_box(css("body")).y
+  tab.finger_down(css("body"), 20.0, top + 60.0)
+  tab.finger_move(css("body"), 20.0, top + 300.0)
+  tab.finger_up()
+  expect tab.bounding_box(css(".note")).y >= 0.0 and snip_count(tab) == 0
 }
