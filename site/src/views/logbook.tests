@@ -194,3 +194,24 @@ test "on a phone's side, picking a dial shows the whole mat, and a swipe beside 
   tab.finger_up()
   expect tab.bounding_box(css(".note")).y >= 0.0 and snip_count(tab) == 0
 }
+
+test "the mat fits between its margins in every window from 568 by 320 to 932 by 430" {
+  set_time_limit(240s)
+  tab = Hand.finger.open_game()
+  width = each(568, 640, 720, 800, 932)
+  for height in [320, 357, 393, 430] {
+    mat = mat_after_picking(tab, width, height)
+    expect fits_with_margins(mat, width, height) and not tab.overflows_horizontally(css("html"))
+
+    // It's no smaller than it has to be, and is drawn to scale.
+    expect mat.width >= F64(width) - 120.0 or mat.height >= F64(height) - 20.0
+    expect (mat.width / mat.height).is_near(244.0 / 148.0, 0.01)
+  }
+}
+
+test "on an upright phone or a desktop, the mat is as wide as the note" {
+  (width, height) = each((320, 568), (360, 700), (430, 932), (768, 1024), (900, 700), (1280, 400))
+  tab = open_tab("/")
+  tab.resize(width, height)
+  expect tab.bounding_box(css("#bench")).width == tab.bounding_box(css(".note")).width
+}
