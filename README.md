@@ -47,7 +47,7 @@ browser, so leaving one throws nothing away. Hints are never given back.
   only a better record replaces the old one. **Restore best** puts its plate back, as one Undo step.
 - **Logbook** shows the radio's 50 dials, each untouched, begun or mended, and opens the one that
   you pick, with the mat in view. Begun means no record, but a hint or a plate that isn't the blank
-  on its starting hole.
+  on its starting hole. On a phone's side, the whole mat fits, and a swipe beside it scrolls.
 - **Save a copy**, in the logbook, downloads `tuning-plate-logbook.json`, with the plates, holes,
   hints, records and ticks of all six radios.
 - **Load a copy** takes such a file's work in. Each dial that's begun or mended there gets the

@@ -52,3 +52,9 @@ svg { touch-action: none; cursor: crosshair; }
   .tag { scale: 1.35; }
   .legend text { font-size: 7px; }
 }
+
+/* On a phone's side, the mat fits the window and leaves margins to scroll by. They're over 40px,
+   since a browser gives the mat any touch that's within a fingertip of it. */
+@media (orientation: landscape) and (max-width: 960px) and (max-height: 480px) {
+  .mat { justify-self: center; width: min(100%, 100vw - 112px, (100svh - 16px) * 244 / 148); }
+}
