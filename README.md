@@ -74,8 +74,8 @@ changes to the plate, and the *logbook*, which holds every dial's work. Two gaps
   just what the rules give it and reads that back.
 - **The browser's storage can lose work, even a record.** If two tabs save within a few
   milliseconds, even on different dials, one save may be lost. A saved logbook that can't be read
-  gives a new game, with no notice. Work that a tab is holding for want of room is lost if that tab
-  is closed or reloaded.
+  gives a new game, with no notice, and one that's edited by hand is believed. Work that a tab is
+  holding for want of room is lost if that tab is closed or reloaded.
 
 **Tuning depends only on the area that the two outlines really share.** The plate is clipped against
 the fixed plate at each whole degree, and the code that tunes is given only those areas.
@@ -270,6 +270,18 @@ tick, which counts for nothing in the logbook.
 - A killed browser may lose its last minute of saves.
 - The browser decides what's a tap. A finger that slides too far for one, but less than 12 mm,
   neither cuts nor remounts. One that's a pixel or two outside a snip's circle may go to the snip.
+
+## Limits
+
+The storage's limits are given above, under the rules that it keeps.
+
+- A load's question names no dials, and a load can't be undone.
+- Shift slows a new snip too, to an eighth of the drag.
+- A pinch on the mat doesn't zoom. The first finger's path is a drag.
+- A snip won't slide any further once an end is at the bench's edge, and the note doesn't say why.
+- With an end selected, Deeper and Shallower move only that end, so Deeper can give metal back.
+- Tab selects each number or end that it passes, so the buttons act on the last of those.
+- Very large text can overflow the note.
 
 ## The code
 

@@ -1,5 +1,8 @@
 # Reviews
 
+The three bugs below have been fixed, and the owner has settled every question. README.md says what
+holds today.
+
 ## 2027-01-09, at 107c3cc
 
 I played the release build in Chromium, by mouse, keys and emulated touch. I tried no other browser,
