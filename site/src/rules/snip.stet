@@ -83,11 +83,18 @@ pub fn Snip.part_on_bench(self) -> Snip? {
 // The first place that's on the bench, on the way straight from `start` to `end`.
 fn first_on_bench(start: Point, end: Point) -> Point? {
   (way, gap) = (end - start, onto_bench(start) - start)
-  share = max(if gap.x == 0.0 { 0.0 } else { gap.x / way.x }, if gap.y == 0.0 { 0.0 } else { gap.y / way.y })
+  share = max(
+    if gap.x == 0.0 { 0.0 } else { gap.x / way.x },
+    if gap.y == 0.0 { 0.0 } else { gap.y / way.y },
+  )
   place = start + way * share
 
   // Rounding can leave it a hair outside the edge. If it's any further, the line passes by.
-  if 0.0 <= share <= 1.0 and (onto_bench(place) - place).length() < 1e-9 { onto_bench(place) } else { none }
+  if 0.0 <= share <= 1.0 and (onto_bench(place) - place).length() < 1e-9 {
+    onto_bench(place)
+  } else {
+    none
+  }
 }
 
 fn is_on_bench(place: Point) -> Bool {

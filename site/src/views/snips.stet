@@ -59,10 +59,5 @@ view Cut(index: Int, snip: Snip) {
 view Stroke(gesture: Gesture) {
   live line = gesture.stroke().part_on_bench() else gesture.stroke()
 
-  <Line
-    class="stroke"
-    class.refused={gesture.refusal is not none}
-    from={@line.from}
-    to={@line.to}
-  />
+  <Line class="stroke" class.refused={gesture.refusal is not none} from={@line.from} to={@line.to}/>
 }
