@@ -1,5 +1,8 @@
 import test_tabs { BrowserTab, css, open_blank_tab, open_tab, wait }
-import ./helpers { degree_at, drag, hold, newest_hint, note, number, visit_dial }
+import ./helpers {
+  degree_at, hints_shown, knob_angle, newest_hint, note, number, quick_drag, quick_hold, snip_count,
+  tags, visit_dial,
+}
 import ./rules/dial { Dial }
 import ./rules/model { Model }
 
@@ -8,14 +11,14 @@ with test_tabs
 // The first dial needs 547, 2019 and 3764 mm², and the half disk brings in 87 mm² a degree.
 test "the blank brings each station in far too early" {
   tab = open_tab("/")
-  expect tab.texts(css(".tag")) == ["K −34°", "B −81°", "W −118°"]
+  expect tags(tab) == ["K −34°", "B −81°", "W −118°"]
 }
 
 // Takes a hint, and drags along the newest line on the mat with a slightly unsteady hand.
 fn follow_a_hint(tab: BrowserTab, lets_go: Bool = true) {
   tab.click("Hint")
   (from, to) = newest_hint(tab)
-  hold(tab, (to.0 + 1.0, to.1 - 1.0), (from.0 - 1.0, from.1 - 1.0))
+  quick_hold(tab, (to.0 + 1.0, to.1 - 1.0), (from.0 - 1.0, from.1 - 1.0))
   if lets_go { tab.pointer_up() }
 }
 
@@ -32,7 +35,7 @@ test "every radio is mended by following its hints, and is then clear at each of
 
   for station in dial.stations {
     tab.click(css(".station-{station.broadcast.name} button"))
-    expect number(tab, "#knob", "aria-valuenow") == F64(station.mark)
+    expect knob_angle(tab) == F64(station.mark)
     expect tab.texts(css(".program")) == ["{station.broadcast.title}: {station.broadcast.program}"]
     printed = tab.texts(css(".station-{station.broadcast.name} .kilohertz"))
     expect tab.texts(css("#reading strong")) == printed
@@ -41,7 +44,7 @@ test "every radio is mended by following its hints, and is then clear at each of
 
 // How many degrees late a station is, by its tag on the mat.
 fn lateness(tab: BrowserTab, station: Int) -> Int {
-  tag = tab.texts(css(".tag"))[station][2..].replace("−", "-").replace("°", "")
+  tag = tags(tab)[station][2..].replace("−", "-").replace("°", "")
   if tag == "✓" { 0 } else { tag.to_int() else panic("{tag} isn't on the dial") }
 }
 
@@ -60,14 +63,14 @@ fn bring_in(tab: BrowserTab, snip: Int, station: Int) {
 test "the first radio is mended with a plate that isn't its maker's, a station at a time" {
   set_time_limit(120s)
   tab = open_tab("/")
-  drag(tab, (-40.0, 6.0), (-33.0, -32.0))
+  quick_drag(tab, (-40.0, 6.0), (-33.0, -32.0))
   bring_in(tab, 1, 0)
   expect note(tab).starts_with("Beacon comes in") and note(tab).ends_with("between lines K and B.")
   tab.press("escape")
-  drag(tab, (-31.0, -41.0), (16.0, -71.0))
+  quick_drag(tab, (-31.0, -41.0), (16.0, -71.0))
   bring_in(tab, 2, 1)
   tab.press("escape")
-  drag(tab, (22.0, -70.0), (48.0, -22.0))
+  quick_drag(tab, (22.0, -70.0), (48.0, -22.0))
   bring_in(tab, 3, 2)
   expect note(tab)
     == "Mended! Every station is on its mark, with 3 snips and no hints. The maker used 2 snips."
@@ -77,7 +80,7 @@ test "a radio is mended only once the last snip is let go, and then plays its st
   tab = open_tab("/")
   follow_a_hint(tab)
   follow_a_hint(tab, lets_go: false)
-  expect tab.texts(css(".tag")) == ["K ✓", "B ✓", "W ✓"] and not note(tab).contains("Mended")
+  expect tags(tab) == ["K ✓", "B ✓", "W ✓"] and not note(tab).contains("Mended")
   expect degree_at(number(tab, ".station-waltz .lamp", "cx")) == 161.0
   expect degree_at(number(tab, ".station-waltz .landing", "cx")) == 161.0
   expect tab.texts(css(".station-waltz .fit")) == ["On its mark"]
@@ -99,19 +102,19 @@ test "a radio is mended only once the last snip is let go, and then plays its st
 test "hints lead to the maker's hole, and then to the maker's line" {
   tab = open_tab("/")
   tab.click("Linnet")
-  drag(tab, (-60.0, -110.0), (60.0, -110.0))
+  quick_drag(tab, (-60.0, -110.0), (60.0, -110.0))
   expect note(tab).starts_with("That line misses the metal.")
   tab.double_click("Hint")
   expect note(tab).contains("ringed in blue")
   hole = Dial(:linnet, 1).maker.hole
   expect tab.attribute(css(".makers-hole"), "transform") == "translate({hole * 20 - 40} 0)"
   tab.click("Mount on hole {hole + 1}")
-  expect note(tab).contains("dashed blue line") and tab.count(css("line.scribe")) == 1
+  expect note(tab).contains("dashed blue line") and hints_shown(tab) == 1
 }
 
 test "hints can be followed after a snip that went too deep, and then that snip is removed" {
   tab = open_tab("/")
-  drag(tab, (-25.0, 10.0), (-5.0, -80.0))
+  quick_drag(tab, (-25.0, 10.0), (-5.0, -80.0))
   follow_a_hint(tab)
   follow_a_hint(tab)
   expect note(tab).starts_with("Those are all the maker’s snips. Remove any others")
@@ -130,9 +133,9 @@ test "the help opens and closes, and keys that are pressed in it leave the plate
   expect tab.has_text(css("dialog"), "Save a copy, in the logbook, downloads")
   expect tab.has_text(css("dialog"), "Load a copy takes that work in")
   tab.click("Back to the bench")
-  expect tab.count(css("dialog")) == 0 and tab.count(css(".snip")) == 0
+  expect tab.count(css("dialog")) == 0 and snip_count(tab) == 0
   tab.press("a")
-  expect tab.count(css(".snip")) == 1 and tab.count(css(".cue")) == 0
+  expect snip_count(tab) == 1 and tab.count(css(".cue")) == 0
 }
 
 type Stray = lifted | slid | canceled

@@ -1,13 +1,11 @@
 // Whole visits, from the cases of the logbook's ticket. address.tests has its sixth.
 import test_tabs { BrowserTab, css, open_blank_tab, open_tab }
-import ./helpers { Cut, cut, dial_name, hold, note, pick_dial, read_logbook, snip_count, tags }
+import ./helpers {
+  Cut, cut, dial_name, hints_shown, none_mended, note, one_without_hints, pick_dial, quick_hold,
+  read_logbook, snip_count, tags,
+}
 
 with test_tabs
-
-const none_mended = "0 of 50 mended, 0 without hints"
-const one_without_hints = "1 of 50 mended, 1 without hints"
-
-fn hints(tab: BrowserTab) -> Int { tab.count(css("line.scribe")) }
 
 test "each dial keeps its own plate and hints" {
   tab = open_tab("/")
@@ -20,16 +18,16 @@ test "each dial keeps its own plate and hints" {
   tab.reload()
   pick_dial(tab, 1)
   expect snip_count(tab) == 1 and tags(tab) == ["K ✓", "B −8°", "W −45°"]
-  expect hints(tab) == 0 and tab.is_disabled("Undo")
+  expect hints_shown(tab) == 0 and tab.is_disabled("Undo")
   expect read_logbook(tab) == [none_mended, "1 begun", "2 begun"]
   pick_dial(tab, 2)
-  expect hints(tab) == 1
+  expect hints_shown(tab) == 1
 }
 
 test "a drag that's still held offers no record" {
   tab = open_tab("/")
   cut(tab, [:a])
-  hold(tab, Cut.b.ends().0, Cut.b.ends().1)
+  quick_hold(tab, Cut.b.ends().0, Cut.b.ends().1)
   expect tags(tab) == ["K ✓", "B ✓", "W ✓"]
   tab.press("escape")
   tab.pointer_up()
@@ -60,7 +58,7 @@ test "fewer snips with more hints isn't a better record, and hints aren't given 
   expect note(tab).contains("with 2 snips and 1 hint")
   expect read_logbook(tab) == [one_without_hints, "1 3 snips, no hints"]
   tab.click("Restore best")
-  expect snip_count(tab) == 3 and hints(tab) == 1
+  expect snip_count(tab) == 3 and hints_shown(tab) == 1
   expect read_logbook(tab) == [one_without_hints, "1 3 snips, no hints"]
 }
 
@@ -122,6 +120,8 @@ test "a save from before the logbook opens with its work, its record and its tic
   tab.reload()
   expect tab.texts(css("[role=tab]"))[..3] == ["Wren (mended)", "Linnet (mended)", "Starling"]
   tab.click(css("[role=tab]", showing: "Wren"))
-  expect dial_name(tab) == "The Wren of 1924, dial 2" and snip_count(tab) == 1 and hints(tab) == 1
+  expect dial_name(tab) == "The Wren of 1924, dial 2"
+    and snip_count(tab) == 1
+    and hints_shown(tab) == 1
   expect read_logbook(tab) == [none_mended, "2 begun"]
 }

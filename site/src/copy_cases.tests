@@ -2,9 +2,9 @@
 import json
 import test_tabs { BrowserTab, css, open_tab }
 import ./helpers {
-  agree_to_replace, corners, cut, dial_name, drag, is_mounted_on, load_copy, load_message,
-  newest_hint, note, pick_dial, question, read_logbook, read_open_logbook, snip_count,
-  stored_logbook, tags,
+  agree_to_replace, corners, cut, dial_name, hints_shown, is_mounted_on, load_copy, load_message,
+  newest_hint, none_mended, note, one_without_hints, pick_dial, question, quick_drag, read_logbook,
+  read_open_logbook, snip_count, stored_logbook, tags,
 }
 import ./rules/dial { Dial, dials_a_model }
 import ./rules/logbook { Logbook }
@@ -12,13 +12,7 @@ import ./rules/model { Model }
 
 with test_tabs
 
-const none_mended = "0 of 50 mended, 0 without hints"
-
-const copied_wren: List<Text> = [
-  "1 of 50 mended, 1 without hints",
-  "1 2 snips, no hints",
-  "2 begun",
-]
+const copied_wren: List<Text> = [one_without_hints, "1 2 snips, no hints", "2 begun"]
 
 fn save_copy(tab: BrowserTab) -> List<u8> {
   tab.click("Logbook")
@@ -41,7 +35,7 @@ fn play_on_laptop() -> BrowserTab {
   for _ in 0..2 {
     tab.click("Hint")
     (from, to) = newest_hint(tab)
-    drag(tab, from, to)
+    quick_drag(tab, from, to)
   }
 
   tab
@@ -78,7 +72,7 @@ test "a copy brings all its work to a new game, and loading it again changes not
 
   tab.reload()
   pick_dial(tab, 2)
-  expect snip_count(tab) == 1 and tab.count(css("line.scribe")) == 1
+  expect snip_count(tab) == 1 and hints_shown(tab) == 1
   expect tags(tab) == ["D −27°", "M −28°", "F −58°"]
   tab.click(css("[role=tab]", showing: "Linnet"))
   expect is_mounted_on(tab, 1)

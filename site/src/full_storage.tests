@@ -2,8 +2,8 @@
 import random
 import test_tabs { BrowserTab, css, open_tab, role }
 import ./helpers {
-  Cut, cut, dial_name, load_copy, load_message, pick_dial, read_logbook, read_open_logbook,
-  save_elsewhere, snip_count, stored_logbook, tags,
+  Cut, cut, dial_name, hints_shown, load_copy, load_message, none_mended, one_without_hints,
+  pick_dial, read_logbook, read_open_logbook, save_elsewhere, snip_count, stored_logbook, tags,
 }
 import ./rules/dial { Dial, DialId, Serial }
 import ./rules/logbook { Logbook }
@@ -11,13 +11,9 @@ import ./rules/logbook_copy { LogbookCopy, write_copy }
 
 with test_tabs
 
-const one_without_hints = "1 of 50 mended, 1 without hints"
-
 fn shows_notice(tab: BrowserTab) -> Bool {
   tab.has_text(css("body"), "Your changes couldn't be saved on this device.")
 }
-
-fn hints(tab: BrowserTab) -> Int { tab.count(css("line.scribe")) }
 
 // Snip A couldn't be saved, and the player has dismissed the notice.
 fn holding_a_snip() -> BrowserTab {
@@ -34,7 +30,7 @@ test "once there's room, a change saves the held work, and keeps another tab's" 
   first.set_storage_full(false)
   open_tab("/?radio=wren&dial=2").click("Hint")
   first.click("Logbook")
-  expect read_open_logbook(first) == ["0 of 50 mended, 0 without hints", "1 begun", "2 begun"]
+  expect read_open_logbook(first) == [none_mended, "1 begun", "2 begun"]
   first.click("Save a copy")
   spare = LogbookCopy.read(first.downloads()[0].text()) else panic("it's a copy")
   expect spare.entries.map((id, entry) => (id.serial, entry.standing(:wren))).sorted_by(it => it.0)
@@ -45,7 +41,7 @@ test "once there's room, a change saves the held work, and keeps another tab's" 
   expect snip_count(first) == 2
   expect read_logbook(first) == [one_without_hints, "1 2 snips, no hints", "2 begun"]
   pick_dial(first, 2)
-  expect hints(first) == 1
+  expect hints_shown(first) == 1
 }
 
 test "on a dial that both tabs changed, the saved plate stays, with the held record" {
@@ -64,7 +60,7 @@ test "on a dial that both tabs changed, the saved plate stays, with the held rec
   expect dial_name(first) == "The Wren of 1924, dial 2" and snip_count(first) == 1
   expect read_logbook(first) == [one_without_hints, "1 2 snips, no hints", "2 begun"]
   pick_dial(first, 1)
-  expect snip_count(first) == 1 and tags(first) == just_c and hints(first) == 1
+  expect snip_count(first) == 1 and tags(first) == just_c and hints_shown(first) == 1
   first.click("Restore best")
   expect tags(first) == ["K ✓", "B ✓", "W ✓"]
 }
@@ -175,7 +171,7 @@ fn Game.save_held_work(edit self, turn: Int) {
 fn Game.check(self) {
   for turn, player in @players {
     work = @seen_by(turn, player.serial)
-    expect snip_count(player.tab) == work.cuts.size and hints(player.tab) == work.hints
+    expect snip_count(player.tab) == work.cuts.size and hints_shown(player.tab) == work.hints
     expect player.tab.texts(css("[role=tab]"))[0]
       == if @seen_by(turn, 1).best is none { "Wren" } else { "Wren (mended)" }
   }

@@ -1,12 +1,13 @@
 // Ways for the page tests to work the page and read it back.
 import json
-import test_tabs { BrowserTab, becomes_true, css, open_blank_tab }
+import test_tabs { BrowserTab, becomes_true, css, open_blank_tab, open_tab }
 import ./rules/dial { Dial }
 import ./rules/logbook { Logbook }
 import ./rules/model { Model }
 import ./rules/outline { Outline }
 import ./rules/plate { Plate }
 import ./rules/point { point }
+import ./rules/snip { Snip }
 
 pub fn number(tab: BrowserTab, selector: Str, attribute: Str) -> F64 {
   text = tab.attribute(css(selector), attribute) else panic("{selector} has no {attribute}")
@@ -19,6 +20,13 @@ pub fn corners(tab: BrowserTab, selector: Str) -> List<(F64, F64)> {
     (x, y) = pair.cut(',')
     (x.to_float() else panic("no x"), y?.to_float() else panic("no y"))
   })
+}
+
+pub fn ends_of(tab: BrowserTab, line: Str) -> Snip {
+  Snip {
+    from: point(number(tab, line, "x1"), number(tab, line, "y1")),
+    to: point(number(tab, line, "x2"), number(tab, line, "y2")),
+  }
 }
 
 // Reads a height in the graph against the numbers on its axis, in mm².
@@ -34,18 +42,7 @@ pub fn graphed_area(tab: BrowserTab, degree: Int) -> F64 {
 // Reads a place across the dial or the graph, in degrees.
 pub fn degree_at(x: F64) -> F64 { ((x - 38.0) / 2.6).round_to(1) }
 
-// Presses on the mat at one place and moves to another, in millimeters, without letting go.
-pub fn hold(tab: BrowserTab, from: (F64, F64), to: (F64, F64)) {
-  tab.point_at(css("#bench"), from.0, from.1)
-  tab.pointer_down()
-  tab.point_at(css("#bench"), to.0, to.1)
-}
-
-pub fn drag(tab: BrowserTab, from: (F64, F64), to: (F64, F64)) {
-  hold(tab, from, to)
-  tab.pointer_up()
-}
-
+// It works the mat, where places are in millimeters.
 pub type Hand = mouse | finger
 
 // A finger plays on a phone.
@@ -81,9 +78,12 @@ pub fn Hand.let_go(self, tab: BrowserTab) {
   if self == :finger { tab.finger_up() } else { tab.pointer_up() }
 }
 
-// Presses at one place and moves to another in small steps, without letting go.
+// Presses at one place and moves to another, without letting go. Like a real hand, it passes
+// through the places between, where a press can become a drag, or a snip can be refused.
 pub fn Hand.hold(self, tab: BrowserTab, from: (F64, F64), to: (F64, F64)) {
   @press(tab, from)
+
+  // The test browser already slides a finger in eight moves.
   steps = if self == :finger { 1 } else { 12 }
   for step in 1..=steps {
     part = F64(step) / F64(steps)
@@ -96,16 +96,34 @@ pub fn Hand.drag(self, tab: BrowserTab, from: (F64, F64), to: (F64, F64)) {
   @let_go(tab)
 }
 
+// The mouse gets there in a single move. That's much quicker, and suits any test in which only the
+// two ends matter.
+pub fn quick_hold(tab: BrowserTab, from: (F64, F64), to: (F64, F64)) {
+  Hand.mouse.press(tab, from)
+  Hand.mouse.move_to(tab, to)
+}
+
+pub fn quick_drag(tab: BrowserTab, from: (F64, F64), to: (F64, F64)) {
+  quick_hold(tab, from, to)
+  Hand.mouse.let_go(tab)
+}
+
+pub fn with_a_level_snip() -> BrowserTab {
+  tab = open_tab("/")
+  quick_drag(tab, (-60.0, -30.0), (60.0, -30.0))
+  tab
+}
+
 pub fn tags(tab: BrowserTab) -> List<Text> { tab.texts(css(".tag")) }
 
 pub fn snip_count(tab: BrowserTab) -> Int { tab.count(css(".snip")) }
 
+pub fn hints_shown(tab: BrowserTab) -> Int { tab.count(css("line.scribe")) }
+
 // The two ends of the hint that was taken last.
 pub fn newest_hint(tab: BrowserTab) -> ((F64, F64), (F64, F64)) {
-  line = "line.scribe:last-of-type"
-  from = (number(tab, line, "x1"), number(tab, line, "y1"))
-  to = (number(tab, line, "x2"), number(tab, line, "y2"))
-  (from, to)
+  hint = ends_of(tab, "line.scribe:last-of-type")
+  ((hint.from.x, hint.from.y), (hint.to.x, hint.to.y))
 }
 
 pub fn area_of(tab: BrowserTab, selector: Str) -> F64 {
@@ -122,6 +140,8 @@ pub fn note(tab: BrowserTab) -> Text { tab.texts(css(".note p")).join(" ") }
 pub fn is_mounted_on(tab: BrowserTab, hole: Int) -> Bool {
   tab.attribute("Mount on hole {hole}", "aria-pressed") == "true"
 }
+
+pub fn knob_angle(tab: BrowserTab) -> F64 { number(tab, "#knob", "aria-valuenow") }
 
 pub fn tune_to(tab: BrowserTab, degree: Int) {
   tab.press_in("Tuning knob", "home")
@@ -169,8 +189,11 @@ pub table Cut.ends(self) -> ((F64, F64), (F64, F64)) {
 }
 
 pub fn cut(tab: BrowserTab, cuts: [Cut]) {
-  for it in cuts { drag(tab, it.ends().0, it.ends().1) }
+  for it in cuts { quick_drag(tab, it.ends().0, it.ends().1) }
 }
+
+pub const none_mended = "0 of 50 mended, 0 without hints"
+pub const one_without_hints = "1 of 50 mended, 1 without hints"
 
 // The open logbook's total, and each dial that isn't untouched.
 pub fn read_open_logbook(tab: BrowserTab) -> List<Text> {

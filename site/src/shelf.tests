@@ -1,6 +1,9 @@
 import random
 import test_tabs { BrowserTab, css, open_tab }
-import ./helpers { cut, dial_name, pick_dial, read_logbook, save_elsewhere, stored_logbook }
+import ./helpers {
+  cut, dial_name, none_mended, one_without_hints, pick_dial, read_logbook, save_elsewhere,
+  snip_count, stored_logbook,
+}
 import ./rules/point { point }
 import ./rules/snip { Snip }
 
@@ -25,7 +28,7 @@ test "a tab that missed a save shows that work, and doesn't save over it" {
   newer = stored_logbook(tab)
   tab.click(each("Hint", "Add a snip", "Mount on hole 1"))
   expect stored_logbook(tab) == newer
-  expect tab.is_visible("The Linnet of 1927, dial 1") and tab.count(css(".snip")) == 1
+  expect tab.is_visible("The Linnet of 1927, dial 1") and snip_count(tab) == 1
   expect tab.is_disabled("Undo") and tab.is_disabled("Remove")
 
   // Now that it has caught up, it saves as usual.
@@ -38,7 +41,7 @@ test "a mend that's dropped earns no record and no tick" {
   cut(tab, [:a])
   save_elsewhere(tab, Dial(:wren, 1), Plate(:wren), is_heard: false)
   cut(tab, [:b])
-  expect read_logbook(tab) == ["0 of 50 mended, 0 without hints"]
+  expect read_logbook(tab) == [none_mended]
   expect tab.texts(css("[role=tab]"))[0] == "Wren"
 }
 
@@ -50,8 +53,8 @@ test "a tab that missed a record can't lose it, even if the plate is as the tab 
   save_elsewhere(tab, wren, wren.maker, is_heard: false)
   save_elsewhere(tab, wren, unfinished, is_heard: false)
   cut(tab, [:b])
-  expect tab.count(css(".snip")) == 2 and tab.is_visible("Restore best")
-  expect read_logbook(tab) == ["1 of 50 mended, 1 without hints", "1 2 snips, no hints"]
+  expect snip_count(tab) == 2 and tab.is_visible("Restore best")
+  expect read_logbook(tab) == [one_without_hints, "1 2 snips, no hints"]
 }
 
 test "Next dial passes over a dial that has a record" {
@@ -72,7 +75,7 @@ test "a tab that missed a save catches up as it changes dial, and saves over not
   save_elsewhere(tab, Dial(:linnet, 3), newer_plate(), is_heard: false)
   newer = stored_logbook(tab)
   tab.click("Another dial")
-  expect dial_name(tab) == "The Linnet of 1927, dial 3" and tab.count(css(".snip")) == 1
+  expect dial_name(tab) == "The Linnet of 1927, dial 3" and snip_count(tab) == 1
   expect stored_logbook(tab) == newer
 }
 
@@ -82,7 +85,7 @@ test "a plate that's behind a fresh blank outlasts another tab's look at another
   first.click("Fresh blank")
   second.click("Linnet")
   first.press("ctrl+z")
-  expect first.count(css(".snip")) == 1
+  expect snip_count(first) == 1
 }
 
 test "a save for another dial, heard or missed, leaves this tab's Undo alone" {
@@ -91,7 +94,7 @@ test "a save for another dial, heard or missed, leaves this tab's Undo alone" {
   other = each(Dial(:linnet, 1), Dial(:wren, 2))
   save_elsewhere(tab, other, other.maker, is_heard: each(true, false))
   tab.click("Add a snip")
-  expect tab.count(css(".snip")) == 2 and stored_plate(tab, other.id) == other.maker
+  expect snip_count(tab) == 2 and stored_plate(tab, other.id) == other.maker
   tab.click("Undo")
   tab.click("Undo")
   expect stored_plate(tab, DialId { model: :wren, serial: 1 }).snips.is_empty()
@@ -149,7 +152,7 @@ test "a tab keeps its Undo exactly until it leaves its dial, or the other tab ch
     if is_changed or now != out { left_by_either[now.model] = now }
     for player in players {
       expect player.tab.address() == "/?radio={player.id.model.name}&dial={player.id.serial}"
-      expect player.tab.count(css(".snip")) == (snips.get(player.id) else 0)
+      expect snip_count(player.tab) == (snips.get(player.id) else 0)
       expect player.tab.is_disabled("Undo") == player.earlier.is_empty()
     }
   }

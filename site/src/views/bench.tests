@@ -1,16 +1,15 @@
 import test_tabs { BrowserTab, css, open_tab }
 import ../helpers {
-  Hand, area_of, corners, drag, graphed_area, hold, note, number, plate_height, snip_count, tags,
-  tune_to,
+  Hand, area_of, corners, ends_of, graphed_area, note, plate_height, quick_drag, quick_hold,
+  snip_count, tags, tune_to,
 }
 import ../rules/handle { Grip }
-import ../rules/snip { Snip }
 
 with test_tabs
 
 test "a drag snips the plate, and the graph bends before the pointer is let go" {
   tab = open_tab("/")
-  hold(tab, (-60.0, -30.0), (60.0, -30.0))
+  quick_hold(tab, (-60.0, -30.0), (60.0, -30.0))
 
   // At 180°, a strip that's 24 deep and about 196 wide lies over the fixed plate.
   expect graphed_area(tab, 180).is_near(4700.0, 60.0)
@@ -25,17 +24,17 @@ test "a drag snips the plate, and the graph bends before the pointer is let go" 
 
 test "a click, or a drag through the spindle, leaves the plate whole" {
   tab = open_tab("/")
-  drag(tab, (-40.0, -40.0), (-38.0, -40.0))
+  quick_drag(tab, (-40.0, -40.0), (-38.0, -40.0))
   expect plate_height(tab) == 100.0
-  drag(tab, (-60.0, -3.0), (60.0, -3.0))
+  quick_drag(tab, (-60.0, -3.0), (60.0, -3.0))
   expect plate_height(tab) == 100.0 and note(tab).starts_with("That’s too near the spindle.")
-  drag(tab, (-60.0, -30.0), (60.0, -30.0))
+  quick_drag(tab, (-60.0, -30.0), (60.0, -30.0))
   expect not note(tab).contains("spindle")
 }
 
 test "Escape drops a snip that's half made" {
   tab = open_tab("/")
-  hold(tab, (-60.0, -30.0), (60.0, -30.0))
+  quick_hold(tab, (-60.0, -30.0), (60.0, -30.0))
   tab.press("escape")
   tab.point_at(css("#bench"), 60.0, -40.0)
   tab.pointer_up()
@@ -56,7 +55,7 @@ test "an interrupted touch cuts nothing, and a second finger doesn't take over" 
 
 test "a palm that the screen rejects doesn't cancel the snip that's being drawn" {
   tab = open_tab("/")
-  hold(tab, (-60.0, -30.0), (60.0, -30.0))
+  quick_hold(tab, (-60.0, -30.0), (60.0, -30.0))
   tab.finger_down(css("#bench"), 90.0, 10.0)
   tab.cancel_touch()
   tab.pointer_up()
@@ -73,13 +72,6 @@ test "a station's line lies along the fixed plate's edge when the knob is at its
   // The hatched metal touches the line at the hem and at the rim, and is all on its left.
   margins = corners(tab, "#bench polygon.shared").map(((x, y)) => edge.margin(point(x, y)))
   expect margins.count(margin => margin.abs() < 0.05) == 2 and margins.all(margin => margin < 0.05)
-}
-
-fn ends_of(tab: BrowserTab, line: Str) -> Snip {
-  Snip {
-    from: point(number(tab, line, "x1"), number(tab, line, "y1")),
-    to: point(number(tab, line, "x2"), number(tab, line, "y2")),
-  }
 }
 
 test "a drag that runs off the mat, or begins at its edge, cuts along its own line" {

@@ -1,9 +1,9 @@
 import test_tabs { BrowserTab, css, open_tab }
-import ../helpers { area_of, corners, degree_at, drag, hold, number, plate_height, tune_to }
+import ../helpers {
+  area_of, corners, degree_at, knob_angle, number, plate_height, quick_drag, quick_hold, tune_to,
+}
 
 with test_tabs
-
-fn angle(tab: BrowserTab) -> F64 { number(tab, "#knob", "aria-valuenow") }
 
 test "the dial prints each station at its mark, and the lamps are bunched at one end" {
   tab = open_tab("/")
@@ -34,7 +34,7 @@ test "the readings, the needle and both pictures follow the knob" {
 test "the porthole and the readings follow a snip before it's let go" {
   tab = open_tab("/")
   tune_to(tab, 90)
-  hold(tab, (-60.0, -30.0), (60.0, -30.0))
+  quick_hold(tab, (-60.0, -30.0), (60.0, -30.0))
   expect area_of(tab, "#porthole .moving").is_near(area_of(tab, ".plate"), 2.0)
   expect corners(tab, "#porthole .moving").all(((x, _)) => -30.5 < x <= 6.0)
 
@@ -48,28 +48,28 @@ test "the knob turns as far as it's twisted, and stops at the end" {
   tab.point_at(css("#knob"), 0.0, -30.0)
   tab.pointer_down()
   tab.point_at(css("#knob"), 90.0, 0.0)
-  expect angle(tab).is_near(110.0, 1.5)
+  expect knob_angle(tab).is_near(110.0, 1.5)
   tab.point_at(css("#knob"), 0.0, 200.0)
-  expect angle(tab) == 180.0
+  expect knob_angle(tab) == 180.0
   tab.pointer_up()
   tab.point_at(css("#knob"), 30.0, 0.0)
-  expect angle(tab) == 180.0
+  expect knob_angle(tab) == 180.0
 }
 
 test "the needle can be dragged along the dial" {
   tab = open_tab("/")
   tab.point_at(css("#dial"), 38.0 + 2.6 * 50.0, 60.0)
   tab.pointer_down()
-  expect angle(tab) == 50.0
+  expect knob_angle(tab) == 50.0
   tab.point_at(css("#dial"), -30.0, 60.0)
   tab.pointer_up()
   tab.point_at(css("#dial"), 300.0, 60.0)
-  expect angle(tab) == 0.0
+  expect knob_angle(tab) == 0.0
 }
 
 test "the knob's keys leave the selected snip alone" {
   tab = open_tab("/")
-  drag(tab, (-60.0, -30.0), (60.0, -30.0))
+  quick_drag(tab, (-60.0, -30.0), (60.0, -30.0))
   tab.press_in("Tuning knob", "shift+up")
-  expect angle(tab) == 33.0 and plate_height(tab) == 30.0
+  expect knob_angle(tab) == 33.0 and plate_height(tab) == 30.0
 }

@@ -1,7 +1,7 @@
 import test_tabs { BrowserTab, css, open_tab, wait }
 import ../helpers {
-  Hand, agree_to_replace, blank_on, is_mounted_on, load_copy, load_message, question,
-  read_open_logbook, save_elsewhere, snip_count, stored_logbook,
+  Hand, agree_to_replace, blank_on, hints_shown, is_mounted_on, load_copy, load_message,
+  none_mended, question, read_open_logbook, save_elsewhere, snip_count, stored_logbook,
 }
 import ../rules/dial { Dial, DialId }
 import ../rules/logbook { Logbook }
@@ -91,7 +91,7 @@ test "an older copy takes away no record and gives no hint back" {
   expect load_message(tab) == "Loaded 1 dial"
   expect read_open_logbook(tab) == ["1 of 50 mended, 0 without hints", "1 2 snips, 1 hint"]
   tab.press("escape")
-  expect snip_count(tab) == 0 and tab.count(css("line.scribe")) == 1
+  expect snip_count(tab) == 0 and hints_shown(tab) == 1
   tab.click("Restore best")
   expect snip_count(tab) == 2
 }
@@ -104,7 +104,7 @@ test "a load clears Undo if it changes the dial's hints, but not if its work is 
   load_copy(tab, remounted_copy(1).replace(`"hints":0`, `"hints":` + "{hints}"))
   expect load_message(tab) == "Loaded 1 dial"
   tab.press("escape")
-  expect tab.count(css("line.scribe")) == hints and tab.is_enabled("Undo") == (hints == 0)
+  expect hints_shown(tab) == hints and tab.is_enabled("Undo") == (hints == 0)
 }
 
 test "a tab that missed a save asks before a copy replaces that plate" {
@@ -141,7 +141,7 @@ test "other work that's done in another tab during the question is kept, and it 
   save_elsewhere(first, Dial(:linnet, 3), blank_on(:linnet, 2), is_heard: false)
   agree_to_replace(first)
   expect load_message(first) == "Loaded 2 dials" and stored_holes(first) == [0, 0, 2]
-  expect is_mounted_on(second, 1) and second.count(css("line.scribe")) == 1
+  expect is_mounted_on(second, 1) and hints_shown(second) == 1
   expect second.is_disabled("Undo")
 }
 
@@ -180,6 +180,6 @@ test "a copy that can't be stored is loaded for the visit, and asks about unstor
   load_copy(tab, remounted_copy(2))
   expect question(tab) == "Replace the plate on 1 dial?"
   agree_to_replace(tab)
-  expect read_open_logbook(tab) == ["0 of 50 mended, 0 without hints", "1 begun", "2 begun"]
+  expect read_open_logbook(tab) == [none_mended, "1 begun", "2 begun"]
   expect tab.has_text(css("body"), "Your changes couldn't be saved")
 }

@@ -1,6 +1,6 @@
 import test_tabs { BrowserTab, css, open_tab }
 import ../helpers {
-  Hand, blank_on, corners, drag, graphed_area, is_mounted_on, note, number, save_elsewhere,
+  Hand, blank_on, corners, graphed_area, is_mounted_on, note, number, quick_drag, save_elsewhere,
   snip_count, tags,
 }
 import ../rules/dial { Dial }
@@ -29,7 +29,7 @@ test "remounting changes the curve, and can be undone" {
 test "a hole that has been snipped off is refused until the snip is removed" {
   tab = open_tab("/")
   tab.click("Linnet")
-  drag(tab, (-10.0, -20.0), (-10.0, -80.0))
+  quick_drag(tab, (-10.0, -20.0), (-10.0, -80.0))
   expect tab.count(css(".hole.gone")) == 2
   tab.click("Mount on hole 1")
   expect is_mounted_on(tab, 5) and note(tab).starts_with("That hole has been snipped off.")

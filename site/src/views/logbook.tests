@@ -1,7 +1,7 @@
 import test_tabs { BoundingBox, BrowserTab, css, open_tab }
 import ../helpers {
-  Hand, blank_on, corners, dial_name, hold, pick_dial, read_logbook, read_open_logbook,
-  save_elsewhere, snip_count,
+  Hand, blank_on, corners, dial_name, none_mended, one_without_hints, quick_hold, read_logbook,
+  read_open_logbook, save_elsewhere, snip_count,
 }
 import ../rules/dial { Dial }
 import ../rules/model { Model }
@@ -18,7 +18,7 @@ fn mend_elsewhere(tab: BrowserTab, model: Model, serial: Int, snips: Int, hints:
 test "the logbook says how each of this radio's dials stands, in words and to a screen reader" {
   tab = open_tab("/?radio=linnet&dial=7")
   tab.click("Logbook")
-  expect read_open_logbook(tab) == ["0 of 50 mended, 0 without hints"]
+  expect read_open_logbook(tab) == [none_mended]
   mend_elsewhere(tab, :linnet, 2, 3, 0)
   mend_elsewhere(tab, :linnet, 3, 2, 1)
   mend_elsewhere(tab, :linnet, 50, 12, 2)
@@ -43,7 +43,7 @@ test "the logbook says how each of this radio's dials stands, in words and to a 
 test "a tab that missed a save catches up as its logbook opens" {
   tab = open_tab("/")
   save_elsewhere(tab, Dial(:wren, 2), Dial(:wren, 2).maker, is_heard: false)
-  expect read_logbook(tab) == ["1 of 50 mended, 1 without hints", "2 2 snips, no hints"]
+  expect read_logbook(tab) == [one_without_hints, "2 2 snips, no hints"]
 }
 
 test "a dial is picked by the keyboard alone" {
@@ -102,7 +102,7 @@ test "no key changes the plate while the logbook is open, and closing it changes
 
 test "a drag doesn't outlast the logbook, or a change of dial" {
   tab = open_tab("/")
-  hold(tab, (-60.0, -30.0), (60.0, -30.0))
+  quick_hold(tab, (-60.0, -30.0), (60.0, -30.0))
   expect snip_count(tab) == 1
   tab.press_in(each("Logbook", "Another dial"), "enter")
   tab.pointer_up()

@@ -1,14 +1,13 @@
 import test_tabs { BrowserTab, css, open_blank_tab, open_tab }
 import ../helpers {
-  area_of, corners, cut, dial_name, hold, is_mounted_on, note, pick_dial, read_logbook,
-  save_elsewhere, visit_dial,
+  area_of, corners, cut, dial_name, is_mounted_on, none_mended, note, pick_dial, quick_hold,
+  read_logbook, save_elsewhere, snip_count, visit_dial,
 }
 import ../rules/dial { Dial, dials_a_model }
 import ../rules/model { Model }
 
 with test_tabs
 
-fn snips(tab: BrowserTab) -> Int { tab.count(css(".snip")) }
 fn names(tab: BrowserTab) -> List<Text> { tab.texts(css("#dial .name")) }
 
 test "each radio has its own dial and plate, and Undo doesn't reach from one to another" {
@@ -20,7 +19,7 @@ test "each radio has its own dial and plate, and Undo doesn't reach from one to 
   expect tab.is_disabled("Undo") and tab.is_disabled("Remove")
   expect tab.has_text(css(".program"), "Fathom")
   tab.click("Wren")
-  expect snips(tab) == 1
+  expect snip_count(tab) == 1
 }
 
 test "a reload brings back the same radio, dial and plate" {
@@ -31,7 +30,7 @@ test "a reload brings back the same radio, dial and plate" {
   (stations, area) = (names(tab), area_of(tab, ".plate"))
   tab.reload()
   expect tab.is_visible("The Curlew of 1934, dial 2")
-  expect names(tab) == stations and area_of(tab, ".plate") == area and snips(tab) == 1
+  expect names(tab) == stations and area_of(tab, ".plate") == area and snip_count(tab) == 1
 }
 
 test "another dial asks nothing and clears Undo, and each radio reopens where it was left" {
@@ -40,13 +39,13 @@ test "another dial asks nothing and clears Undo, and each radio reopens where it
   tab.click("Add a snip")
   tab.click("Another dial")
   expect tab.count(css("dialog")) == 0
-  expect snips(tab) == 0 and names(tab) != first_stations and tab.is_disabled("Undo")
+  expect snip_count(tab) == 0 and names(tab) != first_stations and tab.is_disabled("Undo")
   tab.click("Linnet")
   if each(true, false) { tab.reload() }
   tab.click("Wren")
   expect dial_name(tab) == "The Wren of 1924, dial 2"
   visit_dial(tab, :wren, 1)
-  expect snips(tab) == 1 and names(tab) == first_stations
+  expect snip_count(tab) == 1 and names(tab) == first_stations
 }
 
 test "two tabs share their work, and neither can undo or nudge what the other has removed" {
@@ -54,7 +53,7 @@ test "two tabs share their work, and neither can undo or nudge what the other ha
   first.click("Add a snip")
   second.click("Fresh blank")
   first.press("up")
-  expect snips(first) == 0 and first.is_disabled("Undo") and first.is_disabled("Deeper")
+  expect snip_count(first) == 0 and first.is_disabled("Undo") and first.is_disabled("Deeper")
 
   second.click("Linnet")
   second.click("Add a snip")
@@ -62,7 +61,7 @@ test "two tabs share their work, and neither can undo or nudge what the other ha
   first.click("Add a snip")
   expect first.is_visible("The Wren of 1924, dial 1")
   second.reload()
-  expect snips(first) == 2 and snips(second) == 1
+  expect snip_count(first) == 2 and snip_count(second) == 1
 }
 
 test "the game goes on when nothing can be saved" {
@@ -71,13 +70,13 @@ test "the game goes on when nothing can be saved" {
   tab.click("Add a snip")
   tab.click("Add a snip")
   tab.click("Deeper")
-  expect snips(tab) == 2
+  expect snip_count(tab) == 2
 
   // The work lasts for the visit, though it was never saved.
   tab.click("Another dial")
-  expect read_logbook(tab) == ["0 of 50 mended, 0 without hints", "1 begun"]
+  expect read_logbook(tab) == [none_mended, "1 begun"]
   pick_dial(tab, 1)
-  expect snips(tab) == 2
+  expect snip_count(tab) == 2
 }
 
 test "saved text that can't be read gives a new game" {
@@ -120,7 +119,7 @@ test "an earlier save is taken in once, whatever a tab that runs the earlier pag
   tab.click("Fresh blank")
   tab.store(:local, "progress", saved_nightjar)
   tab.visit("/")
-  expect dial_name(tab) == "The Nightjar of 1938, dial 17" and snips(tab) == 0
+  expect dial_name(tab) == "The Nightjar of 1938, dial 17" and snip_count(tab) == 0
 }
 
 // The rules' tests run as native code, but a player's dials are made by the page's JavaScript.
@@ -141,12 +140,12 @@ test "the page makes the same 300 dials as the rules' tests do" {
 
 test "a drag is dropped when another tab changes the plate, so letting go can't erase that" {
   (first, second) = (open_tab("/"), open_tab("/"))
-  hold(first, (-60.0, -30.0), (60.0, -30.0))
-  expect snips(first) == 1
+  quick_hold(first, (-60.0, -30.0), (60.0, -30.0))
+  expect snip_count(first) == 1
   second.press("a")
   second.press("a")
   first.pointer_up()
-  expect snips(first) == 2 and snips(second) == 2 and first.is_disabled("Undo")
+  expect snip_count(first) == 2 and snip_count(second) == 2 and first.is_disabled("Undo")
 }
 
 test "Restore best is offered only for a plate that isn't the record's, and is one Undo step" {
@@ -159,10 +158,12 @@ test "Restore best is offered only for a plate that isn't the record's, and is o
   tab.press("a")
   tab.press("a")
   tab.click("Restore best")
-  expect snips(tab) == 3 and corners(tab, ".plate") == best and not tab.is_visible("Restore best")
+  expect snip_count(tab) == 3
+    and corners(tab, ".plate") == best
+    and not tab.is_visible("Restore best")
   expect tab.is_disabled("Remove")
   tab.click("Undo")
-  expect snips(tab) == 5 and tab.is_visible("Restore best")
+  expect snip_count(tab) == 5 and tab.is_visible("Restore best")
 }
 
 test "Restore best brings back the record's hole" {

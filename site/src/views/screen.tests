@@ -1,5 +1,5 @@
 import test_tabs { BrowserTab, css, open_tab, wait }
-import ../helpers { drag, tune_to }
+import ../helpers { quick_drag, tune_to }
 
 with test_tabs
 
@@ -23,7 +23,7 @@ test "a broadcast is clear where it comes in, garbled beside that, and gone furt
 test "a snip changes what's heard, though the knob hasn't moved" {
   tab = open_tab("/")
   expect tab.texts(css(".program")) == [clear_beacon]
-  drag(tab, (-50.0, 0.0), (-50.0, -60.0))
+  quick_drag(tab, (-50.0, 0.0), (-50.0, -60.0))
   expect tab.count(css(".caption.station-kettle")) == 1
 }
 

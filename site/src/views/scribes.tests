@@ -1,12 +1,10 @@
 import test_tabs { BrowserTab, css, open_tab }
 import ../helpers {
-  Hand, blank_on, corners, dial_name, drag, is_mounted_on, newest_hint, note, number, plate_height,
-  save_elsewhere, snip_count, tags, visit_dial,
+  Hand, blank_on, corners, dial_name, ends_of, hints_shown, is_mounted_on, newest_hint, note,
+  number, plate_height, quick_drag, save_elsewhere, snip_count, tags, visit_dial,
 }
 import ../rules/dial { Dial, dials_a_model }
 import ../rules/model { Model }
-import ../rules/point { point }
-import ../rules/snip { Snip }
 
 with test_tabs
 
@@ -102,7 +100,7 @@ test "an end that's picked up with Shift held is moved, even along a hint" {
 
 test "a hint can be traced from a snip's number, which isn't shown as held meanwhile" {
   tab = open_tab("/")
-  drag(tab, (b.0 - 30.0, b.1), (b.0 + 30.0, b.1))
+  quick_drag(tab, (b.0 - 30.0, b.1), (b.0 + 30.0, b.1))
   tab.click("Hint")
   Hand.mouse.hold(tab, b, a)
   expect tab.count(css(".held")) == 0 and tab.count(css(".stroke")) == 1
@@ -113,7 +111,7 @@ test "a hint can be traced from a snip's number, which isn't shown as held meanw
 test "a trace that would be the thirteenth snip is refused, and changes nothing" {
   tab = open_tab("/")
   for _ in 0..11 { tab.press("a") }
-  drag(tab, (-90.0, -110.0), b)
+  quick_drag(tab, (-90.0, -110.0), b)
   tab.click("Hint")
   before = tab.stored(:local, "logbook")
   outline = corners(tab, ".plate")
@@ -130,7 +128,7 @@ fn set_out_dial(tab: BrowserTab, model: Model, serial: Int) {
     visit_dial(tab, model, serial)
   }
 
-  hints_left = model.maker_snips - tab.count(css("line.scribe"))
+  hints_left = model.maker_snips - hints_shown(tab)
   save_elsewhere(tab, dial, blank_on(model, dial.maker.hole), more_hints: hints_left)
 }
 
@@ -160,13 +158,6 @@ fn with_a_hint_at_a_hole(hand: Hand) -> BrowserTab {
   tab
 }
 
-fn only_snip(tab: BrowserTab) -> Snip {
-  Snip {
-    from: point(number(tab, ".span", "x1"), number(tab, ".span", "y1")),
-    to: point(number(tab, ".span", "x2"), number(tab, ".span", "y2")),
-  }
-}
-
 test "a drag from a hole traces a hint or else is a plain snip, and an unsteady click mounts" {
   set_time_limit(120s)
   hand = each(Hand.all)
@@ -174,10 +165,12 @@ test "a drag from a hole traces a hint or else is a plain snip, and an unsteady 
   hints = Dial(:albatross, 3).maker.snips
   hand.drag(tab, (-44.0, 0.0), (-70.0, -50.0))
   expect snip_count(tab) == 1 and is_mounted_on(tab, 2)
-  expect not hints.any(hint => only_snip(tab).is_close_to(hint))
+  expect not hints.any(hint => ends_of(tab, ".span").is_close_to(hint))
   tab.click("Undo")
   hand.drag(tab, (-44.0, 0.0), (-44.2, -21.4))
-  expect snip_count(tab) == 1 and is_mounted_on(tab, 2) and only_snip(tab).lies_along(hints[0])
+  expect snip_count(tab) == 1
+    and is_mounted_on(tab, 2)
+    and ends_of(tab, ".span").lies_along(hints[0])
   tab.click("Undo")
   hand.drag(tab, (-44.0, 0.0), (-42.0, -1.0))
   expect snip_count(tab) == 0 and is_mounted_on(tab, 1)

@@ -1,25 +1,22 @@
 import test_tabs { BrowserTab, css, open_tab }
-import ../helpers { Cut, Hand, corners, drag, hold, number, plate_height, snip_count, tags }
+import ../helpers {
+  Cut, Hand, corners, number, plate_height, quick_drag, quick_hold, snip_count, tags,
+  with_a_level_snip,
+}
 import ../rules/handle { Grip }
 import ../rules/point { polar }
 
 with test_tabs
 
-fn with_a_level_snip() -> BrowserTab {
-  tab = open_tab("/")
-  drag(tab, (-60.0, -30.0), (60.0, -30.0))
-  tab
-}
-
 test "a snip slides by its middle, which gives metal back" {
   tab = with_a_level_snip()
-  drag(tab, (0.0, -30.0), (0.0, -50.0))
-  expect plate_height(tab) == 50.0 and tab.count(css(".snip")) == 1
+  quick_drag(tab, (0.0, -30.0), (0.0, -50.0))
+  expect plate_height(tab) == 50.0 and snip_count(tab) == 1
 }
 
 test "a snip swings by one end about the other" {
   tab = with_a_level_snip()
-  drag(tab, (60.0, -30.0), (60.0, -80.0))
+  quick_drag(tab, (60.0, -30.0), (60.0, -80.0))
 
   // That end is on the blank's rim, so it's now the plate's highest corner.
   expect plate_height(tab) == 80.0
@@ -29,13 +26,13 @@ test "a snip swings by one end about the other" {
 test "with Shift held, a snip moves an eighth as far" {
   tab = with_a_level_snip()
   tab.key_down("shift")
-  drag(tab, (0.0, -30.0), (0.0, -70.0))
+  quick_drag(tab, (0.0, -30.0), (0.0, -70.0))
   expect plate_height(tab) == 35.0
 }
 
 test "Escape puts a snip back where it was picked up" {
   tab = with_a_level_snip()
-  hold(tab, (0.0, -30.0), (0.0, -70.0))
+  quick_hold(tab, (0.0, -30.0), (0.0, -70.0))
   expect plate_height(tab) == 70.0
   tab.press("escape")
   tab.pointer_up()
@@ -45,7 +42,7 @@ test "Escape puts a snip back where it was picked up" {
 test "a click on the mat puts a snip's ends away, and one on its middle brings them back" {
   tab = with_a_level_snip()
   expect tab.count(css(".handle")) == 3
-  drag(tab, (0.0, -80.0), (0.0, -80.0))
+  quick_drag(tab, (0.0, -80.0), (0.0, -80.0))
   expect tab.count(css(".handle")) == 1
   tab.click(css(".handle"))
   expect tab.count(css(".handle")) == 3
@@ -125,6 +122,6 @@ test "with Shift held, a snip moves from the first pixel" {
   tab = with_a_level_snip()
   before = number(tab, ".span", "y1")
   tab.key_down("shift")
-  drag(tab, (0.0, -30.0), (0.0, -30.4))
+  quick_drag(tab, (0.0, -30.0), (0.0, -30.4))
   expect number(tab, ".span", "y1").is_near(before - 0.05, 0.001)
 }

@@ -1,9 +1,7 @@
 import test_tabs { BrowserTab, css, open_tab, wait }
-import ../helpers { drag, note, number, visit_dial }
+import ../helpers { knob_angle, note, quick_drag, visit_dial }
 
 with test_tabs
-
-fn angle(tab: BrowserTab) -> F64 { number(tab, "#knob", "aria-valuenow") }
 
 test "each card says how its station sits, and tunes to it" {
   tab = open_tab("/")
@@ -14,20 +12,21 @@ test "each card says how its station sits, and tunes to it" {
   ]
 
   tab.click(css(".station-waltz button"))
-  expect angle(tab) == 43.0 and tab.has_text(css(".program"), "Waltz: Live from the Empty Ballroom")
+  expect knob_angle(tab) == 43.0
+    and tab.has_text(css(".program"), "Waltz: Live from the Empty Ballroom")
 }
 
 test "a narrow station that falls midway between two degrees is still heard from its card" {
   tab = open_tab("/")
   visit_dial(tab, :linnet, 15)
   tab.click(css(".station-fathom button"))
-  expect angle(tab) == 2.0 and tab.count(css(".caption.station-fathom")) == 1
+  expect knob_angle(tab) == 2.0 and tab.count(css(".caption.station-fathom")) == 1
 }
 
 // What's left is about 200 by 20, and shares under 2800 mm², where Waltz needs 3764.
 test "a station that the plate is too small for is off the dial" {
   tab = open_tab("/")
-  drag(tab, (-60.0, -14.0), (60.0, -14.0))
+  quick_drag(tab, (-60.0, -14.0), (60.0, -14.0))
   expect tab.texts(css(".station-waltz .fit")) == ["Off the dial"]
   expect tab.is_disabled(css(".station-waltz button"))
   expect tab.count(css(".station-waltz .lamp, .station-waltz .landing")) == 0
@@ -38,11 +37,11 @@ test "a sweep lingers at each station, and ends at the last" {
   tab = open_tab("/")
   tab.click("Sweep")
   wait(2s)
-  expect angle(tab) == 6.0
+  expect knob_angle(tab) == 6.0
   wait(3s)
-  expect angle(tab) == 23.0
+  expect knob_angle(tab) == 23.0
   wait(10s)
-  expect angle(tab) == 43.0 and tab.attribute("Sweep", "aria-pressed") == "false"
+  expect knob_angle(tab) == 43.0 and tab.attribute("Sweep", "aria-pressed") == "false"
 }
 
 test "a sweep stops at a second press, or a hand on the knob" {
@@ -50,7 +49,7 @@ test "a sweep stops at a second press, or a hand on the knob" {
   tab.press("s")
   wait(1s)
   if each(true, false) { tab.click("Sweep") } else { tab.press_in("Tuning knob", "right") }
-  stopped_at = angle(tab)
+  stopped_at = knob_angle(tab)
   wait(10s)
-  expect angle(tab) == stopped_at
+  expect knob_angle(tab) == stopped_at
 }

@@ -1,13 +1,9 @@
 import test_tabs { BrowserTab, css, open_tab }
-import ../helpers { area_of, drag, hold, note, number, plate_height }
+import ../helpers {
+  area_of, note, number, plate_height, quick_drag, quick_hold, snip_count, with_a_level_snip,
+}
 
 with test_tabs
-
-fn with_a_level_snip() -> BrowserTab {
-  tab = open_tab("/")
-  drag(tab, (-60.0, -30.0), (60.0, -30.0))
-  tab
-}
 
 // How far the selected snip's ends are above the holes. A pointer is only good to about a pixel, so
 // tests compare this with what it was before.
@@ -44,7 +40,7 @@ test "the arrow keys nudge a snip, and a run of nudges is undone at once" {
 
 test "nudges stop short of the spindle" {
   tab = open_tab("/")
-  drag(tab, (-60.0, -10.5), (60.0, -10.5))
+  quick_drag(tab, (-60.0, -10.5), (60.0, -10.5))
   for _ in 0..5 { tab.press("shift+down") }
   expect 8.0 <= end_heights(tab).0 < 9.0 and note(tab).contains("too near the spindle")
 }
@@ -67,7 +63,7 @@ test "a snip can be made, swung and removed by the keyboard alone" {
 test "the thirteenth snip is refused" {
   tab = open_tab("/")
   for _ in 0..13 { tab.click("Add a snip") }
-  expect tab.count(css(".snip")) == 12 and note(tab).contains("12 snips at most")
+  expect snip_count(tab) == 12 and note(tab).contains("12 snips at most")
 }
 
 test "a fresh blank can be undone, and a new snip ends what could be redone" {
@@ -82,11 +78,11 @@ test "a fresh blank can be undone, and a new snip ends what could be redone" {
 
 test "undoing or removing the snip that's being dragged ends the drag" {
   tab = with_a_level_snip()
-  hold(tab, (0.0, -30.0), (0.0, -50.0))
+  quick_hold(tab, (0.0, -30.0), (0.0, -50.0))
   tab.press(each("ctrl+z", "backspace"))
   tab.point_at(css("#bench"), 0.0, -60.0)
   tab.pointer_up()
-  expect plate_height(tab) == 100.0 and tab.count(css(".snip")) == 0
+  expect plate_height(tab) == 100.0 and snip_count(tab) == 0
 }
 
 test "a snip that has been undone is no longer selected" {
@@ -102,7 +98,7 @@ test "Escape leaves the save, Undo and Redo as they were" {
   tab.click("Add a snip")
   tab.click("Undo")
   saved = tab.stored(:local, "logbook")
-  hold(tab, each((0.0, -30.0), (-80.0, -15.0)), (20.0, -20.0))
+  quick_hold(tab, each((0.0, -30.0), (-80.0, -15.0)), (20.0, -20.0))
   expect tab.count(css(".curve-before")) == 1
   tab.press("escape")
   tab.pointer_up()
@@ -113,7 +109,7 @@ test "Escape leaves the save, Undo and Redo as they were" {
 
 test "letting go saves the plate that was shown, even while a move is being refused" {
   tab = with_a_level_snip()
-  hold(tab, (0.0, -30.0), (0.0, -20.0))
+  quick_hold(tab, (0.0, -30.0), (0.0, -20.0))
   tab.point_at(css("#bench"), 0.0, 15.0)
   shown = area_of(tab, ".plate")
   expect note(tab).contains("too near the spindle") and plate_height(tab) <= 20.0
