@@ -1,4 +1,4 @@
-import test_tabs { css, open_blank_tab, open_tab }
+import test_tabs { open_tab }
 import ./helpers { dial_name, snip_count, tags }
 
 with test_tabs

@@ -1,9 +1,9 @@
 import test_tabs { BrowserTab, css, open_blank_tab, open_tab, wait }
 import ./helpers {
-  degree_at, hints_shown, knob_angle, newest_hint, note, number, quick_drag, quick_hold, snip_count,
-  tags, visit_dial,
+  degree_at, hints_shown, knob_angle, newest_hint, note, number, quick_drag, quick_hold,
+  save_elsewhere, snip_count, tags, visit_dial,
 }
-import ./rules/dial { Dial }
+import ./rules/dial { Dial, dials_a_model }
 import ./rules/model { Model }
 
 with test_tabs
@@ -12,6 +12,22 @@ with test_tabs
 test "the blank brings each station in far too early" {
   tab = open_tab("/")
   expect tags(tab) == ["K −34°", "B −81°", "W −118°"]
+}
+
+// The rules' tests run as native code, but a player's dials are made by the page's JavaScript.
+test "the page makes the same 300 dials as the rules' tests do" {
+  set_time_limit(240s)
+  model = each(Model.all)
+  tab = open_tab("/")
+  tab.click(model.title)
+  for serial in 1..=dials_a_model {
+    dial = Dial(model, serial)
+    tab.store(:local, "logbook", none)
+    save_elsewhere(tab, dial, dial.maker)
+    expect tab.texts(css(".stations li"))
+      == dial.stations.map(it => "{it.broadcast.title} marked at {it.mark}° On its mark")
+    tab.click("Another dial")
+  }
 }
 
 // Takes a hint, and drags along the newest line on the mat with a slightly unsteady hand.

@@ -25,6 +25,21 @@ fn holding_a_snip() -> BrowserTab {
   tab
 }
 
+test "the game goes on when nothing can be saved" {
+  tab = open_tab("/")
+  tab.set_storage_full(true)
+  tab.click("Add a snip")
+  tab.click("Add a snip")
+  tab.click("Deeper")
+  expect snip_count(tab) == 2
+
+  // The work lasts for the visit, though it was never saved.
+  tab.click("Another dial")
+  expect read_logbook(tab) == [none_mended, "1 begun"]
+  pick_dial(tab, 1)
+  expect snip_count(tab) == 2
+}
+
 test "once there's room, a change saves the held work, and keeps another tab's" {
   first = holding_a_snip()
   first.set_storage_full(false)

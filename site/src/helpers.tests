@@ -151,6 +151,8 @@ pub fn tune_to(tab: BrowserTab, degree: Int) {
 
 pub fn dial_name(tab: BrowserTab) -> Text { tab.texts(css(".nameplate p")).join(" ") }
 
+pub fn station_names(tab: BrowserTab) -> List<Text> { tab.texts(css("#dial .name")) }
+
 pub fn stored_logbook(tab: BrowserTab) -> Logbook {
   text = tab.stored(:local, "logbook") else return Logbook()
   json.try_decode<Logbook>(text) else panic("{text} can't be read")

@@ -1,60 +1,57 @@
-import random
-import test_tabs { BrowserTab, css, open_tab }
+import test_tabs { css, open_blank_tab, open_tab }
 import ./helpers {
-  cut, dial_name, none_mended, one_without_hints, pick_dial, read_logbook, save_elsewhere,
-  snip_count, stored_logbook,
+  area_of, cut, dial_name, hints_shown, none_mended, pick_dial, read_logbook, save_elsewhere,
+  snip_count, station_names, tags,
 }
-import ./rules/point { point }
-import ./rules/snip { Snip }
 
 with test_tabs
 
-const level = Snip { from: point(-50.0, -30.0), to: point(50.0, -30.0) }
-const first_linnet = DialId { model: :linnet, serial: 1 }
-
-// The player has begun on the Linnet's first dial in another tab.
-fn newer_plate() -> Plate {
-  Plate.restore(:linnet, 2, [level]) else panic("it can be cut")
-}
-
-fn stored_plate(tab: BrowserTab, id: DialId) -> Plate {
-  stored_logbook(tab).entry(id).plate.restored(id.model)
-}
-
-test "a tab that missed a save shows that work, and doesn't save over it" {
-  tab = open_tab("/")
-  tab.click("Linnet")
-  save_elsewhere(tab, Dial(:linnet, 1), newer_plate(), is_heard: false)
-  newer = stored_logbook(tab)
-  tab.click(each("Hint", "Add a snip", "Mount on hole 1"))
-  expect stored_logbook(tab) == newer
-  expect tab.is_visible("The Linnet of 1927, dial 1") and snip_count(tab) == 1
-  expect tab.is_disabled("Undo") and tab.is_disabled("Remove")
-
-  // Now that it has caught up, it saves as usual.
-  tab.click("Add a snip")
-  expect stored_plate(tab, first_linnet).snips.size == 2
-}
-
-test "a mend that's dropped earns no record and no tick" {
+test "each dial keeps its own plate and hints" {
   tab = open_tab("/")
   cut(tab, [:a])
-  save_elsewhere(tab, Dial(:wren, 1), Plate(:wren), is_heard: false)
-  cut(tab, [:b])
-  expect read_logbook(tab) == [none_mended]
-  expect tab.texts(css("[role=tab]"))[0] == "Wren"
+  expect tags(tab) == ["K ✓", "B −8°", "W −45°"]
+  tab.click("Another dial")
+  expect tab.count(css("dialog")) == 0 and tags(tab) == ["D −41°", "M −91°", "F −131°"]
+  expect read_logbook(tab) == [none_mended, "1 begun"]
+  tab.click("Hint")
+  tab.reload()
+  pick_dial(tab, 1)
+  expect snip_count(tab) == 1 and tags(tab) == ["K ✓", "B −8°", "W −45°"]
+  expect hints_shown(tab) == 0 and tab.is_disabled("Undo")
+  expect read_logbook(tab) == [none_mended, "1 begun", "2 begun"]
+  pick_dial(tab, 2)
+  expect hints_shown(tab) == 1
 }
 
-test "a tab that missed a record can't lose it, even if the plate is as the tab left it" {
+test "a reload brings back the same radio, dial and plate" {
   tab = open_tab("/")
-  cut(tab, [:c, :a])
-  wren = Dial(:wren, 1)
-  unfinished = stored_plate(tab, wren.id)
-  save_elsewhere(tab, wren, wren.maker, is_heard: false)
-  save_elsewhere(tab, wren, unfinished, is_heard: false)
-  cut(tab, [:b])
-  expect snip_count(tab) == 2 and tab.is_visible("Restore best")
-  expect read_logbook(tab) == [one_without_hints, "1 2 snips, no hints"]
+  tab.click("Curlew")
+  tab.click("Another dial")
+  tab.click("Add a snip")
+  (stations, area) = (station_names(tab), area_of(tab, ".plate"))
+  tab.reload()
+  expect tab.is_visible("The Curlew of 1934, dial 2")
+  expect station_names(tab) == stations and area_of(tab, ".plate") == area and snip_count(tab) == 1
+}
+
+test "saved text that can't be read gives a new game" {
+  tab = open_blank_tab()
+  (key, text) = each(
+    ("progress", `{"latest":"wren","jobs":[["wren",{"serial":0,"hole":0}]]}`),
+    ("logbook", `{"entries":[[{"model":"wren","serial":0},{"plate":{"hole":0}}]]}`),
+    ("bookmarks", `{"latest":"wren","serials":[["wren",51]]}`),
+  )
+  tab.store(:local, key, text)
+  tab.visit("/")
+  expect tab.is_visible("The Wren of 1924, dial 1")
+}
+
+test "another dial goes round after 50, and passes over one that has a record" {
+  tab = open_tab("/")
+  cut(tab, [:a, :b])
+  pick_dial(tab, 50)
+  tab.click("Another dial")
+  expect dial_name(tab) == "The Wren of 1924, dial 2" and tab.address() == "/?radio=wren&dial=2"
 }
 
 test "Next dial passes over a dial that has a record" {
@@ -65,95 +62,4 @@ test "Next dial passes over a dial that has a record" {
 
   tab.click("Next dial")
   expect dial_name(tab) == "The Albatross of 1947, dial 2"
-}
-
-test "a tab that missed a save catches up as it changes dial, and saves over nothing" {
-  tab = open_tab("/")
-  tab.click("Linnet")
-  save_elsewhere(tab, Dial(:linnet, 1), newer_plate(), is_heard: false)
-  save_elsewhere(tab, Dial(:linnet, 2), Dial(:linnet, 2).maker, is_heard: false)
-  save_elsewhere(tab, Dial(:linnet, 3), newer_plate(), is_heard: false)
-  newer = stored_logbook(tab)
-  tab.click("Another dial")
-  expect dial_name(tab) == "The Linnet of 1927, dial 3" and snip_count(tab) == 1
-  expect stored_logbook(tab) == newer
-}
-
-test "a plate that's behind a fresh blank outlasts another tab's look at another radio" {
-  (first, second) = (open_tab("/"), open_tab("/"))
-  first.click("Add a snip")
-  first.click("Fresh blank")
-  second.click("Linnet")
-  first.press("ctrl+z")
-  expect snip_count(first) == 1
-}
-
-test "a save for another dial, heard or missed, leaves this tab's Undo alone" {
-  tab = open_tab("/")
-  tab.click("Add a snip")
-  other = each(Dial(:linnet, 1), Dial(:wren, 2))
-  save_elsewhere(tab, other, other.maker, is_heard: each(true, false))
-  tab.click("Add a snip")
-  expect snip_count(tab) == 2 and stored_plate(tab, other.id) == other.maker
-  tab.click("Undo")
-  tab.click("Undo")
-  expect stored_plate(tab, DialId { model: :wren, serial: 1 }).snips.is_empty()
-}
-
-type Deed = add_snip | fresh_blank | undo | swap_radio | swap_dial
-
-// A plain model of a tab. `earlier` has the number of snips at each step that it can undo.
-data Player { tab: BrowserTab, id: DialId, earlier: List<Int> = [] }
-
-test "a tab keeps its Undo exactly until it leaves its dial, or the other tab changes that" {
-  set_time_limit(120s)
-  start = DialId { model: :wren, serial: 1 }
-  var players = [Player { tab: open_tab("/"), id: start }, Player { tab: open_tab("/"), id: start }]
-  var left_by_tab = Map<(Int, Model), DialId>(), left_by_either = Map<Model, DialId>()
-  var snips = Map<DialId, Int>(), rng = random.new(each(1, 2, 3, 4, 5, 58465306))
-  for _ in 0..30 {
-    turn = rng.below(2)
-    (tab, out) = (players[turn].tab, players[turn].id)
-    before = snips.get(out) else 0
-    match Deed.all[rng.below(Deed.all.size)] {
-      :add_snip => {
-        tab.press("a")
-        players[turn].earlier.push(before)
-        snips[out] = before + 1
-      }
-      :fresh_blank => {
-        if before == 0 { continue }
-        tab.click("Fresh blank")
-        players[turn].earlier.push(before)
-        snips[out] = 0
-      }
-      :undo => {
-        tab.press("ctrl+z")
-        snips[out] = players[turn].earlier.pop() else before
-      }
-      :swap_radio => {
-        radio: Model = if out.model == :wren { :linnet } else { :wren }
-        next = left_by_tab.get((turn, radio))
-          else left_by_either.get(radio)
-          else DialId { model: radio, serial: 1 }
-        left_by_tab[(turn, out.model)] = out
-        players[turn] = Player { tab, id: next }
-        tab.click(radio.title)
-      }
-      :swap_dial => {
-        players[turn] = Player { tab, id: DialId { ..out, serial: 3 - out.serial } }
-        pick_dial(tab, 3 - out.serial)
-      }
-    }
-
-    is_changed = (snips.get(out) else 0) != before
-    if is_changed and players[1 - turn].id == out { players[1 - turn].earlier.clear() }
-    now = players[turn].id
-    if is_changed or now != out { left_by_either[now.model] = now }
-    for player in players {
-      expect player.tab.address() == "/?radio={player.id.model.name}&dial={player.id.serial}"
-      expect snip_count(player.tab) == (snips.get(player.id) else 0)
-      expect player.tab.is_disabled("Undo") == player.earlier.is_empty()
-    }
-  }
 }

@@ -1,4 +1,4 @@
-import test_tabs { BrowserTab, css, open_tab }
+import test_tabs { css, open_tab }
 import ../helpers {
   Hand, area_of, corners, ends_of, graphed_area, note, plate_height, quick_drag, quick_hold,
   snip_count, tags, tune_to,

@@ -1,13 +1,14 @@
-import test_tabs { BrowserTab, css, open_tab }
+import test_tabs { css, open_tab }
 import ../helpers {
-  area_of, corners, degree_at, knob_angle, number, plate_height, quick_drag, quick_hold, tune_to,
+  area_of, corners, degree_at, knob_angle, number, plate_height, quick_drag, quick_hold,
+  station_names, tune_to,
 }
 
 with test_tabs
 
 test "the dial prints each station at its mark, and the lamps are bunched at one end" {
   tab = open_tab("/")
-  expect tab.texts(css("#dial .name")) == ["Kettle", "Beacon", "Waltz"]
+  expect station_names(tab) == ["Kettle", "Beacon", "Waltz"]
 
   // Each is 1600 / √(1 + overlap / 615), for 547, 2019 and 3764 mm².
   expect tab.texts(css("#dial .kilohertz")) == ["1164", "774", "600"]

@@ -1,4 +1,4 @@
-import test_tabs { BrowserTab, css, open_tab }
+import test_tabs { BrowserTab, css }
 import ../helpers {
   Cut, Hand, corners, number, plate_height, quick_drag, quick_hold, snip_count, tags,
   with_a_level_snip,

@@ -1,4 +1,4 @@
-import test_tabs { BrowserTab, css, open_tab, wait }
+import test_tabs { css, open_tab, wait }
 import ../helpers { knob_angle, note, quick_drag, visit_dial }
 
 with test_tabs
