@@ -2,8 +2,9 @@
 import random
 import test_tabs { BrowserTab, css, open_tab, role }
 import ./helpers {
-  Cut, cut, dial_name, hints_shown, load_copy, load_message, none_mended, one_without_hints,
-  pick_dial, read_logbook, read_open_logbook, save_elsewhere, snip_count, stored_logbook, tags,
+  Cut, cut, dial_name, download_copy, hints_shown, load_copy, load_message, none_mended,
+  one_without_hints, pick_dial, read_logbook, read_open_logbook, save_elsewhere, snip_count,
+  stored_logbook, tags,
 }
 import ./rules/dial { Dial, DialId, Serial }
 import ./rules/logbook { Logbook }
@@ -57,6 +58,34 @@ test "once there's room, a change saves the held work, and keeps another tab's" 
   expect read_logbook(first) == [one_without_hints, "1 2 snips, no hints", "2 begun"]
   pick_dial(first, 2)
   expect hints_shown(first) == 1
+}
+
+test "opening a dial doesn't save held work, and a hint there does" {
+  first = holding_a_snip()
+  first.set_storage_full(false)
+  pick_dial(first, 2)
+  expect read_logbook(first) == [none_mended, "1 begun"]
+  second = open_tab("/?radio=wren&dial=1")
+  expect read_logbook(second) == [none_mended]
+  first.click("Hint")
+  expect read_logbook(second) == [none_mended, "1 begun", "2 begun"]
+  expect tags(second) == ["K ✓", "B −8°", "W −45°"]
+}
+
+test "a copy that's loaded into a full storage is saved by the next change once there's room" {
+  laptop = open_tab("/", browser: "laptop")
+  cut(laptop, [:a, :b])
+  (file, tab) = (download_copy(laptop), open_tab("/?radio=wren&dial=2"))
+  tab.set_storage_full(true)
+  tab.click("Logbook")
+  load_copy(tab, file)
+  expect load_message(tab) == "Loaded 1 dial"
+  tab.click("Dismiss")
+  tab.click("Close")
+  tab.set_storage_full(false)
+  tab.click("Hint")
+  tab.reload()
+  expect read_logbook(tab) == [one_without_hints, "1 2 snips, no hints", "2 begun"]
 }
 
 test "on a dial that both tabs changed, the saved plate stays, with the held record" {

@@ -216,6 +216,15 @@ pub fn pick_dial(tab: BrowserTab, serial: Int) {
   tab.click(css("#dial-{serial}"))
 }
 
+pub fn download_copy(tab: BrowserTab) -> List<u8> {
+  tab.click("Logbook")
+  tab.click("Save a copy")
+  tab.press("escape")
+  [file] = tab.downloads() else panic("it should download one file")
+  if file.name != "tuning-plate-logbook.json" { panic("the file is {file.name}") }
+  file.body
+}
+
 // What the open logbook says of the last copy that was loaded.
 pub fn load_message(tab: BrowserTab) -> Text { tab.texts(css(".logbook [role=status]")).join("") }
 

@@ -32,6 +32,16 @@ test "a click, or a drag through the spindle, leaves the plate whole" {
   expect not note(tab).contains("spindle")
 }
 
+test "with Shift held, a new snip is an eighth as long as its drag" {
+  tab = open_tab("/")
+  tab.key_down("shift")
+  Hand.mouse.drag(tab, (-60.0, -40.0), (20.0, -40.0))
+  expect snip_count(tab) == 0 and tab.is_disabled("Undo")
+  Hand.mouse.drag(tab, (-60.0, -40.0), (100.0, -40.0))
+  expect snip_count(tab) == 1 and tags(tab) == ["K −34°", "B −81°", "W −99°"]
+  expect (ends_of(tab, ".span").to - point(-40.0, -40.0)).length() < 0.01
+}
+
 test "Escape drops a snip that's half made" {
   tab = open_tab("/")
   quick_hold(tab, (-60.0, -30.0), (60.0, -30.0))
@@ -39,6 +49,17 @@ test "Escape drops a snip that's half made" {
   tab.point_at(css("#bench"), 60.0, -40.0)
   tab.pointer_up()
   expect plate_height(tab) == 100.0
+}
+
+test "leaving for another tab drops a snip that's half made" {
+  tab = open_tab("/")
+  quick_hold(tab, (-60.0, -30.0), (60.0, -30.0))
+  expect snip_count(tab) == 1
+  tab.hide()
+  tab.show()
+  expect snip_count(tab) == 0
+  tab.pointer_up()
+  expect snip_count(tab) == 0 and tab.is_disabled("Undo")
 }
 
 test "an interrupted touch cuts nothing, and a second finger doesn't take over" {

@@ -1,9 +1,10 @@
 import json
 import test_tabs { BrowserTab, css, open_tab, wait }
 import ../helpers {
-  Hand, agree_to_replace, blank_on, corners, cut, dial_name, hints_shown, is_mounted_on, load_copy,
-  load_message, newest_hint, none_mended, note, one_without_hints, pick_dial, question, quick_drag,
-  read_logbook, read_open_logbook, save_elsewhere, snip_count, stored_logbook, tags,
+  Hand, agree_to_replace, blank_on, corners, cut, dial_name, download_copy, hints_shown,
+  is_mounted_on, load_copy, load_message, newest_hint, none_mended, note, one_without_hints,
+  pick_dial, question, quick_drag, read_logbook, read_open_logbook, save_elsewhere, snip_count,
+  stored_logbook, tags,
 }
 import ../rules/dial { Dial, DialId, dials_a_model }
 import ../rules/logbook { Logbook }
@@ -16,15 +17,6 @@ fn everything_stored(tab: BrowserTab) -> List<(Text, Text?)> {
 }
 
 const copied_wren: List<Text> = [one_without_hints, "1 2 snips, no hints", "2 begun"]
-
-fn download_copy(tab: BrowserTab) -> List<u8> {
-  tab.click("Logbook")
-  tab.click("Save a copy")
-  tab.press("escape")
-  [file] = tab.downloads() else panic("it should download one file")
-  if file.name != "tuning-plate-logbook.json" { panic("the file is {file.name}") }
-  file.body
-}
 
 // The work that the copy is made of, which is done in another browser.
 fn play_on_laptop() -> BrowserTab {

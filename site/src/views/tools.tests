@@ -1,6 +1,7 @@
 import test_tabs { BrowserTab, css, open_tab }
 import ../helpers {
-  area_of, note, number, plate_height, quick_drag, quick_hold, snip_count, with_a_level_snip,
+  area_of, cut, ends_of, note, number, plate_height, quick_drag, quick_hold, snip_count, tags,
+  with_a_level_snip,
 }
 
 with test_tabs
@@ -26,6 +27,28 @@ test "Deeper and Shallower move the selected handle by a tenth of a millimeter" 
   expect rise_since(tab, before) == (-0.3, -0.2)
 }
 
+test "Deeper swings a snip by its selected end, and ten presses are one Undo step" {
+  tab = open_tab("/")
+  quick_drag(tab, (-42.0, 0.0), (-34.0, -17.0))
+  expect tags(tab)[..2] == ["K ✓", "B −8°"]
+  quick_drag(tab, (-42.0, 0.0), (-42.0, 0.0))
+  for _ in 0..10 { tab.click("Deeper") }
+  expect tags(tab)[..2] == ["K +1°", "B −10°"]
+  tab.click("Undo")
+  expect tags(tab)[..2] == ["K ✓", "B −8°"]
+}
+
+test "a snip whose ends are as far out as they go can't slide further, and that's no Undo step" {
+  tab = open_tab("/")
+  quick_drag(tab, (-120.0, 20.0), (20.0, -120.0))
+  expect tags(tab) == ["K −34°", "B −73°", "W −91°"]
+  before = ends_of(tab, ".span")
+  tab.click("Shallower")
+  expect ends_of(tab, ".span") == before
+  tab.click("Undo")
+  expect snip_count(tab) == 0
+}
+
 test "the arrow keys nudge a snip, and a run of nudges is undone at once" {
   tab = with_a_level_snip()
   before = end_heights(tab)
@@ -36,6 +59,21 @@ test "the arrow keys nudge a snip, and a run of nudges is undone at once" {
   expect rise_since(tab, before) == (0.0, 0.0)
   tab.press("ctrl+shift+z")
   expect rise_since(tab, before) == (1.1, 1.1)
+}
+
+test "an arrow key nudges a millimeter with Shift, and not at all with Alt or Ctrl" {
+  tab = open_tab("/")
+  cut(tab, [:a])
+  before = ends_of(tab, ".span")
+  for key in ["alt+up", "ctrl+up"] {
+    tab.press(key)
+    expect ends_of(tab, ".span") == before
+  }
+
+  tab.press("shift+left")
+  expect tags(tab) == ["K −2°", "B −9°", "W −46°"]
+  tab.press("shift+right")
+  expect tags(tab) == ["K ✓", "B −8°", "W −45°"]
 }
 
 test "nudges stop short of the spindle" {
@@ -58,6 +96,19 @@ test "a snip can be made, swung and removed by the keyboard alone" {
   expect rise_since(tab, before) == (-1.0, 0.0)
   tab.press("delete")
   expect area_of(tab, ".plate") == whole and tab.is_disabled("Remove")
+}
+
+test "Tab selects each handle that it passes, so Remove takes the last snip" {
+  tab = open_tab("/")
+  cut(tab, [:a, :c])
+  tab.click("Snip 1, middle")
+  for _ in 0..20 {
+    if not tab.is_focused("Remove") { tab.press("tab") }
+  }
+
+  expect tab.is_focused("Remove")
+  tab.press("enter")
+  expect snip_count(tab) == 1 and tags(tab) == ["K ✓", "B −8°", "W −45°"]
 }
 
 test "the thirteenth snip is refused" {
