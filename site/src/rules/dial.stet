@@ -22,6 +22,10 @@ const bunched_within = 60
 // This leaves room to print each name.
 const least_gap = 20
 
+// The maker's overlap grows by this much from the degree before each mark to the one after, which
+// is 8 mm². Where the curve is more level, a hair's breadth of metal moves a station many degrees.
+const least_climb = 800
+
 const max_attempts = 500
 
 pub type Dial {
@@ -49,6 +53,42 @@ spec fn climbs_through(curve: Curve, mark: Degree) -> Bool {
   0 < mark < 180 and curve[mark + 1] - curve[mark - 1] >= 800
 }
 
+// The player always has something to mend.
+pub proof fn the_blank_is_never_right(dial: Dial) {
+  claim not is_mended(dial.stations, curve_of(Plate(dial.maker.model)))
+}
+
+// Proposes plates and stations until they pass the checks below. The same model and serial number
+// always give the same dial.
+pub fn Dial.new(model: Model, serial: Serial) -> Dial {
+  claim result.maker.model == model and result.id == DialId { model, serial }
+
+  var rng = random.stream(Int(model), serial)
+  inherited = curve_of(Plate(model))
+  for _ in 0..max_attempts {
+    maker = propose_plate(model, edit rng) else continue
+    curve = curve_of(maker)
+    stations = propose_stations(model.station_count, curve, edit rng)
+    if passes_checks(stations, model, curve, inherited) {
+      // This puts the far end of the dial at 533 kHz, as on a real medium-wave set.
+      stray = max(curve[full_turn] / 8, 1)
+      return Dial { id: DialId { model, serial }, maker, stations, stray }
+    }
+  }
+
+  panic("no dial was found, though the tests make every one")
+}
+
+// These are all the checks, and each earns one of Dial's claims. `curve` is the maker's plate's,
+// and `inherited` is the uncut blank's.
+fn passes_checks(stations: [Station], model: Model, curve: Curve, inherited: Curve) -> Bool {
+  stations.size == model.station_count
+    and is_mended(stations, curve)
+    and are_spaced(stations)
+    and are_bunched(stations, inherited)
+    and are_on_a_climb(stations, curve)
+}
+
 fn are_spaced(stations: [Station]) -> Bool {
   claim result
     == every i in 1..stations.size { stations[i - 1].mark + least_gap <= stations[i].mark }
@@ -60,11 +100,6 @@ fn are_spaced(stations: [Station]) -> Bool {
   true
 }
 
-// The player always has something to mend.
-pub proof fn the_blank_is_never_right(dial: Dial) {
-  claim not is_mended(dial.stations, curve_of(Plate(dial.maker.model)))
-}
-
 fn are_bunched(stations: [Station], curve: Curve) -> Bool {
   claim result == every station in stations { starts_bunched(station, curve) }
 
@@ -73,28 +108,10 @@ fn are_bunched(stations: [Station], curve: Curve) -> Bool {
   })
 }
 
-// The same model and serial number always give the same dial.
-pub fn Dial.new(model: Model, serial: Serial) -> Dial {
-  claim result.maker.model == model and result.id == DialId { model, serial }
+fn are_on_a_climb(stations: [Station], curve: Curve) -> Bool {
+  claim result == every station in stations { climbs_through(curve, station.mark) }
 
-  var rng = random.stream(Int(model), serial)
-  inherited = curve_of(Plate(model))
-  for _ in 0..max_attempts {
-    maker = propose_plate(model, edit rng) else continue
-    curve = curve_of(maker)
-    stations = propose_stations(model.station_count, curve, edit rng)
-    is_sound = stations.size == model.station_count
-      and is_mended(stations, curve)
-      and are_spaced(stations)
-      and are_bunched(stations, inherited)
-    if is_sound and is_fair(stations, curve) {
-      // This puts the far end of the dial at 533 kHz, as on a real medium-wave set.
-      stray = max(curve[full_turn] / 8, 1)
-      return Dial { id: DialId { model, serial }, maker, stations, stray }
-    }
-  }
-
-  panic("no dial was found, though the tests make every one")
+  stations.all(station => curve[station.mark + 1] - curve[station.mark - 1] >= least_climb)
 }
 
 // Cuts along the chords of a widening spiral, which is roughly the shape that real makers used.
@@ -107,8 +124,6 @@ fn propose_plate(model: Model, edit rng: Rng) -> Plate? {
   step = F64(rng.between(140, 175)) / F64(model.maker_snips)
   var from = plate.spindle() + polar(narrow, 0.0)
   for i in 1..=model.maker_snips {
-    invariant plate.model == model
-
     degrees = F64(i) * step + F64(rng.between(-10, 5))
     radius = narrow + (wide - narrow) * degrees / 180.0 + F64(rng.between(-5, 5))
     to = plate.spindle() + polar(radius, degrees)
@@ -138,12 +153,4 @@ fn propose_stations(count: Int, curve: Curve, edit rng: Rng) -> List<Station> {
   }
 
   stations
-}
-
-// Where the curve is nearly level, a hair's breadth of metal moves a station by many degrees. So it
-// has to climb by 4 mm² a degree through every mark.
-fn is_fair(stations: [Station], curve: Curve) -> Bool {
-  claim result == every station in stations { climbs_through(curve, station.mark) }
-
-  stations.all(station => curve[station.mark + 1] - curve[station.mark - 1] >= 800)
 }

@@ -104,7 +104,7 @@ test "stations are bunched only if each comes in early, and by 60°" {
   expect not are_bunched([first, station_marked(160, at: 200)], curve)
 }
 
-test "a fair curve climbs by 4 mm² a degree through each mark" {
-  expect is_fair([station_marked(90)], climbing_by(400))
-  expect not is_fair([station_marked(90)], climbing_by(399))
+test "the curve has to climb by 4 mm² a degree through each mark" {
+  expect are_on_a_climb([station_marked(90)], climbing_by(400))
+  expect not are_on_a_climb([station_marked(90)], climbing_by(399))
 }
