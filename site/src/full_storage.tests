@@ -139,7 +139,7 @@ test "a tab that holds work saves over none that it missed, and keeps its Undo o
   tab.set_storage_full(false)
   save_elsewhere(tab, other, other.maker, is_heard: false)
   cut(tab, [:c])
-  expect stored_logbook(tab).entry(other.id).plate.restored(:wren) == other.maker
+  expect stored_logbook(tab).plate(other.id) == other.maker
   expect snip_count(tab) == 2 and tab.is_enabled("Undo") == (other.id.serial == 2)
 }
 

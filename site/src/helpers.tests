@@ -174,7 +174,7 @@ pub fn save_elsewhere(
 }
 
 pub fn blank_on(model: Model, hole: Int) -> Plate {
-  Plate.restore(model, hole, []) else panic("there's no hole {hole}")
+  Plate.from_snips(model, hole, []) else panic("there's no hole {hole}")
 }
 
 pub fn visit_dial(tab: BrowserTab, model: Model, serial: Int) {

@@ -53,10 +53,10 @@ tested claim @known_entry == @entry
 
 pub live model = @id.model
 pub live dial = Dial(@model, @id.serial)
-pub live plate = @entry.plate.restored(@model)
+pub live plate = @entry.plate.to_plate(@model)
 pub live curve = curve_of(@plate)
 pub live is_mended = station.is_mended(@dial.stations, @curve)
-pub live best_plate = @entry.record?.plate.restored(@model)
+pub live best_plate = @entry.record?.plate.to_plate(@model)
 
 // Each hint shows one more of the maker's snips.
 pub live scribes = @dial.maker.snips.first_items(Int(@entry.hints)).list()

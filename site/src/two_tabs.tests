@@ -75,11 +75,7 @@ const first_linnet = DialId { model: :linnet, serial: 1 }
 
 // The player has begun on the Linnet's first dial in another tab.
 fn newer_plate() -> Plate {
-  Plate.restore(:linnet, 2, [level]) else panic("it can be cut")
-}
-
-fn stored_plate(tab: BrowserTab, id: DialId) -> Plate {
-  stored_logbook(tab).entry(id).plate.restored(id.model)
+  Plate.from_snips(:linnet, 2, [level]) else panic("it can be cut")
 }
 
 test "a tab that missed a save shows that work, and doesn't save over it" {
@@ -94,7 +90,7 @@ test "a tab that missed a save shows that work, and doesn't save over it" {
 
   // Now that it has caught up, it saves as usual.
   tab.click("Add a snip")
-  expect stored_plate(tab, first_linnet).snips.size == 2
+  expect stored_logbook(tab).plate(first_linnet).snips.size == 2
 }
 
 test "a mend that's dropped earns no record and no tick" {
@@ -110,7 +106,7 @@ test "a tab that missed a record can't lose it, even if the plate is as the tab 
   tab = open_tab("/")
   cut(tab, [:c, :a])
   wren = Dial(:wren, 1)
-  unfinished = stored_plate(tab, wren.id)
+  unfinished = stored_logbook(tab).plate(wren.id)
   save_elsewhere(tab, wren, wren.maker, is_heard: false)
   save_elsewhere(tab, wren, unfinished, is_heard: false)
   cut(tab, [:b])
@@ -145,10 +141,10 @@ test "a save for another dial, heard or missed, leaves this tab's Undo alone" {
   other = each(Dial(:linnet, 1), Dial(:wren, 2))
   save_elsewhere(tab, other, other.maker, is_heard: each(true, false))
   tab.click("Add a snip")
-  expect snip_count(tab) == 2 and stored_plate(tab, other.id) == other.maker
+  expect snip_count(tab) == 2 and stored_logbook(tab).plate(other.id) == other.maker
   tab.click("Undo")
   tab.click("Undo")
-  expect stored_plate(tab, DialId { model: :wren, serial: 1 }).snips.is_empty()
+  expect stored_logbook(tab).plate(DialId { model: :wren, serial: 1 }).snips.is_empty()
 }
 
 type Deed = add_snip | fresh_blank | undo | swap_radio | swap_dial

@@ -95,7 +95,7 @@ pub fn redo() { work_on_plate(Workbench.redo) }
 
 pub fn restore_best() {
   best = shelf.best_plate else return
-  work_on_plate((bench, plate) => bench.restore(edit plate, best))
+  work_on_plate((bench, plate) => bench.restore_best(edit plate, best))
 }
 
 pub fn deepen(millimeters: F64) {

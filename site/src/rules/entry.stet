@@ -9,20 +9,24 @@ import ./station { is_mended }
 pub data SavedPlate { hole: Int, snips: List<Snip> = [] }
 
 pub fn SavedPlate.of(plate: Plate) -> SavedPlate {
-  claim identical(result.restored(plate.model), plate)
+  claim identical(result.to_plate(plate.model), plate)
 
   SavedPlate { hole: plate.hole, snips: plate.snips }
 }
 
 // Saved text can be changed by hand, so a plate that breaks the rules gives way to a blank.
-pub fn SavedPlate.restored(self, model: Model) -> Plate {
+pub fn SavedPlate.to_plate(self, model: Model) -> Plate {
   claim result.model == model
 
-  Plate.restore(model, @hole, @snips) else Plate(model)
+  Plate.from_snips(model, @hole, @snips) else Plate(model)
 }
 
 // A plate that mended a dial, and the hints that had been taken there by then.
 pub data Record { plate: SavedPlate, hints: u8 }
+
+pub spec fn Record.mends(self, dial: Dial) -> Bool {
+  is_mended(dial.stations, curve_of(@plate.to_plate(dial.id.model)))
+}
 
 pub fn Record.beats(self, other: Record) -> Bool {
   claim result
@@ -39,7 +43,7 @@ pub fn Entry.untouched(model: Model) -> Entry { Entry { plate: SavedPlate.of(Pla
 pub type Standing = untouched | begun | mended(snips: Int, hints: Int)
 
 pub fn Entry.standing(self, model: Model) -> Standing {
-  spec is_fresh = @hints == 0 and @plate.restored(model) == Plate(model)
+  spec is_fresh = @hints == 0 and @plate.to_plate(model) == Plate(model)
   claim match result {
     :untouched => @record is none and is_fresh
     :begun => @record is none and not is_fresh
@@ -49,14 +53,14 @@ pub fn Entry.standing(self, model: Model) -> Standing {
   }
 
   if @record is some(best) { return :mended(best.plate.snips.size, best.hints) }
-  if @hints > 0 or @plate.restored(model) != Plate(model) { :begun } else { :untouched }
+  if @hints > 0 or @plate.to_plate(model) != Plate(model) { :begun } else { :untouched }
 }
 
 // A plate that mends the dial is offered as its record.
 pub fn Entry.with_plate(self, dial: Dial, plate: Plate) -> Entry {
   require plate.model == dial.id.model
 
-  claim identical(result.plate.restored(dial.id.model), plate) and result.hints == @hints
+  claim identical(result.plate.to_plate(dial.id.model), plate) and result.hints == @hints
   spec is_offered = is_mended(dial.stations, curve_of(plate))
   spec offer = Record { plate: result.plate, hints: @hints }
   spec is_better = if @record is some(best) { offer.beats(best) }

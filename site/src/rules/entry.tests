@@ -4,9 +4,9 @@ const level = Snip { from: point(-50.0, -30.1), to: point(50.0, -30.0) }
 
 test "a saved plate that couldn't have been cut gives way to the blank" {
   backward = Snip { from: level.to, to: level.from }
-  expect SavedPlate { hole: 0, snips: [backward] }.restored(:wren) == Plate(:wren)
-  expect SavedPlate { hole: 1, snips: [level] }.restored(:wren) == Plate(:wren)
-  expect SavedPlate { hole: 0, snips: List.filled(13, level) }.restored(:wren) == Plate(:wren)
+  expect SavedPlate { hole: 0, snips: [backward] }.to_plate(:wren) == Plate(:wren)
+  expect SavedPlate { hole: 1, snips: [level] }.to_plate(:wren) == Plate(:wren)
+  expect SavedPlate { hole: 0, snips: List.filled(13, level) }.to_plate(:wren) == Plate(:wren)
 }
 
 // The maker's plate, with its first snip made again until there are this many.
@@ -22,7 +22,7 @@ test "a record gives way to fewer hints, and then to fewer snips" {
   (hints, snips, is_better) = each((0, 12, true), (1, 2, true), (1, 4, false), (2, 2, false))
   plate = mended_with(dial, snips)
   entry = Entry { ..Entry.untouched(:wren), hints: u8(hints), record: best }.with_plate(dial, plate)
-  expect entry.plate.restored(:wren) == plate
+  expect entry.plate.to_plate(:wren) == plate
   expect entry.record
     == if is_better { Record { plate: entry.plate, hints: u8(hints) } } else { best }
 }
@@ -30,7 +30,7 @@ test "a record gives way to fewer hints, and then to fewer snips" {
 test "a mend that's only as good leaves the first record standing" {
   dial = Dial(:wren, 1)
   first = Entry.untouched(:wren).with_plate(dial, dial.maker)
-  other = Plate.restore(:wren, 0, dial.maker.snips.reversed()) else panic("the order is free")
+  other = Plate.from_snips(:wren, 0, dial.maker.snips.reversed()) else panic("the order is free")
   expect first.record == Record { plate: SavedPlate.of(dial.maker), hints: 0 }
   expect first.with_plate(dial, other).record == first.record
 }

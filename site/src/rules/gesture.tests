@@ -79,7 +79,7 @@ test "a snip slips into a scribed line only if both its ends are close" {
 }
 
 fn blank_on_makers_hole(dial: Dial) -> Plate {
-  Plate.restore(dial.maker.model, dial.maker.hole, []) else panic("a blank has all its holes")
+  Plate.from_snips(dial.maker.model, dial.maker.hole, []) else panic("a blank has all its holes")
 }
 
 test "of two hints that are nearly in line, a snip slips into the one that it's drawn on" {
@@ -141,7 +141,7 @@ const level_hint = Snip { from: point(-60.0, -50.0), to: point(60.0, -50.0) }
 const upright = Snip { from: point(-60.0, 0.0), to: point(-60.0, -50.0) }
 
 fn holding_an_end_on_a_hint(snips: [Snip]) -> Gesture {
-  plate = Plate.restore(:starling, 2, snips) else panic("these snips spare the spindle")
+  plate = Plate.from_snips(:starling, 2, snips) else panic("these snips spare the spindle")
   Gesture(plate, Handle { snip: 0, grip: :to }, upright.to, scribes: [level_hint])
 }
 

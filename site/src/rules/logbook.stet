@@ -61,7 +61,7 @@ pub fn Logbook.from_earlier(progress: Progress) -> Logbook {
     }
 
     dial = Dial(model, job.serial)
-    plate = SavedPlate { hole: job.hole, snips: job.snips }.restored(model)
+    plate = SavedPlate { hole: job.hole, snips: job.snips }.to_plate(model)
     entries[dial.id] = Entry { ..Entry.untouched(model), hints: job.hints }.with_plate(dial, plate)
     if job.was_mended { earlier_ticks.add(model) }
   }
@@ -70,9 +70,9 @@ pub fn Logbook.from_earlier(progress: Progress) -> Logbook {
 }
 
 spec fn is_taken_from(entry: Entry, job: Job, id: DialId) -> Bool {
-  plate = SavedPlate { hole: job.hole, snips: job.snips }.restored(id.model)
+  plate = SavedPlate { hole: job.hole, snips: job.snips }.to_plate(id.model)
   mends = is_mended(Dial(id.model, id.serial).stations, curve_of(plate))
-  identical(entry.plate.restored(id.model), plate)
+  identical(entry.plate.to_plate(id.model), plate)
     and entry.hints == job.hints
     and identical(
       entry.record,
@@ -81,6 +81,13 @@ spec fn is_taken_from(entry: Entry, job: Job, id: DialId) -> Bool {
 }
 
 pub fn Logbook.entry(self, id: DialId) -> Entry { @entries.get(id) else Entry.untouched(id.model) }
+
+// Both the code and the claims below call this, so it has a claim of its own.
+pub fn Logbook.plate(self, id: DialId) -> Plate {
+  claim identical(result, @entry(id).plate.to_plate(id.model))
+
+  @entry(id).plate.to_plate(id.model)
+}
 
 // `seen` is the work on the dial as the tab knew it. A frozen tab misses other tabs' saves, and if
 // it has missed one there, its change is dropped.
@@ -94,9 +101,7 @@ pub fn Logbook.mount(edit self, dial: Dial, seen: Entry, plate: Plate) {
 
   // A new record is true.
   claim identical(@entry(dial.id).record, before.record)
-    or (@entry(dial.id).record is some(record)
-      and record.hints == before.hints
-      and is_mended(dial.stations, curve_of(record.plate.restored(dial.id.model))))
+    or (@entry(dial.id).record is some(best) and best.hints == before.hints and best.mends(dial))
 
   entry = @entry(dial.id)
   if entry == seen { @entries[dial.id] = entry.with_plate(dial, plate) }
@@ -121,10 +126,7 @@ pub fn Logbook.take_hint(edit self, id: DialId, seen: Entry) {
 // The snipped or remounted plates that loading a copy would put a different plate in place of.
 pub fn Logbook.plates_at_stake(self, spare: LogbookCopy) -> Map<DialId, Plate> {
   claim every id: DialId {
-    identical(
-      result.get(id),
-      if is_at_stake(self, spare, id) { some(@entry(id).plate.restored(id.model)) } else { none },
-    )
+    identical(result.get(id), if is_at_stake(self, spare, id) { some(@plate(id)) } else { none })
   }
 
   var plates = Map<DialId, Plate>()
@@ -133,25 +135,25 @@ pub fn Logbook.plates_at_stake(self, spare: LogbookCopy) -> Map<DialId, Plate> {
       identical(
         plates.get(done),
         if is_at_stake(self, spare, done) and not _rest.has(done) {
-          some(@entry(done).plate.restored(done.model))
+          some(@plate(done))
         } else {
           none
         },
       )
     }
 
-    plate = @entry(id).plate.restored(id.model)
-    if plate != Plate(id.model) and plate != copied.plate.restored(id.model) { plates[id] = plate }
+    plate = @plate(id)
+    if plate != Plate(id.model) and plate != copied.plate.to_plate(id.model) { plates[id] = plate }
   }
 
   plates
 }
 
 spec fn is_at_stake(logbook: Logbook, spare: LogbookCopy, id: DialId) -> Bool {
-  plate = logbook.entry(id).plate.restored(id.model)
+  plate = logbook.plate(id)
   (not plate.snips.is_empty() or plate.hole != Plate(id.model).hole)
     and spare.entries.get(id) is some(copied)
-    and copied.plate.restored(id.model) != plate
+    and copied.plate.to_plate(id.model) != plate
 }
 
 pub data NotGivenUp {}
@@ -160,8 +162,7 @@ pub data NotGivenUp {}
 // that another tab has cut since they agreed, this fails.
 pub fn Logbook.load(edit self, spare: LogbookCopy, given_up: Map<DialId, Plate>) {
   claim fails == any id: DialId {
-    is_at_stake(old self, spare, id)
-      and given_up.get(id) != (old self).entry(id).plate.restored(id.model)
+    is_at_stake(old self, spare, id) and given_up.get(id) != (old self).plate(id)
   }
 
   claim if fails { identical(self, old self) }
@@ -177,19 +178,13 @@ pub fn Logbook.load(edit self, spare: LogbookCopy, given_up: Map<DialId, Plate>)
 
   // Whatever the copy holds, no work on a plate is lost unasked, and a new record is true.
   claim every id: DialId {
-    plate = (old self).entry(id).plate.restored(id.model)
-    @entry(id).plate.restored(id.model) == plate
-      or plate == Plate(id.model)
-      or given_up.get(id) == plate
+    plate = (old self).plate(id)
+    @plate(id) == plate or plate == Plate(id.model) or given_up.get(id) == plate
   }
 
   claim every id: DialId {
     identical(@entry(id).record, (old self).entry(id).record)
-      or (@entry(id).record is some(record)
-        and is_mended(
-          Dial(id.model, id.serial).stations,
-          curve_of(record.plate.restored(id.model)),
-        ))
+      or (@entry(id).record is some(best) and best.mends(Dial(id.model, id.serial)))
   }
 
   if @plates_at_stake(spare).any((id, plate) => given_up.get(id) != plate) { fail NotGivenUp {} }

@@ -20,10 +20,9 @@ test "a plate, its hints and its record come back exactly as they were saved" {
 
   loaded = json.decode<Logbook>(json.encode(logbook))
   entry = loaded.entry(dial.id)
-  expect entry.plate.restored(:linnet) == plate and entry.hints == 1
-  expect entry.record?.plate.restored(:linnet) == dial.maker and entry.record?.hints == 0
-  expect loaded.entry(DialId { model: :curlew, serial: 7 }).plate.restored(:curlew)
-    == Plate(:curlew)
+  expect entry.plate.to_plate(:linnet) == plate and entry.hints == 1
+  expect entry.record?.plate.to_plate(:linnet) == dial.maker and entry.record?.hints == 0
+  expect loaded.plate(DialId { model: :curlew, serial: 7 }) == Plate(:curlew)
 }
 
 test "a change to work that has since changed is dropped, and earns no record" {
@@ -79,7 +78,7 @@ test "an earlier save's work goes to the dial that each radio was on" {
 fn linnet(serial: Serial) -> DialId { DialId { model: :linnet, serial } }
 
 fn put_on_hole(edit logbook: Logbook, serial: Serial, hole: Int) {
-  plate = Plate.restore(:linnet, hole, []) else panic("there's no hole {hole}")
+  plate = Plate.from_snips(:linnet, hole, []) else panic("there's no hole {hole}")
   logbook.mount(Dial(:linnet, serial), logbook.entry(linnet(serial)), plate)
 }
 
@@ -142,7 +141,7 @@ test "held work goes in where nothing new was saved, and elsewhere only its hint
 
 test "a held record that's only as good as the saved one leaves that standing" {
   dial = Dial(:wren, 1)
-  other = Plate.restore(:wren, 0, dial.maker.snips.reversed()) else panic("the order is free")
+  other = Plate.from_snips(:wren, 0, dial.maker.snips.reversed()) else panic("the order is free")
   var held = Logbook(), saved = Logbook()
   held.mount(dial, held.entry(dial.id), other)
   mend(edit saved, dial.id)

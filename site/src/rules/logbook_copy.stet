@@ -30,11 +30,10 @@ pub type LogbookCopy {
 
 // The plate can be cut, the hints were there to take, and the record mends this very dial.
 spec fn is_possible(entry: Entry, id: DialId) -> Bool {
-  Plate.restore(id.model, entry.plate.hole, entry.plate.snips) is not none
+  Plate.from_snips(id.model, entry.plate.hole, entry.plate.snips) is not none
     and entry.hints <= id.model.maker_snips
     and if entry.record is some(record) {
-      record.hints <= entry.hints
-        and is_mended(Dial(id.model, id.serial).stations, curve_of(record.plate.restored(id.model)))
+      record.hints <= entry.hints and record.mends(Dial(id.model, id.serial))
     }
 }
 
@@ -77,12 +76,13 @@ spec fn has_the_work_of(spare: LogbookCopy, logbook: Logbook) -> Bool {
     and every id: DialId { identical(spare.entries.get(id), work_on(logbook, id)) }
 }
 
+// It's written apart from `is_possible`, so that one slip can't change both.
 fn is_sound(entry: Entry, id: DialId) -> Bool {
-  if Plate.restore(id.model, entry.plate.hole, entry.plate.snips) is none { return false }
+  if Plate.from_snips(id.model, entry.plate.hole, entry.plate.snips) is none { return false }
   if entry.hints > id.model.maker_snips { return false }
   record = entry.record else return true
   record.hints <= entry.hints
-    and is_mended(Dial(id.model, id.serial).stations, curve_of(record.plate.restored(id.model)))
+    and is_mended(Dial(id.model, id.serial).stations, curve_of(record.plate.to_plate(id.model)))
 }
 
 // The file that's saved is accepted, and has the logbook's work.
@@ -105,7 +105,7 @@ pub proof fn a_new_game_gets_everything(logbook: Logbook, spare: LogbookCopy) {
       and (every model: Model { loaded.has_tick(model) == logbook.has_tick(model) })
       and every id: DialId {
         (was, now) = (logbook.entry(id), loaded.entry(id))
-        identical(now.plate.restored(id.model), was.plate.restored(id.model))
+        identical(loaded.plate(id), logbook.plate(id))
           and now.hints == was.hints
           and identical(now.record, was.record)
       }

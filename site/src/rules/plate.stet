@@ -23,7 +23,7 @@ pub fn Plate.new(model: Model) -> Plate {
 }
 
 // It's none unless the player could have cut this plate.
-pub fn Plate.restore(model: Model, hole: Int, snips: [Snip]) -> Plate? {
+pub fn Plate.from_snips(model: Model, hole: Int, snips: [Snip]) -> Plate? {
   spindle = try model.holes().get(hole)
   if snips.size > max_snips { return none }
   if not snips.all(snip => snip.is_workable() and snip.spares(spindle)) { return none }

@@ -277,7 +277,7 @@ pub fn Workbench.start_over(edit self, edit plate: Plate) {
   @change_to(edit plate, blank)
 }
 
-pub fn Workbench.restore(edit self, edit plate: Plate, best: Plate) {
+pub fn Workbench.restore_best(edit self, edit plate: Plate, best: Plate) {
   claim identical(plate, best)
   claim @is_one_undo_from(plate, old self, old plate)
   claim plate == old plate or (@gesture is none and @nudged is none)

@@ -20,7 +20,7 @@ type Deed =
   | remount
   | click_hole
   | start_over
-  | restore
+  | restore_best
   | undo
   | redo
 
@@ -56,7 +56,8 @@ fn perform(deed: Deed, edit bench: Workbench, edit plate: Plate, edit rng: rando
     :remount => bench.remount(edit plate, rng.below(5))
     :click_hole => bench.click_hole(edit plate, rng.below(5))
     :start_over => bench.start_over(edit plate)
-    :restore => bench.restore(edit plate, Plate.restore(:linnet, 2, []) else panic("it's a blank"))
+    :restore_best =>
+      bench.restore_best(edit plate, Plate.from_snips(:linnet, 2, []) else panic("it's a blank"))
     :undo => bench.undo(edit plate)
     :redo => bench.redo(edit plate)
   }
@@ -79,7 +80,7 @@ test "over a long session, Undo and Redo walk along a plain list of the plates" 
         }
       }
       :release | :add_snip | :trace_hint | :remove_snip | :nudge | :remount | :click_hole
-            | :start_over | :restore if plate != plates[at] => {
+            | :start_over | :restore_best if plate != plates[at] => {
         if deed != :nudge or nudging != bench.selected { at += 1 }
         plates.truncate(at)
         plates.push(plate)
