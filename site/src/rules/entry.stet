@@ -72,18 +72,26 @@ pub fn Entry.with_plate(self, dial: Dial, plate: Plate) -> Entry {
   Entry { plate: mend.plate, hints: @hints, record: if is_best { mend } else { @record } }
 }
 
-// The work on a dial once a copy's is taken in. Hints aren't given back, and only a better record
-// replaces the old one.
-pub fn Entry.with_copy(self, copied: Entry) -> Entry {
-  claim identical(result.plate, copied.plate) and result.hints == max(@hints, copied.hints)
-  spec is_better = copied.record is some(theirs) and if @record is some(ours) { theirs.beats(ours) }
-  claim identical(result.record, if is_better { copied.record } else { @record })
+pub type KeptPlate = our_plate | their_plate
 
-  record = match (@record, copied.record) {
-    (some(ours), some(theirs)) if theirs.beats(ours) => copied.record
-    (some(_), _) => @record
-    (none, _) => copied.record
+// Joins two versions of the work on one dial. Whichever plate is kept, hints aren't given back, and
+// only a better record replaces ours.
+pub fn Entry.merged_with(self, other: Entry, kept: KeptPlate) -> Entry {
+  claim identical(result.plate, if kept == :our_plate { @plate } else { other.plate })
+  claim result.hints == max(@hints, other.hints)
+  spec is_better = other.record is some(theirs) and if @record is some(ours) { theirs.beats(ours) }
+  claim identical(result.record, if is_better { other.record } else { @record })
+
+  plate = match kept {
+    :our_plate => @plate
+    :their_plate => other.plate
   }
 
-  Entry { plate: copied.plate, hints: max(@hints, copied.hints), record }
+  record = match (@record, other.record) {
+    (some(ours), some(theirs)) if theirs.beats(ours) => other.record
+    (some(_), _) => @record
+    (none, _) => other.record
+  }
+
+  Entry { plate, hints: max(@hints, other.hints), record }
 }

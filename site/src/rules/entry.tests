@@ -39,7 +39,7 @@ test "a plate that mends another dial earns no record" {
   expect Entry.untouched(:wren).with_plate(Dial(:wren, 2), Dial(:wren, 1).maker).record is none
 }
 
-test "a copy brings its plate, but its hints only if they're more, and its record only if better" {
+test "a merge keeps the chosen plate, the higher count of hints and the better record" {
   dial = Dial(:wren, 1)
   best = Record { plate: SavedPlate.of(mended_with(dial, 3)), hints: 1 }
   ours = Entry { plate: best.plate, hints: 1, record: best }
@@ -48,12 +48,13 @@ test "a copy brings its plate, but its hints only if they're more, and its recor
   other = SavedPlate { hole: 0, snips: mended_with(dial, snips).snips.reversed() }
   plate = SavedPlate { hole: 0, snips: [level] }
   copied = Entry { plate, hints: u8(hints), record: Record { plate: other, hints: u8(hints) } }
-  expect ours.with_copy(copied) == Entry {
+  expect ours.merged_with(copied, :their_plate) == Entry {
     plate,
     hints: if hints == 2 { 2 } else { 1 },
     record: if is_better { copied.record } else { ours.record },
   }
 
-  expect ours.with_copy(Entry { plate }) == Entry { ..ours, plate }
-  expect Entry.untouched(:wren).with_copy(copied) == copied
+  expect ours.merged_with(Entry { plate }, :their_plate) == Entry { ..ours, plate }
+  expect ours.merged_with(Entry { plate }, :our_plate) == ours
+  expect Entry.untouched(:wren).merged_with(copied, :their_plate) == copied
 }

@@ -200,7 +200,7 @@ pub fn Logbook.load(edit self, spare: LogbookCopy, given_up: Map<DialId, Plate>)
       )
     }
 
-    @entries[id] = @entry(id).with_copy(copied)
+    @entries[id] = @entry(id).merged_with(copied, :their_plate)
   }
 
   for model in spare.earlier_ticks { @earlier_ticks.add(model) }
@@ -208,7 +208,7 @@ pub fn Logbook.load(edit self, spare: LogbookCopy, given_up: Map<DialId, Plate>)
 
 spec fn loaded_entry(before: Logbook, spare: LogbookCopy, id: DialId) -> Entry {
   copied = spare.entries.get(id) else return before.entry(id)
-  before.entry(id).with_copy(copied)
+  before.entry(id).merged_with(copied, :their_plate)
 }
 
 // Adds the work that a tab couldn't save to the newest saved logbook. `held` is that tab's logbook,
@@ -242,9 +242,8 @@ pub fn Logbook.add_held_work(edit self, held: Logbook, seen: Logbook) {
       }
     }
 
-    var entry = @entry(id).with_copy(work)
-    if @entries.get(id) is some(saved) and saved != seen.entry(id) { entry.plate = saved.plate }
-    @entries[id] = entry
+    has_changed = @entries.get(id) is some(saved) and saved != seen.entry(id)
+    @entries[id] = @entry(id).merged_with(work, if has_changed { :our_plate } else { :their_plate })
   }
 
   for model in held.earlier_ticks { @earlier_ticks.add(model) }
@@ -254,7 +253,7 @@ spec fn merged_entry(saved: Logbook, held: Logbook, seen: Logbook, id: DialId) -
   before = saved.entry(id)
   work = held.entries.get(id) else return before
   is_unseen = saved.entries.has(id) and before != seen.entry(id)
-  Entry { ..before.with_copy(work), plate: if is_unseen { before.plate } else { work.plate } }
+  before.merged_with(work, if is_unseen { :our_plate } else { :their_plate })
 }
 
 pub fn Logbook.has_record(self, model: Model, serial: Serial) -> Bool {

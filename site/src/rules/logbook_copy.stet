@@ -1,7 +1,7 @@
 // A copy of a logbook, which is carried from one browser to another in a file.
 import json { Json }
 import ./dial { Dial, DialId }
-import ./entry { Entry }
+import ./entry { Entry, KeptPlate }
 import ./logbook { Logbook }
 import ./model { Model }
 import ./overlap { curve_of }
@@ -119,17 +119,17 @@ fn in_a_new_game(spare: LogbookCopy) -> Logbook? {
   logbook
 }
 
-// Play never makes work that a copy would be refused for.
-pub proof fn play_stays_possible(id: DialId, entry: Entry, plate: Plate, copied: Entry) {
-  require is_possible(entry, id) and is_possible(copied, id) and plate.model == id.model
+// Play never makes work that a copy would be refused for. It starts from an untouched dial, and can
+// change the plate, merge in a copy's work or held work, or take a hint.
+pub proof fn play_stays_possible(id: DialId, entry: Entry, plate: Plate, other: Entry) {
+  require is_possible(entry, id) and is_possible(other, id) and plate.model == id.model
 
   claim is_possible(Entry.untouched(id.model), id)
   claim if Dial(id.model, id.serial) returns dial {
     if entry.with_plate(dial, plate) returns next { is_possible(next, id) }
   }
 
-  claim is_possible(entry.with_copy(copied), id)
-  claim is_possible(Entry { ..entry.with_copy(copied), plate: entry.plate }, id)
+  claim every kept: KeptPlate { is_possible(entry.merged_with(other, kept), id) }
   claim if entry.hints < id.model.maker_snips {
     is_possible(Entry { ..entry, hints: entry.hints + 1 }, id)
   }
