@@ -5,12 +5,11 @@ import widgets/toasts
 import ./address
 import ./rules/bookmarks { Bookmarks }
 import ./rules/dial { Dial, DialId }
-import ./rules/logbook { Logbook }
+import ./rules/logbook { EarlierSave, Logbook }
 import ./rules/logbook_copy { LogbookCopy }
 import ./rules/model { Model }
 import ./rules/overlap { curve_of }
 import ./rules/plate { Plate }
-import ./rules/progress { Progress }
 import ./rules/station
 import ./workshop
 
@@ -18,11 +17,11 @@ const logbook_key = "logbook"
 const bookmarks_key = "bookmarks"
 
 // The logbook has its own key, so that a tab which still runs the earlier page can't save over it.
-live earlier = storage.slot("progress", Progress {}, on.outside_change: hear_other_tab())
+live earlier = storage.slot("progress", EarlierSave {}, on.outside_change: hear_other_tab())
 
 live saved = storage.slot(
   logbook_key,
-  Logbook.from_earlier(@earlier.value),
+  @earlier.value.to_logbook(),
   shows_notice: false,
   on.outside_change: hear_other_tab(),
 )
@@ -34,8 +33,7 @@ var held: Held? = none
 live other_tabs = storage.watch(logbook_key, on.outside_change: catch_up())
 
 // Only the loss of work is worth a notice.
-live bookmarks =
-  storage.slot(bookmarks_key, Bookmarks.from_earlier(@earlier.value), shows_notice: false)
+live bookmarks = storage.slot(bookmarks_key, @earlier.value.to_bookmarks(), shows_notice: false)
 
 // Each tab has its own dial out, and remembers where it left each radio.
 pub var id = address.linked_dial() else @bookmarks.value.left_off()

@@ -2,16 +2,9 @@
 import json { Json }
 import ./dial { DialId, Serial }
 import ./model { Model }
-import ./progress { Progress }
 
 pub data Bookmarks { latest: Model = :wren, serials: Map<Model, Serial> = Map() }
 Bookmarks is Json
-
-pub fn Bookmarks.from_earlier(progress: Progress) -> Bookmarks {
-  var bookmarks = Bookmarks { latest: progress.latest }
-  for model, job in progress.jobs { bookmarks.serials[model] = job.serial }
-  bookmarks
-}
 
 pub fn Bookmarks.dial_of(self, model: Model) -> DialId {
   DialId { model, serial: @serials.get(model) else 1 }

@@ -1,13 +1,16 @@
 // The work on every dial, which is kept between visits. A dial itself isn't, since its serial
 // number makes it again.
+part earlier_save
+
 import json { Json }
+import ./bookmarks { Bookmarks }
 import ./dial { Dial, DialId, Serial, dials_a_model }
 import ./entry { Entry, Record, SavedPlate, Standing }
 import ./logbook_copy { LogbookCopy }
 import ./model { Model }
 import ./overlap { curve_of }
 import ./plate { Plate }
-import ./progress { Job, Progress }
+import ./snip { Snip }
 import ./station { is_mended }
 
 pub type Logbook {
@@ -33,52 +36,6 @@ spec fn loses_nothing(before: Entry, after: Entry) -> Bool {
 }
 
 pub fn Logbook.new() -> Logbook { Logbook {} }
-
-// Each radio's work becomes that of the dial that it was on.
-pub fn Logbook.from_earlier(progress: Progress) -> Logbook {
-  claim every id: DialId {
-    if progress.jobs.get(id.model) is some(job) and job.serial == id.serial {
-      is_taken_from(result.entry(id), job, id)
-    } else {
-      identical(result.entry(id), Entry.untouched(id.model))
-    }
-  }
-
-  claim every model, job in progress.jobs {
-    if job.was_mended { result.has_tick(model) }
-  }
-
-  var entries = Map<DialId, Entry>(), earlier_ticks = Set<Model>()
-  for model, job in progress.jobs {
-    invariant every id: DialId {
-      if progress.jobs.get(id.model) is some(done)
-          and done.serial == id.serial
-          and not _rest.has(id.model) {
-        entries.get(id) is some(entry) and is_taken_from(entry, done, id)
-      } else {
-        not entries.has(id)
-      }
-    }
-
-    dial = Dial(model, job.serial)
-    plate = SavedPlate { hole: job.hole, snips: job.snips }.to_plate(model)
-    entries[dial.id] = Entry { ..Entry.untouched(model), hints: job.hints }.with_plate(dial, plate)
-    if job.was_mended { earlier_ticks.add(model) }
-  }
-
-  Logbook { entries, earlier_ticks }
-}
-
-spec fn is_taken_from(entry: Entry, job: Job, id: DialId) -> Bool {
-  plate = SavedPlate { hole: job.hole, snips: job.snips }.to_plate(id.model)
-  mends = is_mended(Dial(id.model, id.serial).stations, curve_of(plate))
-  identical(entry.plate.to_plate(id.model), plate)
-    and entry.hints == job.hints
-    and identical(
-      entry.record,
-      if mends { Record { plate: entry.plate, hints: job.hints } } else { none },
-    )
-}
 
 pub fn Logbook.entry(self, id: DialId) -> Entry { @entries.get(id) else Entry.untouched(id.model) }
 

@@ -51,30 +51,6 @@ test "the next dial is the next with no record, or the next number if the others
   expect logbook.next_dial(wren(7)) == wren(8) and logbook.next_dial(wren(50)) == wren(1)
 }
 
-test "an earlier save's work goes to the dial that each radio was on" {
-  (linnet, curlew) = (Dial(:linnet, 9), Dial(:curlew, 3))
-  var progress = Progress {}
-  progress.jobs[:wren] = Job { serial: 2, hole: 0, hints: 1, was_mended: true }
-  progress.jobs[:linnet] = Job {
-    serial: 9,
-    hole: linnet.maker.hole,
-    snips: linnet.maker.snips,
-    hints: 2,
-  }
-
-  progress.jobs[:curlew] = Job { serial: 3, hole: 9, snips: curlew.maker.snips }
-  logbook = Logbook.from_earlier(progress)
-
-  plate = SavedPlate.of(linnet.maker)
-  expect logbook.entry(linnet.id).plate == plate and logbook.entry(linnet.id).hints == 2
-  expect logbook.entry(linnet.id).record?.plate == plate
-  expect logbook.entry(linnet.id).record?.hints == 2
-  expect logbook.entry(wren(2)) == Entry { ..Entry.untouched(:wren), hints: 1 }
-  expect logbook.entry(wren(1)) == Entry.untouched(:wren)
-  expect logbook.entry(curlew.id) == Entry.untouched(:curlew)
-  expect Model.all.filter(model => logbook.has_tick(model)) == [:wren, :linnet]
-}
-
 fn linnet(serial: Serial) -> DialId { DialId { model: :linnet, serial } }
 
 fn put_on_hole(edit logbook: Logbook, serial: Serial, hole: Int) {
@@ -115,10 +91,10 @@ test "a load changes nothing if a plate has been put at stake since the player a
 }
 
 test "a load adds the copy's ticks to those that are here" {
-  var ours = Progress {}, theirs = Progress {}
+  var ours = EarlierSave {}, theirs = EarlierSave {}
   ours.jobs[:wren] = Job { hole: 0, was_mended: true }
   theirs.jobs[:curlew] = Job { hole: 4, was_mended: true }
-  var here = Logbook.from_earlier(ours), there = Logbook.from_earlier(theirs)
+  var here = ours.to_logbook(), there = theirs.to_logbook()
   mend(edit here, linnet(1))
   mend(edit there, DialId { model: :albatross, serial: 50 })
   here.load(copy_of(there), Map())

@@ -1,4 +1,4 @@
-import ./progress { Job, Progress }
+import ./logbook { Job, EarlierSave }
 
 // This is written out, so that it stays what a player has in a file when the code changes.
 const saved_copy = `{"kind":"tuning_plate_logbook","logbook":{"entries":[`
@@ -17,9 +17,9 @@ test "a copy has its begun and mended dials, and its ticks" {
 }
 
 test "a logbook's work is read back from its copy exactly" {
-  var progress = Progress {}
-  progress.jobs[:curlew] = Job { hole: 1, hints: 3, was_mended: true }
-  var logbook = Logbook.from_earlier(progress)
+  var earlier = EarlierSave {}
+  earlier.jobs[:curlew] = Job { hole: 1, hints: 3, was_mended: true }
+  var logbook = earlier.to_logbook()
   for model in Model.all {
     dial = Dial(model, 50)
     logbook.mount(dial, logbook.entry(dial.id), dial.maker)
