@@ -1,4 +1,5 @@
 // The page's workbench. Its rules are in rules/workbench.stet, and this joins them to the shelf.
+import ./rules/gesture { Press }
 import ./rules/handle { Handle }
 import ./rules/overlap { curve_of }
 import ./rules/plate { Plate }
@@ -26,9 +27,7 @@ pub live can_redo = @bench.history.can_redo()
 pub live draft = @bench.shown(shelf.plate)
 pub live curve = if @draft == shelf.plate { shelf.curve } else { curve_of(@draft) }
 
-pub fn press(id: Int, place: Point, radius: F64, slack: F64, with_shift: Bool) {
-  @bench.press(shelf.plate, shelf.scribes, id, place, radius, slack, with_shift)
-}
+pub fn press(id: Int, how: Press) { @bench.press(shelf.plate, shelf.scribes, id, how) }
 
 pub fn press_hole(id: Int, place: Point) {
   @bench.press_hole(shelf.plate, shelf.scribes, id, place)

@@ -37,9 +37,9 @@ pub fn grips_shown(snip: Int, selected: Handle?) -> List<Grip> {
   if selected?.snip == snip { [:middle, :from, :to] } else { [:middle] }
 }
 
-// The nearest handle that's showing, if it's within `radius`.
-pub fn handle_near(plate: Plate, selected: Handle?, place: Point, radius: F64) -> Handle? {
-  var nearest: Handle? = none, least = radius
+// The nearest handle that's showing, if it's within `reach`.
+pub fn handle_near(plate: Plate, selected: Handle?, place: Point, reach: F64) -> Handle? {
+  var nearest: Handle? = none, least = reach
   for i, snip in plate.snips {
     for grip in grips_shown(i, selected) {
       distance = (grip.place_on(snip) - place).length()

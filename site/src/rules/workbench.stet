@@ -2,7 +2,7 @@
 // itself is the shelf's, so it's passed in, and only a method that takes it by `edit` can change
 // it.
 import extra/undo { History }
-import ./gesture { Gesture, only_adds_a_snip }
+import ./gesture { Gesture, Press, only_adds_a_snip }
 import ./handle { Handle, handle_near }
 import ./outline { Outline }
 import ./plate { Plate, Refusal }
@@ -13,7 +13,7 @@ pub type Workbench {
   pub readonly selected: Handle? = none,
   pub readonly gesture: Gesture? = none,
   // The pointer that began the gesture. A second finger is ignored.
-  pointer: Int = 0,
+  pointer_id: Int = 0,
   // The browser can send a hole a click even after a drag, a canceled press, a stray finger or a
   // tap on a handle beside it.
   ignores_next_click: Bool = false,
@@ -69,103 +69,87 @@ spec fn Workbench.is_one_undo_from(self, plate: Plate, before: Workbench, earlie
 
 // The plate as it would be if the player let go now.
 pub fn Workbench.shown(self, plate: Plate) -> Plate {
-  claim identical(result, if @gesture is some(held) { held.draft } else { plate })
+  claim identical(result, if @gesture is some(held) { held.draft() } else { plate })
 
-  @gesture?.draft else plate
+  @gesture?.draft() else plate
 }
 
-// Picks up a handle that's within `radius` of the place, or else begins a new snip there. The
-// handle stays put until the pointer has been more than `slack` away.
-pub fn Workbench.press(
-  edit self,
-  plate: Plate,
-  scribes: [Snip],
-  id: Int,
-  place: Point,
-  radius: F64,
-  slack: F64,
-  with_shift: Bool,
-) {
+// Picks up a handle that's within the press's reach, or else begins a new snip.
+pub fn Workbench.press(edit self, plate: Plate, scribes: [Snip], id: Int, press: Press) {
   claim @took_no_step(old self)
-  claim if old @gesture is not none and id != old @pointer {
+  claim if old @gesture is not none and id != old @pointer_id {
     identical(self, old self)
   } else {
-    @pointer == id
+    @pointer_id == id
       and @gesture is some(held)
       and identical(held.before, plate)
-      and identical(held.slack, slack)
-      and held.is_a_tap == (@selected is not none)
+      and identical(held.press, press)
+      and if @selected is some(handle) { held.stage == :tap(handle) } else { held.stage == :click }
   }
 
-  if @gesture is not none and id != @pointer { return }
-  @pointer = id
+  if @gesture is not none and id != @pointer_id { return }
+  @pointer_id = id
   @refusal = none
-  @selected = handle_near(plate, @selected, place, radius)
-  @gesture =
-    Gesture(plate, @selected, place, scribes: scribes, with_shift: with_shift, slack: slack)
+  @selected = handle_near(plate, @selected, press.place, press.reach)
+  @gesture = Gesture(plate, @selected, press, scribes: scribes)
 }
 
 // Begins a new snip, even if a handle is near. It may only be a click, so the selection stays.
 pub fn Workbench.press_hole(edit self, plate: Plate, scribes: [Snip], id: Int, place: Point) {
   claim @took_no_step(old self)
-  claim if old @gesture is not none and id != old @pointer {
+  claim if old @gesture is not none and id != old @pointer_id {
     identical(self, old self)
   } else {
-    @pointer == id
+    @pointer_id == id
       and @gesture is some(held)
       and identical(held.before, plate)
-      and identical(held.start, place)
-      and not held.holds_a_handle()
-      and not held.has_strayed
+      and identical(held.press.place, place)
+      and held.stage == :click
   }
 
-  if @gesture is not none and id != @pointer { return }
-  @pointer = id
-  @gesture = Gesture(plate, none, place, scribes: scribes)
+  if @gesture is not none and id != @pointer_id { return }
+  @pointer_id = id
+  @gesture = Gesture(plate, none, Press { place }, scribes: scribes)
 }
 
 pub fn Workbench.drag(edit self, id: Int, place: Point, is_fine: Bool) {
-  claim @took_no_step(old self) and @pointer == old @pointer
-  claim if old @gesture is none or id != @pointer { identical(self, old self) }
-  claim if id == @pointer and old @gesture is some(held) {
+  claim @took_no_step(old self) and @pointer_id == old @pointer_id
+  claim if old @gesture is none or id != @pointer_id { identical(self, old self) }
+  claim if id == @pointer_id and old @gesture is some(held) {
     @gesture is some(moved)
       and moved.follows_on_from(held, place, is_fine)
       and @refusal == moved.refusal
   }
 
-  if id == @pointer and edit @gesture is some(gesture) {
+  if id == @pointer_id and edit @gesture is some(gesture) {
     gesture.move_to(place, is_fine: is_fine)
     @refusal = gesture.refusal
-    if gesture.has_strayed and not gesture.holds_a_handle() { @selected = none }
+    if gesture.stage == :stroke { @selected = none }
   }
 }
 
 pub fn Workbench.release(edit self, edit plate: Plate, id: Int) {
   // Letting go keeps the plate that was shown.
-  claim if id == old @pointer { plate == (old self).shown(old plate) and @gesture is none }
-  claim if id != old @pointer {
+  claim if id == old @pointer_id { plate == (old self).shown(old plate) and @gesture is none }
+  claim if id != old @pointer_id {
     identical(self, Workbench { ..old self, ignores_next_click: true })
       and identical(plate, old plate)
   }
 
-  spec was_a_click = id == old @pointer
+  spec was_a_click = id == old @pointer_id
     and old @gesture is some(held)
-    and not held.has_strayed
-    and not held.holds_a_handle()
-    and held.draft == old plate
+    and held.stage == :click
+    and held.draft() == old plate
   claim @ignores_next_click == not was_a_click
   claim @is_one_undo_from(plate, old self, old plate)
   claim plate == old plate or (@gesture is none and @nudged is none)
 
-  @ignores_next_click = true
-  if id != @pointer { return }
-  finished = @gesture.take() else return
-  if finished.draft == plate {
-    @ignores_next_click = finished.has_strayed or finished.holds_a_handle()
-    return
-  }
+  ended = if id == @pointer_id { @gesture.take() } else { none }
+  @ignores_next_click = not (ended?.stage == :click and ended?.draft() == plate)
+  finished = ended else return
+  if finished.draft() == plate { return }
 
-  @change_to(edit plate, finished.draft)
+  @change_to(edit plate, finished.draft())
   @offcut = finished.offcut()
   if @offcut is not none { @select_last_snip(plate) }
 }
@@ -173,9 +157,9 @@ pub fn Workbench.release(edit self, edit plate: Plate, id: Int) {
 // The browser has taken a pointer away, as it does a palm that rests on the screen.
 pub fn Workbench.cancel(edit self, id: Int) {
   claim @took_no_step(old self)
-  claim if id == old @pointer { @gesture is none } else { identical(self, old self) }
+  claim if id == old @pointer_id { @gesture is none } else { identical(self, old self) }
 
-  if id == @pointer { @drop_gesture() }
+  if id == @pointer_id { @drop_gesture() }
 }
 
 pub fn Workbench.drop_gesture(edit self) {
@@ -386,7 +370,9 @@ pub proof fn a_press_never_cuts_and_remounts(
 
   spec before = held.before
   claim plate.hole == before.hole or identical(plate.snips, before.snips)
-  claim if held.has_strayed or (place - held.start).length() >= 12.0 { plate.hole == before.hole }
+  claim if held.stage == :stroke or (place - held.press.place).length() >= 12.0 {
+    plate.hole == before.hole
+  }
 
   // Every other snip is left as it was, and one Undo takes back whatever was done.
   claim only_adds_a_snip(before, plate)
@@ -410,7 +396,9 @@ pub proof fn a_press_on_a_snip_never_remounts(
   claim plate.hole == held.before.hole
 
   // A tap leaves the plate and Undo alone too, and the snip is still selected.
-  claim if held.is_a_tap and not is_fine and (place - held.start).length() <= held.slack {
+  claim if held.stage is :tap(_)
+      and not is_fine
+      and (place - held.press.place).length() <= held.press.slack {
     plate == held.before
       and identical(later.history, bench.history)
       and later.selected == bench.selected
@@ -426,8 +414,8 @@ fn let_go_and_clicked(
 ) -> (Workbench, Plate)? {
   held = try bench.gesture
   var later = copy bench, plate = copy held.before
-  later.drag(bench.pointer, place, is_fine)
-  later.release(edit plate, bench.pointer)
+  later.drag(bench.pointer_id, place, is_fine)
+  later.release(edit plate, bench.pointer_id)
   later.click_hole(edit plate, hole)
   (later, plate)
 }

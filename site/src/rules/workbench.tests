@@ -27,13 +27,15 @@ type Deed =
 // Its line runs through the Linnet's first hole.
 const hint = Snip { from: point(-40.0, 0.0), to: point(-20.0, -70.0) }
 
+fn press_at(place: Point) -> Press { Press { place, reach: 6.0, slack: 2.0 } }
+
 fn perform(deed: Deed, edit bench: Workbench, edit plate: Plate, edit rng: random.Rng) {
   anywhere = point(F64(rng.between(-130, 130)), F64(rng.between(-130, 30)))
   match deed {
-    :press_mat => bench.press(plate, [hint], 1, anywhere, 6.0, 2.0, false)
+    :press_mat => bench.press(plate, [hint], 1, press_at(anywhere))
     :press_handle => {
       place = Grip.all[rng.below(3)].place_on(rng.choice(plate.snips) else hint)
-      bench.press(plate, [hint], 1, place, 6.0, 2.0, rng.chance(0.2))
+      bench.press(plate, [hint], 1, Press { ..press_at(place), with_shift: rng.chance(0.2) })
     }
     :press_hole => bench.press_hole(plate, [hint], 1, hint.from)
     :drag => bench.drag(1, anywhere, rng.chance(0.2))
@@ -41,7 +43,7 @@ fn perform(deed: Deed, edit bench: Workbench, edit plate: Plate, edit rng: rando
     :release => bench.release(edit plate, 1)
     :second_finger => {
       if bench.gesture is none { return }
-      bench.press(plate, [hint], 2, anywhere, 6.0, 2.0, false)
+      bench.press(plate, [hint], 2, press_at(anywhere))
       bench.press_hole(plate, [hint], 2, hint.from)
       bench.drag(2, hint.to, false)
       bench.release(edit plate, 2)

@@ -1,6 +1,7 @@
 // The cutting mat, with the moving plate lying flat on it. Its units are millimeters.
 import page
 import ../receiver
+import ../rules/gesture { Press }
 import ../rules/model { hem }
 import ../rules/overlap { shared_metal }
 import ../rules/plate { Plate }
@@ -29,7 +30,12 @@ fn press(event: PointerEvent) {
   pixel = width / event.width
 
   // The extra sliver stops rounding from making a drag of a slip that's exactly the slack.
-  workshop.press(event.id, place_of(event), reach * pixel, (slack + 0.001) * pixel, event.shift)
+  workshop.press(event.id, Press {
+    place: place_of(event),
+    reach: reach * pixel,
+    slack: (slack + 0.001) * pixel,
+    with_shift: event.shift,
+  })
 }
 
 fn press_hole(event: PointerEvent) {

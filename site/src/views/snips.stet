@@ -8,7 +8,7 @@ import ../workshop
 import ./drawing { Line, translate }
 
 // A trace lets go of any handle that it began on.
-live selected = if workshop.gesture?.is_tracing == true { none } else { workshop.selected }
+live selected = if workshop.gesture?.is_tracing() == true { none } else { workshop.selected }
 
 fn id_of(handle: Handle) -> HtmlName { "snip-{handle.snip}-{handle.grip.name}" }
 
@@ -57,7 +57,7 @@ view Cut(index: Int, snip: Snip) {
 }
 
 view Stroke(gesture: Gesture) {
-  live line = gesture.stroke().part_on_bench() else gesture.stroke()
+  live line = gesture.line().part_on_bench() else gesture.line()
 
   <Line class="stroke" class.refused={gesture.refusal is not none} from={@line.from} to={@line.to}/>
 }
