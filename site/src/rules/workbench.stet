@@ -1,6 +1,8 @@
 // The hand at the bench: what it's holding, and the changes that it makes to the plate. The plate
 // itself is the shelf's, so it's passed in, and only a method that takes it by `edit` can change
 // it.
+part workbench_claims, whole_press
+
 import extra/undo { History }
 import ./gesture { Gesture, Press, only_adds_a_snip }
 import ./handle { Handle, handle_near }
@@ -14,8 +16,8 @@ pub type Workbench {
   pub readonly gesture: Gesture? = none,
   // The pointer that began the gesture. A second finger is ignored.
   pointer_id: Int = 0,
-  // The browser can send a hole a click even after a drag, a canceled press, a stray finger or a
-  // tap on a handle beside it.
+  // The browser sends a hole its click after the press is over. It can do that even for a stroke, a
+  // canceled press, a stray finger or a tap on a handle beside the hole, and those mustn't remount.
   ignores_next_click: Bool = false,
   // Why the last thing that the player tried wasn't done.
   pub readonly refusal: Refusal? = none,
@@ -32,39 +34,6 @@ pub fn Workbench.new() -> Workbench {
   claim not result.history.can_undo() and not result.history.can_redo()
 
   Workbench { history: History<Plate>.new() }
-}
-
-// The plate that one Undo would bring back. Only claims use this and the next two. They aren't
-// spec functions, since they call code that builds a list.
-fn Workbench.undone(self, plate: Plate) -> Plate {
-  var history = copy @history, earlier = copy plate
-  history.undo(edit earlier)
-  earlier
-}
-
-fn Workbench.redone(self, plate: Plate) -> Plate {
-  var history = copy @history, later = copy plate
-  history.redo(edit later)
-  later
-}
-
-fn with_step(history: History<Plate>, earlier: Plate) -> History<Plate> {
-  var longer = copy history
-  longer.record(earlier)
-  longer
-}
-
-spec fn Workbench.took_no_step(self, before: Workbench) -> Bool {
-  identical(@history, before.history) and @nudged == before.nudged
-}
-
-// A change is exactly one step, which one Undo takes back. Without a change there's no step.
-spec fn Workbench.is_one_undo_from(self, plate: Plate, before: Workbench, earlier: Plate) -> Bool {
-  if plate == earlier {
-    identical(@history, before.history)
-  } else {
-    identical(@undone(plate), earlier) and identical(@history, with_step(before.history, earlier))
-  }
 }
 
 // The plate as it would be if the player let go now.
@@ -141,8 +110,7 @@ pub fn Workbench.release(edit self, edit plate: Plate, id: Int) {
     and held.stage == :click
     and held.draft() == old plate
   claim @ignores_next_click == not was_a_click
-  claim @is_one_undo_from(plate, old self, old plate)
-  claim plate == old plate or (@gesture is none and @nudged is none)
+  claim @made_one_change(plate, old self, old plate)
 
   ended = if id == @pointer_id { @gesture.take() } else { none }
   @ignores_next_click = not (ended?.stage == :click and ended?.draft() == plate)
@@ -187,8 +155,7 @@ fn Workbench.select_last_snip(edit self, plate: Plate) {
 }
 
 pub fn Workbench.add_snip(edit self, edit plate: Plate) {
-  claim @is_one_undo_from(plate, old self, old plate)
-  claim plate == old plate or (@gesture is none and @nudged is none)
+  claim @made_one_change(plate, old self, old plate)
 
   snip = plate.starter_snip()
   if @try_change(edit plate, edited => edited.cut(snip)) { @select_last_snip(plate) }
@@ -196,8 +163,7 @@ pub fn Workbench.add_snip(edit self, edit plate: Plate) {
 
 // Cuts along the first hint that has no snip yet, for someone who can't drag one.
 pub fn Workbench.trace_hint(edit self, edit plate: Plate, scribes: [Snip]) {
-  claim @is_one_undo_from(plate, old self, old plate)
-  claim plate == old plate or (@gesture is none and @nudged is none)
+  claim @made_one_change(plate, old self, old plate)
   claim plate.hole == old plate.hole and only_adds_a_snip(old plate, plate)
 
   hint = scribes.first_where(scribe => not plate.is_cut_along(scribe)) else return
@@ -206,8 +172,7 @@ pub fn Workbench.trace_hint(edit self, edit plate: Plate, scribes: [Snip]) {
 }
 
 pub fn Workbench.remove_snip(edit self, edit plate: Plate) {
-  claim @is_one_undo_from(plate, old self, old plate)
-  claim plate == old plate or (@gesture is none and @nudged is none)
+  claim @made_one_change(plate, old self, old plate)
 
   handle = @selected.take() else return
   @try_change(edit plate, edited => edited.uncut(handle.snip))
@@ -229,8 +194,7 @@ pub fn Workbench.nudge(edit self, edit plate: Plate, step: Point) {
 }
 
 pub fn Workbench.remount(edit self, edit plate: Plate, hole: Int) {
-  claim @is_one_undo_from(plate, old self, old plate)
-  claim plate == old plate or (@gesture is none and @nudged is none)
+  claim @made_one_change(plate, old self, old plate)
 
   @try_change(edit plate, edited => edited.remount(hole))
 }
@@ -243,8 +207,7 @@ pub fn Workbench.click_hole(edit self, edit plate: Plate, hole: Int) {
       and identical(plate, old plate)
   }
 
-  claim @is_one_undo_from(plate, old self, old plate)
-  claim plate == old plate or (@gesture is none and @nudged is none)
+  claim @made_one_change(plate, old self, old plate)
 
   // A drag ends before its own click, so one that comes during a drag is a stray finger's.
   is_ignored = @ignores_next_click or @gesture is not none
@@ -253,8 +216,7 @@ pub fn Workbench.click_hole(edit self, edit plate: Plate, hole: Int) {
 }
 
 pub fn Workbench.start_over(edit self, edit plate: Plate) {
-  claim @is_one_undo_from(plate, old self, old plate)
-  claim plate == old plate or (@gesture is none and @nudged is none)
+  claim @made_one_change(plate, old self, old plate)
 
   @selected = none
   blank = Plate(plate.model)
@@ -263,8 +225,7 @@ pub fn Workbench.start_over(edit self, edit plate: Plate) {
 
 pub fn Workbench.restore_best(edit self, edit plate: Plate, best: Plate) {
   claim identical(plate, best)
-  claim @is_one_undo_from(plate, old self, old plate)
-  claim plate == old plate or (@gesture is none and @nudged is none)
+  claim @made_one_change(plate, old self, old plate)
 
   @selected = none
   @change_to(edit plate, best)
@@ -273,7 +234,7 @@ pub fn Workbench.restore_best(edit self, edit plate: Plate, best: Plate) {
 pub fn Workbench.undo(edit self, edit plate: Plate) {
   claim identical(plate, (old self).undone(old plate))
   claim if old @history.can_undo() { identical(@redone(plate), old plate) }
-  claim plate == old plate or (@gesture is none and @nudged is none)
+  claim @starts_afresh_on(plate, old plate)
 
   var earlier = copy plate
   if @history.undo(edit earlier) { @go_back_to(edit plate, earlier) }
@@ -282,7 +243,7 @@ pub fn Workbench.undo(edit self, edit plate: Plate) {
 pub fn Workbench.redo(edit self, edit plate: Plate) {
   claim identical(plate, (old self).redone(old plate))
   claim if old @history.can_redo() { identical(@undone(plate), old plate) }
-  claim plate == old plate or (@gesture is none and @nudged is none)
+  claim @starts_afresh_on(plate, old plate)
 
   var later = copy plate
   if @history.redo(edit later) { @go_back_to(edit plate, later) }
@@ -323,99 +284,4 @@ fn Workbench.put_on_bench(edit self, edit plate: Plate, next: Plate) {
   @offcut = none
   @nudged = none
   plate = next
-}
-
-// However far a drag has got, Escape shows the plate as it was, and nothing comes of moving on and
-// letting go, even on a hole.
-pub proof fn escape_changes_nothing(
-  bench: Workbench,
-  plate: Plate,
-  id: Int,
-  place: Point,
-  hole: Int,
-) {
-  spec after = escaped_and_let_go(bench, plate, id, place, hole)
-  claim identical(after.1, plate) and identical(after.0.shown(plate), plate)
-  claim after.0.took_no_step(bench)
-}
-
-spec fn escaped_and_let_go(
-  bench: Workbench,
-  plate: Plate,
-  id: Int,
-  place: Point,
-  hole: Int,
-) -> (Workbench, Plate) {
-  var later = copy bench, kept = copy plate
-  later.put_down()
-  later.drag(id, place, false)
-  later.release(edit kept, id)
-  later.click_hole(edit kept, hole)
-  (later, kept)
-}
-
-// This is the end of any press that holds no handle, such as one on a hole, however it has gone so
-// far.
-pub proof fn a_press_never_cuts_and_remounts(
-  bench: Workbench,
-  held: Gesture,
-  place: Point,
-  is_fine: Bool,
-  hole: Int,
-  later: Workbench,
-  plate: Plate,
-) {
-  require identical(bench.gesture, some(held)) and not held.holds_a_handle()
-  require identical(let_go_and_clicked(bench, place, is_fine, hole), some((later, plate)))
-
-  spec before = held.before
-  claim plate.hole == before.hole or identical(plate.snips, before.snips)
-  claim if held.stage == :stroke or (place - held.press.place).length() >= 12.0 {
-    plate.hole == before.hole
-  }
-
-  // Every other snip is left as it was, and one Undo takes back whatever was done.
-  claim only_adds_a_snip(before, plate)
-  claim later.is_one_undo_from(plate, bench, before)
-}
-
-// This is the end of any press that holds a handle, even if the browser then gives a hole its
-// click.
-pub proof fn a_press_on_a_snip_never_remounts(
-  bench: Workbench,
-  held: Gesture,
-  place: Point,
-  is_fine: Bool,
-  hole: Int,
-  later: Workbench,
-  plate: Plate,
-) {
-  require identical(bench.gesture, some(held)) and held.holds_a_handle()
-  require identical(let_go_and_clicked(bench, place, is_fine, hole), some((later, plate)))
-
-  claim plate.hole == held.before.hole
-
-  // A tap leaves the plate and Undo alone too, and the snip is still selected.
-  claim if held.stage is :tap(_)
-      and not is_fine
-      and (place - held.press.place).length() <= held.press.slack {
-    plate == held.before
-      and identical(later.history, bench.history)
-      and later.selected == bench.selected
-  }
-}
-
-// Only claims use this. It isn't a spec function, since a drag isn't proved to return.
-fn let_go_and_clicked(
-  bench: Workbench,
-  place: Point,
-  is_fine: Bool,
-  hole: Int,
-) -> (Workbench, Plate)? {
-  held = try bench.gesture
-  var later = copy bench, plate = copy held.before
-  later.drag(bench.pointer_id, place, is_fine)
-  later.release(edit plate, bench.pointer_id)
-  later.click_hole(edit plate, hole)
-  (later, plate)
 }
