@@ -169,7 +169,7 @@ fn Gesture.traced_snip(self) -> Snip? {
   scribe = try line.scribe_near(@scribes.filter(hint => not @before.is_cut_along(hint)))
   prove not @before.is_cut_along(scribe) and any hint in @scribes { identical(hint, scribe) }
 
-  // If the drag's own ends won't do, as when they're off the bench, the snip takes the hint's.
+  // If the drag's own ends won't do, as when they're out of bounds, the snip takes the hint's.
   ends = line.slipped_into(scribe) else scribe
   Snip.along(ends.from, ends.to, @before.spindle())
 }
@@ -196,7 +196,7 @@ fn Gesture.draw_snip(edit self) {
 
   @untraced = @before
   if not @is_long_enough() { return }
-  ends = @line().part_on_bench() else fail Refusal.misses_plate
+  ends = @line().part_in_bounds() else fail Refusal.misses_plate
   snip = Snip.along(ends.from, ends.to, @before.spindle())
 
   // A hint can still be followed where another snip has already taken the metal away.

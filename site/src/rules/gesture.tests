@@ -38,7 +38,7 @@ test "a pointer that leaves the mat stays at its edge" {
   expect gesture.draft().snips.map(snip => snip.to) == [point(116.0, -48.0)]
 }
 
-test "a long drag that's mostly off the bench is refused, and not ignored" {
+test "a long drag that's mostly out of bounds is refused, and not ignored" {
   clipped = dragged(point(-40.0, 9.0), point(-40.0, 25.0))
   expect clipped.refusal == :unworkable and clipped.draft().snips.is_empty()
   beyond = dragged(point(-40.0, 22.0), point(-40.0, 60.0))
@@ -193,7 +193,7 @@ test "a hint that has its snip can't be traced again" {
   expect gesture.draft().snips == [Snip { ..upright, to: point(20.0, -50.0) }, level_hint]
 }
 
-test "a trace that runs off the bench, or would slip to under 12 mm, still cuts along the hint" {
+test "a trace that runs out of bounds, or would slip to under 12 mm, still cuts along the hint" {
   var gesture = holding_an_end_on_a_hint([upright])
   gesture.move_to(each(point(130.0, -50.0), point(-48.25, -53.0)))
   expect gesture.draft().snips == [upright, level_hint]
@@ -218,22 +218,22 @@ test "a handle waits out its slack, unless the drag is fine, and then goes the w
   }
 }
 
-// These keep a whole millimeter inside the bench's edges.
-fn is_well_on_bench(place: Point) -> Bool { place.x.abs() <= 115.0 and -115.0 <= place.y <= 19.0 }
+// These keep a whole millimeter inside the bounds.
+fn is_well_in_bounds(place: Point) -> Bool { place.x.abs() <= 115.0 and -115.0 <= place.y <= 19.0 }
 
-test "wherever a drag begins and ends, its snip is the part of it that's on the bench" (seed: u32) {
+test "wherever a drag begins and ends, its snip is the part of it that's in bounds" (seed: u32) {
   var rng = random.new(seed)
   for _ in 0..20 {
     from = point(F64(rng.between(-122, 122)), F64(rng.between(-122, 26)))
     to = point(F64(rng.between(-400, 400)), F64(rng.between(-400, 300)))
     (drag, gesture) = (Snip { from, to }, dragged(from, to))
     passed =
-      List.filled_by(1001, i => from + (to - from) * (F64(i) / 1000.0)).filter(is_well_on_bench)
+      List.filled_by(1001, i => from + (to - from) * (F64(i) / 1000.0)).filter(is_well_in_bounds)
     if gesture.draft().snips.first() is some(snip) {
       expect snip.lies_along(drag) and is_between(snip.from, drag) and is_between(snip.to, drag)
       expect passed.all(place => is_between(place, snip))
     } else if passed.size > 1 and (passed[passed.size - 1] - passed[0]).length() >= 12.0 {
-      // So much of the drag was on the bench that only its line can be at fault.
+      // So much of the drag was in bounds that only its line can be at fault.
       line = Snip.along(from, to, gesture.before.spindle())
       expect gesture.refusal
         == if gesture.before.is_crossed_by(line) { :too_near_spindle } else { :misses_plate }

@@ -1,7 +1,7 @@
 // The places by which a snip is picked up again. Either end swings it, and the middle slides it.
 import ./plate { Plate }
 import ./point { Point }
-import ./snip { Snip, onto_bench }
+import ./snip { Snip, into_bounds }
 
 pub table Grip | label: Str {
   middle       | "middle"
@@ -19,15 +19,15 @@ pub fn Grip.place_on(self, snip: Snip) -> Point {
   }
 }
 
-// Goes as much of the step as keeps both ends on the bench.
+// Goes as much of the step as keeps both ends in bounds.
 pub fn Grip.move(self, snip: Snip, step: Point) -> Snip {
   match self {
-    :from => Snip { ..snip, from: onto_bench(snip.from + step) }
-    :to => Snip { ..snip, to: onto_bench(snip.to + step) }
+    :from => Snip { ..snip, from: into_bounds(snip.from + step) }
+    :to => Snip { ..snip, to: into_bounds(snip.to + step) }
     :middle => {
-      first_limit = onto_bench(snip.from + step) - snip.from
-      both_limits = onto_bench(snip.to + first_limit) - snip.to
-      Snip { from: onto_bench(snip.from + both_limits), to: onto_bench(snip.to + both_limits) }
+      first_limit = into_bounds(snip.from + step) - snip.from
+      both_limits = into_bounds(snip.to + first_limit) - snip.to
+      Snip { from: into_bounds(snip.from + both_limits), to: into_bounds(snip.to + both_limits) }
     }
   }
 }

@@ -10,7 +10,7 @@ test "an end moves by itself, and the middle takes both along" {
     == Snip { from: point(-45.0, -40.0), to: point(105.0, -40.0) }
 }
 
-test "a snip that's slid against the edge of the bench keeps its length and direction" {
+test "a snip that's slid against its bounds keeps its length and direction" {
   slid = Grip.middle.move(level, point(500.0, -10.0))
   expect slid == Snip { from: point(-34.0, -40.0), to: point(116.0, -40.0) }
 }

@@ -3,7 +3,7 @@
 import ./model { Model }
 import ./outline { Outline }
 import ./point { Point }
-import ./snip { Snip, onto_bench }
+import ./snip { Snip, into_bounds }
 
 pub const max_snips = 12
 
@@ -52,7 +52,7 @@ pub fn Plate.starter_snip(self) -> Snip {
   arm = arms.max_by(arm => arm.length() - (arm.x + arm.y) / 20.0) else panic("a plate has corners")
   middle = @spindle() + arm * 0.75
   half = arm.turned(90.0) * (20.0 / arm.length())
-  Snip.along(onto_bench(middle - half), onto_bench(middle + half), @spindle())
+  Snip.along(into_bounds(middle - half), into_bounds(middle + half), @spindle())
 }
 
 pub fn Plate.cut(edit self, snip: Snip) {

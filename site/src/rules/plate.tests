@@ -24,7 +24,7 @@ test "a line keeps the spindle's side, whichever way it's drawn" {
   expect Snip.along(right, left, point(0.0, 0.0)) == level(-30.0)
 }
 
-test "a snip has to clear the spindle, have some length and lie on the bench" {
+test "a snip has to clear the spindle, have some length and lie in bounds" {
   var plate = Plate(:wren)
   plate.cut(level(-8.0))
   expect plate.cut(level(-7.9)) fails Refusal.too_near_spindle

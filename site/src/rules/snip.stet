@@ -1,9 +1,9 @@
 // A straight cut, right across the plate.
 import ./point { Point, point }
 
-// The part of the bench on which a snip's ends may lie.
-pub const bench_top_left = point(-116.0, -116.0)
-pub const bench_bottom_right = point(116.0, 20.0)
+// A snip's ends have to lie in these bounds, which are the mat without its outer 6 mm.
+pub const bounds_top_left = point(-116.0, -116.0)
+pub const bounds_bottom_right = point(116.0, 20.0)
 
 // A snip has to leave this much metal round the spindle.
 pub const clearance = 8.0
@@ -53,7 +53,7 @@ pub fn Snip.scribe_near(self, scribes: [Snip]) -> Snip? {
   scribes.filter(scribe => @is_close_to(scribe)).min_by(scribe => @gap_to(scribe))
 }
 
-// Moves both ends straight onto a line. It's none if they'd be off the bench, or too close
+// Moves both ends straight onto a line. It's none if they'd be out of bounds, or too close
 // together.
 pub fn Snip.slipped_into(self, scribe: Snip) -> Snip? {
   slipped = Snip {
@@ -72,17 +72,17 @@ pub fn Snip.drawn_to(self, scribes: [Snip]) -> Snip {
 
 // Whether both ends can be reached, and told apart.
 pub fn Snip.is_workable(self) -> Bool {
-  is_on_bench(@from) and is_on_bench(@to) and @length() >= shortest
+  is_in_bounds(@from) and is_in_bounds(@to) and @length() >= shortest
 }
 
-// Brings each end in along the line, until it's on the bench. It's none if no part of the line is.
-pub fn Snip.part_on_bench(self) -> Snip? {
-  Snip { from: try first_on_bench(@from, @to), to: try first_on_bench(@to, @from) }
+// Brings each end in along the line, until it's in bounds. It's none if no part of the line is.
+pub fn Snip.part_in_bounds(self) -> Snip? {
+  Snip { from: try first_in_bounds(@from, @to), to: try first_in_bounds(@to, @from) }
 }
 
-// The first place that's on the bench, on the way straight from `start` to `end`.
-fn first_on_bench(start: Point, end: Point) -> Point? {
-  (way, gap) = (end - start, onto_bench(start) - start)
+// The first place that's in bounds, on the way straight from `start` to `end`.
+fn first_in_bounds(start: Point, end: Point) -> Point? {
+  (way, gap) = (end - start, into_bounds(start) - start)
   share = max(
     if gap.x == 0.0 { 0.0 } else { gap.x / way.x },
     if gap.y == 0.0 { 0.0 } else { gap.y / way.y },
@@ -90,21 +90,21 @@ fn first_on_bench(start: Point, end: Point) -> Point? {
   place = start + way * share
 
   // Rounding can leave it a hair outside the edge. If it's any further, the line passes by.
-  if 0.0 <= share <= 1.0 and (onto_bench(place) - place).length() < 1e-9 {
-    onto_bench(place)
+  if 0.0 <= share <= 1.0 and (into_bounds(place) - place).length() < 1e-9 {
+    into_bounds(place)
   } else {
     none
   }
 }
 
-fn is_on_bench(place: Point) -> Bool {
-  bench_top_left.x <= place.x <= bench_bottom_right.x
-    and bench_top_left.y <= place.y <= bench_bottom_right.y
+fn is_in_bounds(place: Point) -> Bool {
+  bounds_top_left.x <= place.x <= bounds_bottom_right.x
+    and bounds_top_left.y <= place.y <= bounds_bottom_right.y
 }
 
-pub fn onto_bench(place: Point) -> Point {
+pub fn into_bounds(place: Point) -> Point {
   point(
-    place.x.clamp(bench_top_left.x, bench_bottom_right.x),
-    place.y.clamp(bench_top_left.y, bench_bottom_right.y),
+    place.x.clamp(bounds_top_left.x, bounds_bottom_right.x),
+    place.y.clamp(bounds_top_left.y, bounds_bottom_right.y),
   )
 }

@@ -57,7 +57,7 @@ view Cut(index: Int, snip: Snip) {
 }
 
 view Stroke(gesture: Gesture) {
-  live line = gesture.line().part_on_bench() else gesture.line()
+  live line = gesture.line().part_in_bounds() else gesture.line()
 
   <Line class="stroke" class.refused={gesture.refusal is not none} from={@line.from} to={@line.to}/>
 }
