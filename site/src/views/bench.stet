@@ -1,4 +1,4 @@
-// The cutting mat, with the moving plate lying flat on it. Its units are millimeters.
+// The bench: a cutting mat, with the moving plate lying flat on it. Its units are millimeters.
 import page
 import ../receiver
 import ../rules/gesture { Press }
@@ -13,40 +13,58 @@ import ./cue { Cue }
 import ./drawing { Line, Shape, translate }
 import ./holes { Holes }
 import ./scribes { Scribes }
-import ./snips { Snips, is_on_a_handle }
+import ./snips { Snips, is_in_a_handles_circle }
 
 const left = -122.0
 const top = -122.0
 const width = 244.0
 const height = 148.0
 
-fn place_of(event: PointerEvent) -> Point {
-  point(left, top) + point(event.x, event.y) * (width / event.width)
+// A finger is blunter and less steady than a mouse or a pen. These figures are in pixels, and Press
+// says what each is for.
+table Pointer | reach: F64 | slack: F64 {
+  finger      | 22.0       | 8.0
+  other       | 14.0       | 3.0
 }
+
+// This stops rounding from making a drag of a slip that's exactly the slack.
+const sliver = 0.001
+
+fn millimeters_a_pixel(mat_width: F64) -> F64 { width / mat_width }
+
+// `pixels` is measured from the mat's top left corner.
+fn place_at(pixels: Point, mat_width: F64) -> Point {
+  point(left, top) + pixels * millimeters_a_pixel(mat_width)
+}
+
+// This is for the mat's own events, which are measured from its corner.
+fn place_of(event: PointerEvent) -> Point { place_at(point(event.x, event.y), event.width) }
 
 fn press(event: PointerEvent) {
   if event.button != 0 { return }
-  (reach, slack) = if event.touch { (22.0, 8.0) } else { (14.0, 3.0) }
-  pixel = width / event.width
-
-  // The extra sliver stops rounding from making a drag of a slip that's exactly the slack.
-  workshop.press(event.id, Press {
+  pointer: Pointer = if event.touch { :finger } else { :other }
+  pixel = millimeters_a_pixel(event.width)
+  how = Press {
     place: place_of(event),
-    reach: reach * pixel,
-    slack: (slack + 0.001) * pixel,
+    reach: pointer.reach * pixel,
+    slack: (pointer.slack + sliver) * pixel,
     with_shift: event.shift,
-  })
+  }
+
+  workshop.press(event.id, how)
 }
 
+// On the bare mat, a press picks up any handle that's within reach. On a hole, that would let a
+// nearby snip take every click, so there it has to be inside a handle's circle. A browser may give
+// the hole even such a touch, and that one is left to bubble up to `press`.
 fn press_hole(event: PointerEvent) {
-  // A browser may give a hole a touch that's really on a handle above it. That one is the mat's.
-  if event.button != 0 or is_on_a_handle(event) { return }
+  if event.button != 0 or is_in_a_handles_circle(event) { return }
   event.stop_propagation()
 
   // This event's own x and y are measured from the hole.
   mat = page.rect("#bench") else panic("the holes are on the mat")
   pixels = point(event.client_x - mat.x, event.client_y - mat.y)
-  workshop.press_hole(event.id, point(left, top) + pixels * (width / mat.width))
+  workshop.press_hole(event.id, place_at(pixels, mat.width))
 }
 
 pub view Bench() {
@@ -64,7 +82,7 @@ pub view Bench() {
       on.pointerup={workshop.release(event.id)}
       on.pointercancel={workshop.cancel(event.id)}
     >
-      <Mat/>
+      <Ruling/>
       <Shape class="blank" outline={shelf.model.blank()}/>
       if workshop.gesture is not none { <Shape class="doomed" outline={shelf.plate.outline()}/> }
       if workshop.offcut is some(offcut) {
@@ -81,7 +99,7 @@ pub view Bench() {
   </div>
 }
 
-view Mat() {
+view Ruling() {
   <defs>
     <pattern id="squares" width="10" height="10" patternUnits="userSpaceOnUse">
       <path class="ruling" d="M 0 0 H 10 V 10 H 0 Z"/>

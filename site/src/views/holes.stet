@@ -20,6 +20,8 @@ pub view Holes(on.press: PointerEvent) {
       aria-label="Mount on hole {i + 1}"
       aria-pressed={is_mounted}
       on.pointerdown={on.press(event)}
+      // An element that has both handlers follows the pointer until it's let go. Without this one,
+      // the hole would lose its click, and a drag from it couldn't end off the mat.
       on.pointermove={}
       on.click={click(i, event)}
       on.keydown.enter={workshop.remount(i)}

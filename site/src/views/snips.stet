@@ -12,8 +12,9 @@ live selected = if workshop.gesture?.is_tracing() == true { none } else { worksh
 
 fn id_of(handle: Handle) -> HtmlName { "snip-{handle.snip}-{handle.grip.name}" }
 
-// This goes by how the handles are drawn, which is larger on a phone.
-pub fn is_on_a_handle(event: PointerEvent) -> Bool {
+// This only settles whether a press on a hole is the hole's, and `handle_near` then picks the
+// handle. It measures the circles on the page, since snips.css draws them larger on a phone.
+pub fn is_in_a_handles_circle(event: PointerEvent) -> Bool {
   for snip in 0..workshop.draft.snips.size {
     for grip in grips_shown(snip, @selected) {
       box = page.rect(page.id_selector(id_of(Handle { snip, grip }))) else continue
