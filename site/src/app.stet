@@ -4,6 +4,9 @@ import widgets/tabs
 import widgets/toasts { ToastList }
 import widgets/tooltips { Tooltips }
 import ./keys
+import ./notice
+import ./saved_places
+import ./saved_work
 import ./shelf
 import ./views/bench { Bench }
 import ./views/cabinet { Cabinet }
@@ -19,14 +22,14 @@ import ./workshop
 // No handler can change the plate behind the workbench's back, where Undo wouldn't know of it.
 claim never uses shelf.mount except [workshop.work_on_plate]
 
-claim never uses shelf.save except [
+claim never uses saved_work.save except [
   shelf.mount,
   shelf.take_hint,
   shelf.load,
-  shelf.copy_earlier_save,
+  saved_work.copy_earlier_save,
 ]
 
-claim never uses Storage.set except [shelf.save, shelf.mark_place]
+claim never uses Storage.set except [saved_work.save, saved_places.mark]
 
 // No plate is given up for a copy's until the player has said yes.
 claim before shelf.load(_, given_up) { given_up.is_empty() or dialog.confirm returned true }
@@ -55,7 +58,7 @@ view Page() {
     </main>
     <LogbookDialog/>
     <ConfirmDialog/>
-    <ToastList class="dark" role={if shelf.show_notice.running { "alert" } else { "region" }}/>
+    <ToastList class="dark" role={if notice.is_showing { "alert" } else { "region" }}/>
     <Tooltips/>
   </div>
 }

@@ -1,5 +1,5 @@
 // Saves from before the logbook.
-import test_tabs { css, open_blank_tab }
+import test_tabs { css, open_blank_tab, open_tab }
 import ./helpers {
   dial_name, hints_shown, none_mended, note, read_logbook, snip_count, station_names,
 }
@@ -60,4 +60,10 @@ test "an earlier save is taken in once, whatever a tab that runs the earlier pag
   tab.store(:local, "progress", saved_nightjar)
   tab.visit("/")
   expect dial_name(tab) == "The Nightjar of 1938, dial 17" and snip_count(tab) == 0
+}
+
+test "a tab that has saved no work yet shows what the earlier page saves" {
+  tab = open_tab("/?radio=nightjar&dial=17")
+  tab.store(:local, "progress", saved_nightjar)
+  expect snip_count(tab) == 4 and note(tab).starts_with("Mended!")
 }

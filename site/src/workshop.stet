@@ -5,6 +5,7 @@ import ./rules/overlap { curve_of }
 import ./rules/plate { Plate }
 import ./rules/point { Point }
 import ./rules/workbench { Workbench }
+import ./saved_work
 import ./shelf
 
 // The smallest nudge, in millimeters.
@@ -37,20 +38,20 @@ pub fn drag(id: Int, place: Point, is_fine: Bool) { @bench.drag(id, place, is_fi
 pub fn select(handle: Handle) { @bench.select(handle) }
 
 pub fn cancel(id: Int) {
-  claim never uses shelf.save
+  claim never uses saved_work.save
 
   @bench.cancel(id)
 }
 
 pub fn drop_gesture() {
-  claim never uses shelf.save
+  claim never uses saved_work.save
   claim @bench.gesture is none and identical(@bench.history, old @bench.history)
 
   @bench.drop_gesture()
 }
 
 pub fn put_down() {
-  claim never uses shelf.save
+  claim never uses saved_work.save
   claim @bench.gesture is none and identical(@bench.history, old @bench.history)
 
   @bench.put_down()

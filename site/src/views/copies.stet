@@ -4,13 +4,14 @@ import uploads { FileButton }
 import widgets/dialog
 import ../rules/logbook { NotGivenUp }
 import ../rules/logbook_copy { LogbookCopy, write_copy }
+import ../saved_work
 import ../shelf
 
 fn save_copy() {
   claim never uses Storage.set
 
-  shelf.catch_up()
-  text = write_copy(shelf.logbook)
+  saved_work.catch_up()
+  text = write_copy(saved_work.logbook)
   Files.download(Files.from_bytes("tuning-plate-logbook.json", "application/json", text))
 }
 
@@ -20,8 +21,8 @@ fn read_copy(file: File) -> LogbookCopy? { LogbookCopy.read(try await Files.read
 // stake while the question was showing.
 fn ask_and_load(spare: LogbookCopy) -> Bool {
   loop {
-    shelf.catch_up()
-    plates = shelf.logbook.plates_at_stake(spare)
+    saved_work.catch_up()
+    plates = saved_work.logbook.plates_at_stake(spare)
     if not plates.is_empty() and not await agrees_to_replace(plates.size) { return false }
     shelf.load(spare, plates) catch NotGivenUp(_) { continue }
     return true

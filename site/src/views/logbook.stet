@@ -3,6 +3,7 @@ import icons { Icon }
 import widgets/dialog { Dialog }
 import ../rules/dial { DialId, Serial, dials_a_model }
 import ../rules/entry { Standing }
+import ../saved_work
 import ../shelf
 import ../workshop
 import ./copies { Copies }
@@ -14,7 +15,7 @@ pub var is_open = false
 
 pub fn open() {
   workshop.drop_gesture()
-  shelf.catch_up()
+  saved_work.catch_up()
   @is_open = true
 }
 
@@ -59,7 +60,7 @@ pub view LogbookDialog() {
 }
 
 view Book() {
-  live standings = shelf.logbook.standings(shelf.model)
+  live standings = saved_work.logbook.standings(shelf.model)
   live mended = @standings.count(it => it is :mended(_, _))
   live without_hints = @standings.count(it => it is :mended(_, 0))
 

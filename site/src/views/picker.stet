@@ -2,6 +2,7 @@
 import icons { Icon }
 import widgets/tabs { Tabs }
 import ../rules/model { Model }
+import ../saved_work
 import ../shelf
 import ../workshop
 import ./logbook
@@ -16,7 +17,7 @@ pub view Picker() {
   >
     view label(model) {
       {model.title}
-      if shelf.logbook.has_tick(model) {
+      if saved_work.logbook.has_tick(model) {
         <Icon name={icons.check}/>
         <span class="sr-only">" (mended)"</span>
       }
