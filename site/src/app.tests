@@ -1,7 +1,7 @@
 import test_tabs { BrowserTab, css, open_blank_tab, open_tab, wait }
 import ./helpers {
-  degree_at, hints_shown, knob_angle, newest_hint, note, number, quick_drag, quick_hold,
-  save_elsewhere, snip_count, tags, visit_dial,
+  Hand, degree_at, dial_name, hints_shown, knob_angle, newest_hint, note, number, quick_drag,
+  quick_hold, save_elsewhere, snip_count, tags, visit_dial,
 }
 import ./rules/dial { Dial, dials_a_model }
 import ./rules/model { Model }
@@ -12,6 +12,22 @@ with test_tabs
 test "the blank brings each station in far too early" {
   tab = open_tab("/")
   expect tags(tab) == ["K −34°", "B −81°", "W −118°"]
+}
+
+test "the first dial is mended just as README.md shows" {
+  (tab, by_key) = (open_tab("/"), each(true, false))
+  expect dial_name(tab) == "The Wren of 1924, dial 1"
+  steps: List<List<Text>> = [["K ✓", "B −8°", "W −45°"], ["K ✓", "B ✓", "W ✓"]]
+  for expected in steps {
+    tab.click("Hint")
+    (from, to) = newest_hint(tab)
+    if by_key { tab.press("t") } else { Hand.mouse.drag(tab, from, to) }
+    expect tags(tab) == expected
+  }
+
+  expect note(tab).starts_with("Mended! Every station is on its mark, with 2 snips and 2 hints.")
+  tab.click("Another dial")
+  expect dial_name(tab) == "The Wren of 1924, dial 2"
 }
 
 // The rules' tests run as native code, but a player's dials are made by the page's JavaScript.
